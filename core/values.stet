@@ -1,0 +1,145 @@
+// Reads a card number, a phone number or an email address into the characters that a mask can hide
+// and the punctuation around them.
+
+import unicode
+
+// What a label has in place of a hidden character.
+pub const bullet = "•"
+
+pub type Kind = card | phone | email
+
+// Every kind has two parts: a card's issuer and account, a phone's country code and number, and an
+// address's name and domain.
+pub type Part = head | tail
+
+// Two spellings of one value are equal. A position is an index into `characters`.
+pub data Value { kind: Kind, characters: List<Text>, head_size: Size }
+  where head_size <= characters.size
+
+pub fn Value.size(self) -> Size { @characters.size }
+
+pub fn Value.start(self, part: Part) -> Size {
+  match part {
+    :head => 0
+    :tail => @head_size
+  }
+}
+
+pub fn Value.end(self, part: Part) -> Size {
+  match part {
+    :head => @head_size
+    :tail => @characters.size
+  }
+}
+
+pub fn Value.part(self, part: Part) -> [Text] { @characters[@start(part)..@end(part)] }
+
+// The punctuation before each of a value's characters, and after the last.
+pub data Layout { before: List<Text>, after: Text }
+
+pub fn Layout.fill(self, characters: [Text]) -> Text {
+  require characters.size == @before.size
+
+  var text = ""
+  for at, character in characters { text.add("{@before[at]}{character}") }
+  text + @after
+}
+
+pub data Spelling { value: Value, layout: Layout }
+
+// Returns none for text that isn't of this kind, since a policy's positions would mean nothing
+// there.
+pub fn parse(kind: Kind, text: Str) -> Spelling? {
+  trimmed = unicode.trim(without_invisibles(text))
+  match kind {
+    :card => parse_card(trimmed)
+    :phone => parse_phone(trimmed)
+    :email => parse_email(trimmed)
+  }
+}
+
+// Pasted text often carries direction marks and the like, which would tell nothing apart.
+pub fn without_invisibles(text: Str) -> Text {
+  var visible = ""
+  for c in text.chars {
+    if not unicode.is_default_ignorable(c) { visible.push_char(c) }
+  }
+
+  visible
+}
+
+const issuer_size = 6
+
+fn parse_card(text: Str) -> Spelling? {
+  (digits, layout) = try split_digits(text)
+  if digits.size <= issuer_size or text.contains("+") { return none }
+  Spelling { value: Value { kind: :card, characters: digits, head_size: issuer_size }, layout }
+}
+
+fn parse_phone(text: Str) -> Spelling? {
+  (digits, layout) = try split_digits(text)
+  is_international = (try layout.before.first()).contains("+")
+  if text.count("+") > (if is_international { 1 } else { 0 }) { return none }
+
+  head_size = if is_international {
+    country_code_size(try digits.first_items(2).join("").to_int())
+  } else {
+    0
+  }
+
+  if digits.size <= head_size { return none }
+  Spelling { value: Value { kind: :phone, characters: digits, head_size }, layout }
+}
+
+// Under ITU-T E.164, a number's first two digits settle how long its country code is.
+table country_code_size(first_two_digits: Int) -> Size {
+  10..=19 or 70..=79 => 1
+  20 or 27 or 30..=34 or 36 or 39 or 40 or 41 or 43..=49 => 2
+  51..=58 or 60..=66 or 81 or 82 or 84 or 86 or 90..=95 or 98 => 2
+  else               => 3
+}
+
+pub fn is_number_punctuation(c: Char) -> Bool {
+  c.is_space() or c is '+' | '-' | '.' | '/' | '(' | ')' | '\u{2010}'..='\u{2015}'
+}
+
+fn split_digits(text: Str) -> (List<Text>, Layout)? {
+  var digits = List<Text>(), before = List<Text>(), punctuation = ""
+  for c in text.chars {
+    if c is '0'..='9' {
+      digits.push("{c}")
+      before.push(replace(edit punctuation, ""))
+    } else if is_number_punctuation(c) {
+      punctuation.push_char(c)
+    } else {
+      return none
+    }
+  }
+
+  (digits, Layout { before, after: punctuation })
+}
+
+fn parse_email(text: Str) -> Spelling? {
+  // In a label, none of these would look like a character that's shown.
+  if text.contains(bullet) { return none }
+  if text.chars.any(c => c.is_space() or not unicode.is_printable(c)) { return none }
+
+  (name, domain) = try split_address(text)
+  if name.is_empty() or domain.is_empty() { return none }
+
+  value = Value { kind: :email, characters: name + domain, head_size: name.size }
+  before = List<Text>.filled_by(value.size(), at => if at == name.size { "@" } else { "" })
+  Spelling { value, layout: Layout { before, after: "" } }
+}
+
+// Returns the characters on each side of the last @.
+pub fn split_address(text: Str) -> (List<Text>, List<Text>)? {
+  (name, domain) = text.cut_last('@')
+  (lowercase_characters(name), lowercase_characters(try domain))
+}
+
+// A letter and its accents are one character, so that they're shown or hidden together.
+fn lowercase_characters(text: Str) -> List<Text> {
+  normal = unicode.nfc(unicode.lower_simple(unicode.nfc(text)))
+  unicode.graphemes(normal).map(grapheme => "{grapheme}")
+}
