@@ -1,0 +1,86 @@
+// A mask is the set of a value's positions that a label shows. Only this module can make or change
+// one, so no other code can arrive at a mask that shows too much.
+
+import ./policies { Policy, obeys }
+import ./values { Part, Value, bullet }
+
+// A value to mask. `seen` has the positions that its earlier masks showed.
+pub data Subject { value: Value, policy: Policy, seen: Set<Int> }
+
+// Whether the earlier masks break the policy by themselves.
+pub fn Subject.is_overexposed(self) -> Bool {
+  claim result == not obeys(@policy, @value, @seen)
+
+  not @policy.allows(@value, @seen)
+}
+
+pub spec fn is_safe(subject: Subject, shown: Set<Int>) -> Bool {
+  obeys(subject.policy, subject.value, shown)
+    and (subject.seen.has_all(shown)
+      or obeys(subject.policy, subject.value, shown.union(subject.seen)))
+}
+
+fn Subject.may_show(self, shown: Set<Int>) -> Bool {
+  claim result == is_safe(self, shown)
+
+  @policy.allows(@value, shown)
+    and (@seen.has_all(shown) or @policy.allows(@value, shown.union(@seen)))
+}
+
+pub type Mask { pub readonly subject: Subject, pub readonly shown: Set<Int> }
+  claim is_safe(@subject, @shown)
+
+// Returns as much of the standard mask as the policy and the earlier masks leave room for.
+pub fn Mask.standard(take subject: Subject) -> Mask {
+  claim identical(result.subject, old subject)
+
+  var mask = Mask { subject, shown: Set() }
+  for part in Part.all {
+    wanted = policies.positions(subject.policy.rule(part).standard, subject.value, part)
+
+    // Showing a position again uses no room, so one that doesn't fit mustn't hold those up.
+    mask.show_while_safe(wanted.filter(at => subject.seen.has(at)))
+    mask.show_while_safe(wanted.filter(at => not subject.seen.has(at)))
+  }
+
+  mask
+}
+
+// Shows as many of the positions as it can, from the front. Each try looks at the whole value, so
+// it halves its stride and doesn't go one at a time.
+fn Mask.show_while_safe(edit self, positions: [Int]) {
+  claim identical(@subject, old @subject)
+
+  var done = 0, stride = positions.size
+  while stride > 0 {
+    decreases positions.size - done + stride
+
+    if stride <= positions.size - done and @show(positions[done..done + stride]) {
+      done += stride
+    } else {
+      stride /= 2
+    }
+  }
+}
+
+// Shows all of the positions, or returns false and shows none of them.
+pub fn Mask.show(edit self, positions: [Int]) -> Bool {
+  claim identical(@subject, old @subject)
+
+  wider = @shown.union(Set.of(positions))
+  if not @subject.may_show(wider) { return false }
+  @shown = wider
+  true
+}
+
+// Returns the value's characters, with a bullet for each one that's hidden.
+pub fn Mask.characters(self) -> List<Text> {
+  claim result.size == @subject.value.characters.size
+  claim every at, character in @subject.value.characters {
+    result[at] == if @shown.has(at) { character } else { bullet }
+  }
+
+  List<Text>.filled_by(@subject.value.size(), at => {
+    if @shown.has(at) { @subject.value.characters[at] } else { bullet }
+  })
+}
