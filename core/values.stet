@@ -50,7 +50,7 @@ pub data Spelling { value: Value, layout: Layout }
 // Returns none for text that isn't of this kind, since a policy's positions would mean nothing
 // there.
 pub fn parse(kind: Kind, text: Str) -> Spelling? {
-  trimmed = unicode.trim(without_invisibles(text))
+  trimmed = tidy(text)
   match kind {
     :card => parse_card(trimmed)
     :phone => parse_phone(trimmed)
@@ -58,14 +58,14 @@ pub fn parse(kind: Kind, text: Str) -> Spelling? {
   }
 }
 
-// Pasted text often carries direction marks and the like, which would tell nothing apart.
-pub fn without_invisibles(text: Str) -> Text {
+// Drops what pasted text often carries: spaces at its ends, and invisible characters.
+pub fn tidy(text: Str) -> Text {
   var visible = ""
   for c in text.chars {
     if not unicode.is_default_ignorable(c) { visible.push_char(c) }
   }
 
-  visible
+  unicode.trim(visible)
 }
 
 const issuer_size = 6

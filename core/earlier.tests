@@ -1,0 +1,33 @@
+fn shown_by(kind: values.Kind, text: Str, mask: Str) -> List<Int>? {
+  spelling = values.parse(kind, text) else panic("the test's value is valid")
+  Set.of(try positions_shown(spelling.value, mask)).keys().sorted()
+}
+
+const card = "4111 2222 3333 1234"
+
+test "a full-length mask is read by position, whatever its punctuation" {
+  expect shown_by(:card, card, each("•1•• 2••• •••• •••4", "x1xx-2XXX-*******4")) == [1, 4, 15]
+  expect shown_by(:email, "anna@x.org", " A•n*@•.••g ") == [0, 2, 5, 8]
+  expect shown_by(:card, card, card)?.size == 16
+}
+
+test "one run of stars may have any length" {
+  expect shown_by(:card, card, each("*1234", "•••• 1234")) == [12, 13, 14, 15]
+  expect shown_by(:email, "anna@x.org", "a*******a@*g") == [0, 3, 8]
+  expect shown_by(:email, "al@x", "a***l@*") == [0, 1]
+}
+
+test "a mask that's in doubt, or of another value, is refused" {
+  mask = each("", "1234", "*9999", "*22*", "ending in 1234", "4111 2222 3333 1234 * 4")
+  expect shown_by(:card, card, mask) is none
+  expect shown_by(:email, "anna@x.org", each("a***", "b***@x.org", "*n*@x.org", "a***@y.org"))
+    is none
+}
+
+test "a phone's mask may leave out the country code" {
+  expect shown_by(:phone, "+1 415 555 0134", "(415) •••-•••4") == [1, 2, 3, 10]
+  expect shown_by(:phone, "+33 3 12 34 56 78", "3***") == [0, 2]
+  expect shown_by(:phone, "+33 3 12 34 56 78", "+3***") == [0]
+}
+
+test "an address's own star counts as shown" { expect shown_by(:email, "a*b@x", "•*•@•") == [1] }
