@@ -3,9 +3,10 @@
 
 pub module
 
+import ./core/earlier
 import ./core/masking { Mask, Subject }
 import ./core/policies as rules { Policy }
-import ./core/values
+import ./core/values { Layout, Value }
 
 pub type Kind = values.Kind
 pub type Span = rules.Span
@@ -53,32 +54,75 @@ fn Policies.of_kind(self, kind: Kind) -> Policy {
   }
 }
 
-pub data Entry { kind: Kind, value: Text }
+// `earlier` has the masks that have already been shown for this value, here or anywhere else.
+pub data Entry { kind: Kind, value: Text, earlier: List<Text> = [] }
 
-pub data Label { text: Text }
+// `is_overexposed` means that the earlier masks break the policy by themselves. The label then
+// shows nothing that they didn't.
+pub data Label { text: Text, is_overexposed: Bool }
 
 // `labels` has one label for each entry, in the same order.
 pub data Masked { labels: List<Label> }
 
 // These hold indexes and no text, so that logging one can't leak a value.
-pub type Problem = invalid_value(entry: Size)
+pub type Problem = invalid_value(entry: Size) | invalid_earlier_mask(entry: Size, mask: Size)
 
 Problem is Shown {
   fn text(self) -> Text {
     match self {
       :invalid_value(entry) => "entry {entry} isn't a value of its kind"
+      :invalid_earlier_mask(entry, at) =>
+        "earlier mask {at} of entry {entry} doesn't line up with its value"
     }
   }
 }
 
 // Returns a label for each of one person's entries.
 pub fn mask(entries: [Entry], policies: Policies) -> Masked fails Problem {
-  var labels = List<Label>()
-  for index, entry in entries {
-    spelling = values.parse(entry.kind, entry.value) else fail :invalid_value(index)
-    subject = Subject { value: spelling.value, policy: policies.of_kind(entry.kind), seen: Set() }
-    labels.push(Label { text: spelling.layout.fill(Mask.standard(subject).characters()) })
+  readings = read_entries(entries)
+  masks = choose_masks(readings, policies)
+  Masked { labels: List.filled_by(masks.size, at => label(readings[at].layout, masks[at])) }
+}
+
+// An entry's value, and the positions that its own earlier masks showed.
+data Reading { value: Value, layout: Layout, seen: List<Int> }
+
+fn read_entries(entries: [Entry]) -> List<Reading> fails Problem {
+  var readings = List<Reading>()
+  for index, entry in entries { readings.push(read_entry(entry, index)) }
+  readings
+}
+
+fn read_entry(entry: Entry, index: Size) -> Reading fails Problem {
+  spelling = values.parse(entry.kind, entry.value) else fail :invalid_value(index)
+
+  var seen = List<Int>()
+  for at, text in entry.earlier {
+    seen += earlier.positions_shown(spelling.value, text) else fail :invalid_earlier_mask(index, at)
   }
 
-  Masked { labels }
+  Reading { value: spelling.value, layout: spelling.layout, seen }
+}
+
+// Returns a mask for each reading. A value that's listed twice has one history and gets one mask,
+// since two masks could together show too much.
+fn choose_masks(readings: [Reading], policies: Policies) -> List<Mask> {
+  distinct = Set.of(readings.map(reading => reading.value))
+  masks = distinct.map(value => Mask.standard(subject_of(value, readings, policies)))
+  readings.map(
+    reading => masks[distinct.position(reading.value) else panic("every value was added")]
+  )
+}
+
+fn subject_of(value: Value, readings: [Reading], policies: Policies) -> Subject {
+  var seen = Set<Int>()
+  for reading in readings {
+    if reading.value == value { seen.extend(reading.seen) }
+  }
+
+  Subject { value, policy: policies.of_kind(value.kind), seen }
+}
+
+fn label(layout: Layout, chosen: Mask) -> Label {
+  Label { text: layout.fill(chosen.characters()), is_overexposed: chosen.subject.is_overexposed() }
 }

@@ -23,3 +23,34 @@ test "a bad value is named by its index" {
   expect labels_of(:email, ["ann@x.org", "ann"]) fails :invalid_value(1)
   expect "{Problem.invalid_value(1)}" == "entry 1 isn't a value of its kind"
 }
+
+test "earlier masks add up, and the standard mask gives way to them" {
+  entry = Entry { kind: :email, value: "anna@x.org", earlier: ["•n••@x.org", "***a@x.org"] }
+  expect mask([entry], common_policies).labels
+    == [Label { text: "••••@x.org", is_overexposed: false }]
+}
+
+test "a value that's listed twice has one history" {
+  entries = [
+    Entry { kind: :email, value: "anna@x.org", earlier: ["•n••@x.org"] },
+    Entry { kind: :email, value: "ANNA@X.org", earlier: ["•••a@x.org"] },
+  ]
+
+  expect mask(entries, common_policies).texts() == ["••••@x.org", "••••@x.org"]
+}
+
+test "an overexposed value is reported, and shows nothing new" {
+  entry = Entry { kind: :card, value: "4111222233331234", earlier: ["41112222*34"] }
+  expect mask([entry], common_policies).labels
+    == [Label { text: "••••••••••••••34", is_overexposed: true }]
+}
+
+test "a value that was once shown whole is still masked" {
+  entry = Entry { kind: :email, value: "jo@x.org", earlier: ["jo@x.org"] }
+  expect mask([entry], common_policies).texts() == ["••@x.org"]
+}
+
+test "an earlier mask of another value is refused" {
+  entry = Entry { kind: :card, value: "4111222233331234", earlier: ["*1234", "*9999"] }
+  expect mask([entry], common_policies) fails :invalid_earlier_mask(0, 1)
+}
