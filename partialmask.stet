@@ -3,6 +3,7 @@
 
 pub module
 
+import ./core/collisions
 import ./core/earlier
 import ./core/masking { Mask, Subject }
 import ./core/policies as rules { Policy }
@@ -61,8 +62,15 @@ pub data Entry { kind: Kind, value: Text, earlier: List<Text> = [] }
 // shows nothing that they didn't.
 pub data Label { text: Text, is_overexposed: Bool }
 
+// The indexes of two entries whose labels don't tell them apart. `first` is less than `second`.
+pub type Tie = collisions.Pair
+
 // `labels` has one label for each entry, in the same order.
-pub data Masked { labels: List<Label> }
+pub data Masked { labels: List<Label>, ties: List<Tie> }
+
+pub fn Masked.is_tied(self, entry: Size) -> Bool {
+  @ties.any(tie => tie.first == entry or tie.second == entry)
+}
 
 // These hold indexes and no text, so that logging one can't leak a value.
 pub type Problem = invalid_value(entry: Size) | invalid_earlier_mask(entry: Size, mask: Size)
@@ -81,7 +89,10 @@ Problem is Shown {
 pub fn mask(entries: [Entry], policies: Policies) -> Masked fails Problem {
   readings = read_entries(entries)
   masks = choose_masks(readings, policies)
-  Masked { labels: List.filled_by(masks.size, at => label(readings[at].layout, masks[at])) }
+  Masked {
+    labels: List.filled_by(masks.size, at => label(readings[at].layout, masks[at])),
+    ties: collisions.among(masks),
+  }
 }
 
 // An entry's value, and the positions that its own earlier masks showed.

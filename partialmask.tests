@@ -54,3 +54,22 @@ test "an earlier mask of another value is refused" {
   entry = Entry { kind: :card, value: "4111222233331234", earlier: ["*1234", "*9999"] }
   expect mask([entry], common_policies) fails :invalid_earlier_mask(0, 1)
 }
+
+test "cards that differ only in forbidden digits stay masked, and tie" {
+  cards = entries_of(:card, ["4111112222221234", "5500000000000004", "4111113333331234"])
+  masked = mask(cards, common_policies)
+  expect masked.texts() == ["••••••••••••1234", "••••••••••••0004", "••••••••••••1234"]
+  expect masked.ties == [Tie { first: 0, second: 2 }]
+  expect masked.is_tied(0) and not masked.is_tied(1) and masked.is_tied(2)
+}
+
+test "two spellings of one value tie" {
+  masked = mask(entries_of(:phone, ["(415) 555-0134", "415.555.0134"]), common_policies)
+  expect masked.texts() == ["(•••) •••-••34", "•••.•••.••34"]
+  expect masked.ties == [Tie { first: 0, second: 1 }]
+}
+
+test "entries of different kinds never tie" {
+  entries = entries_of(:card, ["411122221234"]) + entries_of(:phone, ["411122221234"])
+  expect mask(entries, common_policies).ties.is_empty()
+}

@@ -1,0 +1,95 @@
+// Says whether a reader can tell two masks apart.
+//
+// That takes a place where both show a character and the two differ. People don't count bullets,
+// and a hidden character might be the very one that the other mask shows. Parts of different
+// lengths only line up at their ends, so those are read inward from each end, as far as the first
+// bullet.
+//
+// Showing more never makes two masks collide, and the search relies on that.
+
+import ./masking { Mask }
+import ./values { Part, Value }
+
+// Two indexes, of which `first` is the lower.
+pub data Pair { first: Size, second: Size }
+
+// Returns every pair that can't be told apart, in order.
+pub fn among(masks: [Mask]) -> List<Pair> {
+  claim every pair: Pair {
+    result.has(pair)
+      == (pair.first < pair.second < masks.size and collide(masks[pair.first], masks[pair.second]))
+  }
+
+  var pairs = List<Pair>()
+  for first in 0..masks.size {
+    for second in first + 1..masks.size {
+      if collide(masks[first], masks[second]) { pairs.push(Pair { first, second }) }
+    }
+  }
+
+  pairs
+}
+
+pub fn collide(a: Mask, b: Mask) -> Bool {
+  a.subject.value.kind == b.subject.value.kind
+    and not shows_difference(a, b, :head)
+    and not shows_difference(a, b, :tail)
+}
+
+fn shows_difference(a: Mask, b: Mask, part: Part) -> Bool {
+  size = a.subject.value.part(part).size
+  if size != b.subject.value.part(part).size {
+    return differs_inward(a, b, part, :front) or differs_inward(a, b, part, :back)
+  }
+
+  for offset in 0..size {
+    if a.subject.value.part(part)[offset] != b.subject.value.part(part)[offset]
+        and shows(a, part, :front, offset)
+        and shows(b, part, :front, offset) {
+      return true
+    }
+  }
+
+  false
+}
+
+type Side = front | back
+
+fn differs_inward(a: Mask, b: Mask, part: Part, side: Side) -> Bool {
+  depth = telling_depth(a.subject.value, b.subject.value, part, side) else return false
+  shows_run(a, part, side, depth) and shows_run(b, part, side, depth)
+}
+
+// How many characters have to be read from one side before two parts differ, or one of them runs
+// out. A missing part tells nothing, since a number with no country code may be in any country.
+fn telling_depth(a: Value, b: Value, part: Part, side: Side) -> Size? {
+  shorter = min(a.part(part).size, b.part(part).size)
+  if shorter == 0 { return none }
+
+  for offset in 0..shorter {
+    in_a = a.characters[position(a, part, side, offset)]
+    in_b = b.characters[position(b, part, side, offset)]
+    if in_a != in_b { return offset + 1 }
+  }
+
+  shorter + 1
+}
+
+fn shows_run(mask: Mask, part: Part, side: Side, depth: Size) -> Bool {
+  for offset in 0..min(depth, mask.subject.value.part(part).size) {
+    if not shows(mask, part, side, offset) { return false }
+  }
+
+  true
+}
+
+fn shows(mask: Mask, part: Part, side: Side, offset: Size) -> Bool {
+  mask.shown.has(position(mask.subject.value, part, side, offset))
+}
+
+fn position(value: Value, part: Part, side: Side, offset: Size) -> Int {
+  match side {
+    :front => value.start(part) + offset
+    :back => value.end(part) - 1 - offset
+  }
+}
