@@ -88,7 +88,15 @@ fn parse_phone(text: Str) -> Spelling? {
   }
 
   if digits.size <= head_size { return none }
-  Spelling { value: Value { kind: :phone, characters: digits, head_size }, layout }
+  value = Value { kind: :phone, characters: digits, head_size }
+  Spelling { value, layout: layout.with_head_set_off(head_size) }
+}
+
+// Labels are compared part by part, so a reader has to see where a country code ends.
+fn Layout.with_head_set_off(take self, head_size: Size) -> Layout {
+  for at in 1..head_size { @before[at] = "" }
+  if head_size > 0 and @before[head_size].is_empty() { @before[head_size] = " " }
+  self
 }
 
 // Under ITU-T E.164, a number's first two digits settle how long its country code is.

@@ -41,3 +41,8 @@ test "any text is read or refused" (kind: Kind, text: Text) {
   spelling = parse(kind, text) else return
   expect parse(kind, spelling.layout.fill(spelling.value.characters)) == spelling
 }
+
+test "a country code is set off from its number" {
+  expect parse(:phone, each("+447700900123", "+4 47700900123")) is some(read)
+    and read.layout.fill(read.value.characters) == "+44 7700900123"
+}
