@@ -7,6 +7,7 @@ import ./core/collisions
 import ./core/earlier
 import ./core/masking { Mask, Subject }
 import ./core/policies as rules { Policy }
+import ./core/search
 import ./core/values { Layout, Value }
 
 pub type Kind = values.Kind
@@ -119,7 +120,8 @@ fn read_entry(entry: Entry, index: Size) -> Reading fails Problem {
 // since two masks could together show too much.
 fn choose_masks(readings: [Reading], policies: Policies) -> List<Mask> {
   distinct = Set.of(readings.map(reading => reading.value))
-  masks = distinct.map(value => Mask.standard(subject_of(value, readings, policies)))
+  var masks = distinct.map(value => Mask.standard(subject_of(value, readings, policies)))
+  search.tell_apart(edit masks)
   readings.map(
     reading => masks[distinct.position(reading.value) else panic("every value was added")]
   )

@@ -73,3 +73,45 @@ test "entries of different kinds never tie" {
   entries = entries_of(:card, ["411122221234"]) + entries_of(:phone, ["411122221234"])
   expect mask(entries, common_policies).ties.is_empty()
 }
+
+test "cards with the same last four show one digit that differs" {
+  expect labels_of(:card, ["4111 1100 0000 1234", "4111 2200 0000 1234", "5500 0000 0000 0004"])
+    == ["•••• 1••• •••• 1234", "•••• 2••• •••• 1234", "•••• •••• •••• 0004"]
+  expect labels_of(:card, ["4111 1100 0000 1234", "3782 822463 11234"])
+    == ["4••• •••• •••• 1234", "3••• •••••• •1234"]
+}
+
+test "phones and addresses are told apart too" {
+  expect labels_of(:phone, ["+1 415 555 0134", "+1 212 555 0734", "+44 7700 900134"])
+    == ["+1 ••• ••• •134", "+1 ••• ••• •734", "+44 •••• ••••34"]
+  expect labels_of(:email, ["john@x.org", "joanna@x.org", "john@y.org"])
+    == ["j••n@x.org", "j••••a@x.org", "j•••@y.org"]
+}
+
+test "a character that was seen is shown again before a new one is" {
+  cards = [
+    Entry { kind: :card, value: "4111110000001234", earlier: ["•••••1••••••1234"] },
+    Entry { kind: :card, value: "5222220000001234" },
+  ]
+
+  expect mask(cards, common_policies).texts() == ["•••••1••••••1234", "•••••2••••••1234"]
+}
+
+test "when earlier masks have used up one entry's room, neither entry shows more" {
+  entries = [
+    Entry { kind: :email, value: "john@x.org", earlier: ["j••n@x.org"] },
+    Entry { kind: :email, value: "joan@x.org" },
+  ]
+
+  masked = mask(entries, common_policies)
+  expect masked.texts() == ["j•••@x.org", "j•••@x.org"]
+  expect masked.ties == [Tie { first: 0, second: 1 }]
+  expect labels_of(:email, ["john@x.org", "joan@x.org"]) == ["j•h•@x.org", "j•a•@x.org"]
+}
+
+test "two tied entries are still told from a third" {
+  cards = entries_of(:card, ["4111112222221234", "4111113333331234", "5111113333331234"])
+  masked = mask(cards, common_policies)
+  expect masked.texts() == ["4•••••••••••1234", "4•••••••••••1234", "5•••••••••••1234"]
+  expect masked.ties == [Tie { first: 0, second: 1 }]
+}

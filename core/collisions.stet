@@ -8,6 +8,7 @@
 // Showing more never makes two masks collide, and the search relies on that.
 
 import ./masking { Mask }
+import ./policies
 import ./values { Part, Value }
 
 // Two indexes, of which `first` is the lower.
@@ -51,6 +52,55 @@ fn shows_difference(a: Mask, b: Mask, part: Part) -> Bool {
   }
 
   false
+}
+
+// The positions that each of two masks would have to add, for one difference to show.
+pub data Clue { first: List<Int>, second: List<Int> }
+
+// Returns every way to tell two masks of one kind apart by permitted positions. The masks may not
+// have room for them.
+pub fn clues(a: Mask, b: Mask) -> List<Clue> {
+  var found = clues_in(a, b, :head) + clues_in(a, b, :tail)
+  found.retain(clue => permits_all(a, clue.first) and permits_all(b, clue.second))
+  found
+}
+
+fn clues_in(a: Mask, b: Mask, part: Part) -> List<Clue> {
+  one = a.subject.value
+  other = b.subject.value
+
+  var found = List<Clue>()
+  if one.part(part).size == other.part(part).size {
+    rule = a.subject.policy.rule(part)
+    for at in policies.positions(rule.standard + rule.extra, one, part) {
+      opposite = other.start(part) + at - one.start(part)
+      if one.characters[at] != other.characters[opposite] {
+        found.push(Clue { first: still_hidden(a, [at]), second: still_hidden(b, [opposite]) })
+      }
+    }
+  } else {
+    for side in Side.all {
+      depth = telling_depth(one, other, part, side) else continue
+      found.push(Clue {
+        first: still_hidden(a, run(one, part, side, depth)),
+        second: still_hidden(b, run(other, part, side, depth)),
+      })
+    }
+  }
+
+  found
+}
+
+fn permits_all(mask: Mask, positions: [Int]) -> Bool {
+  positions.all(at => mask.subject.policy.permits(mask.subject.value, at))
+}
+
+fn still_hidden(mask: Mask, positions: [Int]) -> List<Int> {
+  positions.filter(at => not mask.shown.has(at))
+}
+
+fn run(value: Value, part: Part, side: Side, depth: Size) -> List<Int> {
+  List.filled_by(min(depth, value.part(part).size), offset => position(value, part, side, offset))
 }
 
 type Side = front | back

@@ -63,6 +63,10 @@ fn Mask.show_while_safe(edit self, positions: [Int]) {
   }
 }
 
+pub fn Mask.has_room_for(self, positions: [Int]) -> Bool {
+  @subject.may_show(@shown.union(Set.of(positions)))
+}
+
 // Shows all of the positions, or returns false and shows none of them.
 pub fn Mask.show(edit self, positions: [Int]) -> Bool {
   claim identical(@subject, old @subject)
@@ -71,6 +75,12 @@ pub fn Mask.show(edit self, positions: [Int]) -> Bool {
   if not @subject.may_show(wider) { return false }
   @shown = wider
   true
+}
+
+pub fn Mask.hide(edit self, positions: [Int]) {
+  claim identical(@subject, old @subject)
+
+  @shown.remove_all(Set.of(positions))
 }
 
 // Returns the value's characters, with a bullet for each one that's hidden.
