@@ -66,8 +66,11 @@ pub data Label { text: Text, is_overexposed: Bool }
 // The indexes of two entries whose labels don't tell them apart. `first` is less than `second`.
 pub type Tie = collisions.Pair
 
-// `labels` has one label for each entry, in the same order.
-pub data Masked { labels: List<Label>, ties: List<Tie> }
+pub data Masked {
+  labels: List<Label>,  // One for each entry, in the same order.
+  ties: List<Tie>,
+  is_optimal: Bool,  // If not, a larger `max_steps` might leave fewer ties or show less.
+}
 
 pub fn Masked.is_tied(self, entry: Size) -> Bool {
   @ties.any(tie => tie.first == entry or tie.second == entry)
@@ -86,14 +89,16 @@ Problem is Shown {
   }
 }
 
-// Returns a label for each of one person's entries.
-pub fn mask(entries: [Entry], policies: Policies) -> Masked fails Problem {
+pub const default_max_steps = 100_000
+
+// Returns a label for each of one person's entries. `max_steps` bounds the search for the best
+// labels, for each group of entries that collide. The policies are kept whatever it is.
+pub fn mask(entries: [Entry], policies: Policies, max_steps: Size = default_max_steps) -> Masked
+    fails Problem {
   readings = read_entries(entries)
-  masks = choose_masks(readings, policies)
-  Masked {
-    labels: List.filled_by(masks.size, at => label(readings[at].layout, masks[at])),
-    ties: collisions.among(masks),
-  }
+  (masks, is_optimal) = choose_masks(readings, policies, max_steps)
+  labels = List.filled_by(masks.size, at => label(readings[at].layout, masks[at]))
+  Masked { labels, ties: collisions.among(masks), is_optimal }
 }
 
 // An entry's value, and the positions that its own earlier masks showed.
@@ -116,15 +121,14 @@ fn read_entry(entry: Entry, index: Size) -> Reading fails Problem {
   Reading { value: spelling.value, layout: spelling.layout, seen }
 }
 
-// Returns a mask for each reading. A value that's listed twice has one history and gets one mask,
-// since two masks could together show too much.
-fn choose_masks(readings: [Reading], policies: Policies) -> List<Mask> {
-  distinct = Set.of(readings.map(reading => reading.value))
+// Returns a mask for each reading, and whether they're optimal. A value that's listed twice has one
+// history and gets one mask, since two masks could together show too much.
+fn choose_masks(readings: [Reading], policies: Policies, max_steps: Size) -> (List<Mask>, Bool) {
+  distinct = Set.of(readings.map(reading => reading.value)).keys()
   var masks = distinct.map(value => Mask.standard(subject_of(value, readings, policies)))
-  search.tell_apart(edit masks)
-  readings.map(
-    reading => masks[distinct.position(reading.value) else panic("every value was added")]
-  )
+  is_optimal = search.tell_apart(edit masks, max_steps)
+  chosen = readings.map(reading => masks[distinct.find(reading.value) else panic("it's listed")])
+  (chosen, is_optimal)
 }
 
 fn subject_of(value: Value, readings: [Reading], policies: Policies) -> Subject {

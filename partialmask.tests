@@ -115,3 +115,21 @@ test "two tied entries are still told from a third" {
   expect masked.texts() == ["4•••••••••••1234", "4•••••••••••1234", "5•••••••••••1234"]
   expect masked.ties == [Tie { first: 0, second: 1 }]
 }
+
+// Each card has room for one more digit. The first splits them two ways, and the second three ways.
+fn three_cards_with_little_room(max_steps: Size) -> Masked {
+  card = CardPolicy { ..common_policies.card, min_hidden: 11 }
+  cards = entries_of(:card, ["4100000000001234", "5200000000001234", "5300000000001234"])
+  mask(cards, Policies { ..common_policies, card }, max_steps)
+}
+
+test "room isn't wasted on the first difference that's found" {
+  masked = three_cards_with_little_room(default_max_steps)
+  expect masked.texts() == ["•1••••••••••1234", "•2••••••••••1234", "•3••••••••••1234"]
+  expect masked.ties.is_empty() and masked.is_optimal
+}
+
+test "a search that runs out of steps says so" {
+  masked = three_cards_with_little_room(0)
+  expect masked.ties == [Tie { first: 1, second: 2 }] and not masked.is_optimal
+}

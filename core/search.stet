@@ -1,18 +1,24 @@
 // Chooses what to show where standard masks collide. Nothing here can break a policy, since a Mask
 // refuses to show too much.
+//
+// Breaking one tie can use up the room that another needs, and the best choice can take exponential
+// time to find. So a greedy pass finds a good answer, and a bounded search looks for a better one.
 
 import graph { Graph }
 import ./collisions { Clue, Pair, collide }
 import ./masking { Mask }
 
-// Widens standard masks to tell them apart.
-pub fn tell_apart(edit masks: List<Mask>) {
+// Widens standard masks to tell them apart. Returns false if some group ran out of steps, and so
+// might have a better answer.
+pub fn tell_apart(edit masks: List<Mask>, max_steps: Size) -> Bool {
+  var is_optimal = true
   for members in colliding_groups(masks) {
     var group = Group.new(members.map(index => masks[index]))
-    group.show_what_was_seen()
-    group.settle()
+    if not group.solve(max_steps) { is_optimal = false }
     for at, index in members { masks[index] = group.masks[at] }
   }
+
+  is_optimal
 }
 
 // What one group shows has no bearing on another, so each is a smaller problem of its own.
@@ -33,6 +39,19 @@ fn Group.new(take masks: List<Mask>) -> Group {
   pairs.retain(pair => not usable_clues(masks[pair.first], masks[pair.second]).is_empty())
   standard = masks.map(mask => mask.shown)
   Group { masks, standard, pairs }
+}
+
+// Returns whether the search finished.
+fn Group.solve(edit self, max_steps: Size) -> Bool {
+  start = copy self
+  @show_what_was_seen()
+  @settle()
+
+  var search = Search { group: start, best: @masks, best_cost: @cost(), steps_left: max_steps }
+  search.explore(0, Cost {})
+  @masks = search.best
+  if search.was_cut_short { @settle() }
+  not search.was_cut_short
 }
 
 // Starting from here means that a second call, given the first one's labels, has nothing to add.
@@ -74,8 +93,7 @@ fn Group.hide_unneeded(edit self) {
 
   for index, others in told_from {
     // Positions that nobody has seen get the first chance to stay hidden.
-    extras = @masks[index].shown.difference(@standard[index]).keys()
-    in_order = extras.sorted_by(at => @masks[index].subject.seen.has(at))
+    in_order = @extras(index).sorted_by(at => @masks[index].subject.seen.has(at))
     for at in in_order {
       @masks[index].hide([at])
       if others.any(other => collide(@masks[index], @masks[other])) {
@@ -85,12 +103,64 @@ fn Group.hide_unneeded(edit self) {
   }
 }
 
+// What a mask shows beyond its standard one.
+fn Group.extras(self, index: Size) -> List<Int> {
+  @masks[index].shown.difference(@standard[index]).keys()
+}
+
 fn Group.is_tied(self, pair: Pair) -> Bool { collide(@masks[pair.first], @masks[pair.second]) }
 
 fn Group.show(edit self, pair: Pair, clue: Clue) {
   if not (@masks[pair.first].show(clue.first) and @masks[pair.second].show(clue.second)) {
     panic("both masks have room for a usable clue")
   }
+}
+
+// A branch-and-bound search, which tries each clue for each tie in turn.
+type Search {
+  group: Group,
+  best: List<Mask>,
+  best_cost: Cost,
+  steps_left: Size,
+  was_cut_short: Bool = false,
+}
+
+// The pairs before `from` have been dealt with, at a cost of `spent`. This leaves the group's masks
+// as it found them.
+fn Search.explore(edit self, from: Size, spent: Cost) {
+  var cost = spent
+  for at in from..@group.pairs.size {
+    if cost >= @best_cost or not @take_step() { return }
+
+    pair = @group.pairs[at]
+    if not @group.is_tied(pair) { continue }
+
+    for clue in usable_clues(@group.masks[pair.first], @group.masks[pair.second]) {
+      total = cost.plus(clue_cost(@group.masks[pair.first], @group.masks[pair.second], clue))
+      if total >= @best_cost { break }
+
+      @group.show(pair, clue)
+      @explore(at + 1, total)
+      @group.hide(pair, clue)
+    }
+
+    cost.ties += 1  // Giving this pair up may leave room to break several others.
+  }
+
+  if cost < @best_cost {
+    @best = @group.masks
+    @best_cost = cost
+  }
+}
+
+fn Search.take_step(edit self) -> Bool {
+  if @steps_left == 0 { @was_cut_short = true } else { @steps_left -= 1 }
+  not @was_cut_short
+}
+
+fn Group.hide(edit self, pair: Pair, clue: Clue) {
+  @masks[pair.first].hide(clue.first)
+  @masks[pair.second].hide(clue.second)
 }
 
 // Returns the clues that both masks have room for, cheapest first.
@@ -113,6 +183,12 @@ fn Cost.plus(self, other: Cost) -> Cost {
     newly_shown: @newly_shown + other.newly_shown,
     shown: @shown + other.shown,
   }
+}
+
+fn Group.cost(self) -> Cost {
+  var total = Cost { ties: @pairs.count(pair => @is_tied(pair)) }
+  for index, mask in @masks { total = total.plus(cost_to_show(mask, @extras(index))) }
+  total
 }
 
 fn clue_cost(a: Mask, b: Mask, clue: Clue) -> Cost {
