@@ -2,8 +2,8 @@
 
 ## Open questions about the spec
 - **What if the earlier masks alone break the policy,** say after it was tightened? No label can
-  undo that. The new label keeps the policy, shows only characters that were already seen, and
-  says `is_overexposed`. The call doesn't fail, so the rest of the page still shows.
+  undo that. The value gets only those characters of its standard mask that were already seen, and
+  its label says `is_overexposed`. The call doesn't fail, so the rest of the page still shows.
 - **When are two entries told apart?** Only when both labels show a character in the same place and
   the two differ. A different number of bullets doesn't count, nor does punctuation, nor a character
   that one label shows and the other hides.

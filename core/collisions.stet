@@ -16,19 +16,28 @@ pub data Pair { first: Size, second: Size }
 
 // Returns every pair that can't be told apart, in order.
 pub fn among(masks: [Mask]) -> List<Pair> {
-  claim every pair: Pair {
-    result.has(pair)
-      == (pair.first < pair.second < masks.size and collide(masks[pair.first], masks[pair.second]))
-  }
+  claim every pair: Pair { result.has(pair) == is_tie(masks, pair) }
 
   var pairs = List<Pair>()
   for first in 0..masks.size {
+    invariant every pair: Pair {
+      pairs.has(pair) == (pair.first < first and is_tie(masks, pair))
+    }
+
     for second in first + 1..masks.size {
+      invariant every pair: Pair {
+        pairs.has(pair) == ((pair.first, pair.second) < (first, second) and is_tie(masks, pair))
+      }
+
       if collide(masks[first], masks[second]) { pairs.push(Pair { first, second }) }
     }
   }
 
   pairs
+}
+
+pub spec fn is_tie(masks: [Mask], pair: Pair) -> Bool {
+  pair.first < pair.second < masks.size and collide(masks[pair.first], masks[pair.second])
 }
 
 pub fn collide(a: Mask, b: Mask) -> Bool {

@@ -1,7 +1,7 @@
 // A mask is the set of a value's positions that a label shows. Only this module can make or change
 // one, so no other code can arrive at a mask that shows too much.
 
-import ./policies { Policy, obeys }
+import ./policies { Policy, less_obeys, obey_together, obeys }
 import ./values { Part, Value, bullet }
 
 // A value to mask. `seen` has the positions that its earlier masks showed.
@@ -14,17 +14,20 @@ pub fn Subject.is_overexposed(self) -> Bool {
   not @policy.allows(@value, @seen)
 }
 
+// A mask keeps the policy by itself, and together with the earlier masks unless it adds nothing.
 pub spec fn is_safe(subject: Subject, shown: Set<Int>) -> Bool {
   obeys(subject.policy, subject.value, shown)
     and (subject.seen.has_all(shown)
-      or obeys(subject.policy, subject.value, shown.union(subject.seen)))
+      or obey_together(subject.policy, subject.value, shown, subject.seen))
 }
 
 fn Subject.may_show(self, shown: Set<Int>) -> Bool {
   claim result == is_safe(self, shown)
 
-  @policy.allows(@value, shown)
-    and (@seen.has_all(shown) or @policy.allows(@value, shown.union(@seen)))
+  both = shown.union(@seen)
+  proof less_obeys(@policy, @value, shown, @seen, both, both)
+  proof less_obeys(@policy, @value, both, both, shown, @seen)
+  @policy.allows(@value, shown) and (@seen.has_all(shown) or @policy.allows(@value, both))
 }
 
 pub type Mask { pub readonly subject: Subject, pub readonly shown: Set<Int> }
@@ -63,8 +66,11 @@ fn Mask.show_while_safe(edit self, positions: [Int]) {
   }
 }
 
+// An overexposed value has no room, even for what was seen. It can't show all of that at once, and
+// each different choice would draw new characters out of the entries that it's compared with.
 pub fn Mask.has_room_for(self, positions: [Int]) -> Bool {
-  @subject.may_show(@shown.union(Set.of(positions)))
+  positions.is_empty()
+    or @subject.policy.allows(@subject.value, Set.of(positions).union(@shown).union(@subject.seen))
 }
 
 // Shows all of the positions, or returns false and shows none of them.
@@ -81,6 +87,15 @@ pub fn Mask.hide(edit self, positions: [Int]) {
   claim identical(@subject, old @subject)
 
   @shown.remove_all(Set.of(positions))
+  proof less_obeys(@subject.policy, @subject.value, @shown, @shown, old @shown, old @shown)
+  proof less_obeys(
+    @subject.policy,
+    @subject.value,
+    @shown,
+    @subject.seen,
+    old @shown,
+    @subject.seen,
+  )
 }
 
 // Returns the value's characters, with a bullet for each one that's hidden.

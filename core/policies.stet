@@ -72,7 +72,7 @@ pub fn Policy.permits(self, value: Value, at: Int) -> Bool {
 }
 
 fn hides_enough(shown: Set<Int>, start: Size, end: Size, min_hidden: Size) -> Bool {
-  claim result == leaves_hidden(shown, start, end, min_hidden)
+  claim result == leave_hidden(shown, shown, start, end, min_hidden)
 
   var hidden = 0
   for at in start..end {
@@ -84,11 +84,16 @@ fn hides_enough(shown: Set<Int>, start: Size, end: Size, min_hidden: Size) -> Bo
 
 // What a policy means. The claims use these definitions, which call none of the code above.
 pub spec fn obeys(policy: Policy, value: Value, shown: Set<Int>) -> Bool {
+  obey_together(policy, value, shown, shown)
+}
+
+pub spec fn obey_together(policy: Policy, value: Value, a: Set<Int>, b: Set<Int>) -> Bool {
   size = value.characters.size
-  (every at in shown { is_permitted(policy, value, at) })
-    and leaves_hidden(shown, 0, value.head_size, policy.head.min_hidden)
-    and leaves_hidden(shown, value.head_size, size, policy.tail.min_hidden)
-    and leaves_hidden(shown, 0, size, policy.min_hidden)
+  (every at in a { is_permitted(policy, value, at) })
+    and (every at in b { is_permitted(policy, value, at) })
+    and leave_hidden(a, b, 0, value.head_size, policy.head.min_hidden)
+    and leave_hidden(a, b, value.head_size, size, policy.tail.min_hidden)
+    and leave_hidden(a, b, 0, size, policy.min_hidden)
 }
 
 pub spec fn is_permitted(policy: Policy, value: Value, at: Int) -> Bool {
@@ -114,6 +119,41 @@ spec fn span_names(span: Span, before: Int, after: Int) -> Bool {
   }
 }
 
-spec fn leaves_hidden(shown: Set<Int>, start: Int, end: Int, wanted: Int) -> Bool {
-  range_list(start, end).count(at => not shown.has(at)) >= min(wanted, end - start)
+spec fn leave_hidden(a: Set<Int>, b: Set<Int>, start: Int, end: Int, wanted: Int) -> Bool {
+  hidden_count(a, b, start, end) >= min(wanted, end - start)
+}
+
+spec fn hidden_count(a: Set<Int>, b: Set<Int>, start: Int, end: Int) -> Int {
+  range_list(start, end).count(at => not a.has(at) and not b.has(at))
+}
+
+// Whether a and b together show nothing that c and d don't.
+pub spec fn show_no_more(a: Set<Int>, b: Set<Int>, c: Set<Int>, d: Set<Int>) -> Bool {
+  (every at in a { c.has(at) or d.has(at) }) and (every at in b { c.has(at) or d.has(at) })
+}
+
+pub proof fn less_obeys(
+  policy: Policy,
+  value: Value,
+  a: Set<Int>,
+  b: Set<Int>,
+  c: Set<Int>,
+  d: Set<Int>,
+) {
+  require show_no_more(a, b, c, d)
+
+  claim if obey_together(policy, value, c, d) { obey_together(policy, value, a, b) }
+
+  less_hides_more(a, b, c, d, 0, value.head_size)
+  less_hides_more(a, b, c, d, value.head_size, value.characters.size)
+  less_hides_more(a, b, c, d, 0, value.characters.size)
+}
+
+proof fn less_hides_more(a: Set<Int>, b: Set<Int>, c: Set<Int>, d: Set<Int>, start: Int, end: Int) {
+  require show_no_more(a, b, c, d)
+  decreases end - start
+
+  claim hidden_count(a, b, start, end) >= hidden_count(c, d, start, end)
+
+  if start < end { less_hides_more(a, b, c, d, start, end - 1) }
 }

@@ -127,6 +127,7 @@ type Search {
 
 // The pairs before `from` have been dealt with, at a cost of `spent`. This leaves the group's masks
 // as it found them.
+// allow(may-not-terminate): each level starts at a later pair, and uses up a step.
 fn Search.explore(edit self, from: Size, spent: Cost) {
   var cost = spent
   for at in from..@group.pairs.size {

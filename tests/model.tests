@@ -92,9 +92,11 @@ pub fn standard(policy: EmailPolicy, seen: Str, value: Str) -> Text {
   label
 }
 
-// Every safe label that shows at least the standard mask.
+// Every safe label that shows at least the standard mask. An overexposed value gets no more.
 pub fn choices(policy: EmailPolicy, seen: Str, value: Str) -> List<Text> {
   var labels: List<Text> = [standard(policy, seen, value)]
+  if not obeys(policy, seen) { return labels }
+
   for at, byte in value.bytes {
     if labels[0][at] != '*' { continue }
     labels += labels

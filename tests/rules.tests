@@ -129,7 +129,23 @@ test "no choice of labels beats an optimal one" {
 }
 
 test "asking again with the last labels reveals nothing new" {
-  var case = draw_case(each(0..case_count), 8)
+  expect_nothing_new_the_second_time(draw_case(each(0..case_count), 8))
+}
+
+test "an overexposed value doesn't switch characters between calls" {
+  name = Rule { extra: [:from_end(0), :first(1)], min_hidden: 1 }
+  policy = EmailPolicy { name, domain: Rule { extra: [:last(2)] }, min_hidden: 3 }
+  addresses = ["aab@a", "bcb@bb", "bab@ac", "bac@a", "bab@ba", "acc@a", "baa@b", "aba@c"]
+  var entries = addresses.map(value => Entry { kind: :email, value })
+  entries[0].earlier = ["**b@a"]
+  entries[5].earlier = ["a*c@*"]
+
+  case = Case { policy, entries, max_steps: 100_000 }
+  expect case.run().labels[0].text == "•••@•"
+  expect_nothing_new_the_second_time(case)
+}
+
+fn expect_nothing_new_the_second_time(take case: Case) {
   first = case.run()
   for at, label in first.labels { case.entries[at].earlier.push(label.text) }
 
