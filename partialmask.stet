@@ -95,7 +95,20 @@ pub const default_max_steps = 100_000
 // labels, for each group of entries that collide. The policies are kept whatever it is.
 pub fn mask(entries: [Entry], policies: Policies, max_steps: Size = default_max_steps) -> Masked
     fails Problem {
-  readings = read_entries(entries)
+  label_readings(read_entries(entries), policies, max_steps)
+}
+
+fn label_readings(readings: [Reading], policies: Policies, max_steps: Size) -> Masked {
+  // Every Mask is safe for its subject, so these carry that over to what the caller gets.
+  spec chosen = choose_masks(readings, policies, max_steps).0
+
+  claim result.labels.size == readings.size
+  claim every at, reading in readings {
+    result.labels[at].text == reading.layout.fill(chosen[at].characters())
+  }
+
+  claim every tie: Tie { result.ties.has(tie) == collisions.is_tie(chosen, tie) }
+
   (masks, is_optimal) = choose_masks(readings, policies, max_steps)
   labels = List.filled_by(masks.size, at => label(readings[at].layout, masks[at]))
   Masked { labels, ties: collisions.among(masks), is_optimal }
@@ -124,6 +137,11 @@ fn read_entry(entry: Entry, index: Size) -> Reading fails Problem {
 // Returns a mask for each reading, and whether they're optimal. A value that's listed twice has one
 // history and gets one mask, since two masks could together show too much.
 fn choose_masks(readings: [Reading], policies: Policies, max_steps: Size) -> (List<Mask>, Bool) {
+  claim result.0.size == readings.size
+  claim every at, chosen in result.0 {
+    chosen.subject.value == readings[at].value and is_faithful(chosen.subject, readings, policies)
+  }
+
   distinct = Set.of(readings.map(reading => reading.value)).keys()
   var masks = distinct.map(value => Mask.standard(subject_of(value, readings, policies)))
   is_optimal = search.tell_apart(edit masks, max_steps)
@@ -132,12 +150,28 @@ fn choose_masks(readings: [Reading], policies: Policies, max_steps: Size) -> (Li
 }
 
 fn subject_of(value: Value, readings: [Reading], policies: Policies) -> Subject {
+  claim result.value == value and is_faithful(result, readings, policies)
+
   var seen = Set<Int>()
   for reading in readings {
     if reading.value == value { seen.extend(reading.seen) }
   }
 
   Subject { value, policy: policies.of_kind(value.kind), seen }
+}
+
+// The subject has its kind's policy, and all that was seen of its value under any entry.
+spec fn is_faithful(subject: Subject, readings: [Reading], policies: Policies) -> Bool {
+  rules_used = (subject.policy.head, subject.policy.tail, subject.policy.min_hidden)
+  rules_given = match subject.value.kind {
+    :card => (policies.card.issuer, policies.card.account, policies.card.min_hidden)
+    :phone => (policies.phone.country_code, policies.phone.number, policies.phone.min_hidden)
+    :email => (policies.email.name, policies.email.domain, policies.email.min_hidden)
+  }
+
+  rules_used == rules_given and every reading in readings {
+    reading.value != subject.value or every at in reading.seen { subject.seen.has(at) }
+  }
 }
 
 fn label(layout: Layout, chosen: Mask) -> Label {

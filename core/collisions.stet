@@ -41,9 +41,23 @@ pub spec fn is_tie(masks: [Mask], pair: Pair) -> Bool {
 }
 
 pub fn collide(a: Mask, b: Mask) -> Bool {
+  claim if look_alike(a, b) { result }
+
   a.subject.value.kind == b.subject.value.kind
     and not shows_difference(a, b, :head)
     and not shows_difference(a, b, :tail)
+}
+
+// Whatever the rule for telling masks apart, it mustn't pass two that agree wherever both show.
+spec fn look_alike(a: Mask, b: Mask) -> Bool {
+  one = a.subject.value
+  other = b.subject.value
+  one.kind == other.kind
+    and one.head_size == other.head_size
+    and one.characters.size == other.characters.size
+    and every at, character in one.characters {
+      if a.shown.has(at) and b.shown.has(at) { character == other.characters[at] }
+    }
 }
 
 fn shows_difference(a: Mask, b: Mask, part: Part) -> Bool {

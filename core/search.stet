@@ -11,11 +11,18 @@ import ./masking { Mask }
 // Widens standard masks to tell them apart. Returns false if some group ran out of steps, and so
 // might have a better answer.
 pub fn tell_apart(edit masks: List<Mask>, max_steps: Size) -> Bool {
+  claim masks.size == old masks.size
+  claim every at, mask in masks { identical(mask.subject, (old masks)[at].subject) }
+
   var is_optimal = true
   for members in colliding_groups(masks) {
     var group = Group.new(members.map(index => masks[index]))
     if not group.solve(max_steps) { is_optimal = false }
-    for at, index in members { masks[index] = group.masks[at] }
+    for at, index in members {
+      if not masks[index].show(group.extras(at)) {
+        panic("a mask has room for what its copy shows")
+      }
+    }
   }
 
   is_optimal
