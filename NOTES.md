@@ -22,3 +22,24 @@
 4. Any two of my entries can be told apart by their labels, or else they're reported as a tie.
 5. Nothing beyond the standard mask is shown unless hiding it would make two entries collide.
 6. I'm not left with a tie that showing more, within the policy, would break.
+
+## Other rules
+- Entries of different kinds never tie.
+- Parts of different lengths are compared from each end, only as far as the first bullet. A part
+  that's wholly shown differs from a longer one that shows its next character. A missing country
+  code tells nothing.
+- Entries are one value if they differ only in a number's punctuation, an address's case or Unicode
+  normal form, or invisible characters. They share one history and one mask, always tie, and count
+  once in the search. A number with and without its country code is two values, as are two aliases
+  of one mailbox.
+- Letters that only look alike, such as a Latin and a Cyrillic a, count as different.
+- When the standard mask doesn't fit, it keeps what was seen before. The room that's left goes to
+  the first part, then the second, in the order of the rule's spans, with `:last` running backward.
+- The best labels have the fewest ties, then the fewest characters that are new, then the fewest in all.
+- A card has seven or more digits, and its check digit isn't tested. A phone number has a digit after
+  its country code, and no letters or extension. An address has something on each side of its last
+  @, and no spaces, bullets or unprintable characters. One bad value or mask fails the whole call.
+- An address is shown in lower case, and a letter with its accents is one character. Its dots are
+  characters too. If a part has a `*` of its own, only `•` hides in that part's earlier masks.
+- A country code is set off by a space if nothing else follows it. An earlier mask may leave it out,
+  and if the mask fits both with and without it, both readings count as seen.
