@@ -75,9 +75,9 @@ with `x` or `X`. A single run of those may have any length, as in `**** 1234` or
   by themselves, and shows nothing that they didn't.
 - `ties`, the pairs of entries that still can't be told apart. Two are told apart when both labels
   show a character in the same place, and those differ. The number of bullets doesn't count.
-- `is_optimal`, which says that no other labels have fewer ties, or as few with less revealed.
-  When about eight or more entries all collide, the search for those may stop at `max_steps`, an
-  optional third argument. Everything else on this page still holds.
+- `is_optimal`, which says that no other choice of extra characters leaves fewer ties between
+  different values, or as few with less revealed. When about eight or more entries all collide, the
+  search may stop at `max_steps`, an optional third argument. Everything else here still holds.
 
 `mask` fails with `:invalid_value` or `:invalid_earlier_mask`, which hold indexes and never a value.
 Five cards with the same last four take about 1 ms, ten take 0.3 s and a thousand take 2 s.

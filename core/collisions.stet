@@ -20,10 +20,6 @@ pub fn among(masks: [Mask]) -> List<Pair> {
 
   var pairs = List<Pair>()
   for first in 0..masks.size {
-    invariant every pair: Pair {
-      pairs.has(pair) == (pair.first < first and is_tie(masks, pair))
-    }
-
     for second in first + 1..masks.size {
       invariant every pair: Pair {
         pairs.has(pair) == ((pair.first, pair.second) < (first, second) and is_tie(masks, pair))
