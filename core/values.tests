@@ -46,3 +46,16 @@ test "a country code is set off from its number" {
   expect parse(:phone, each("+447700900123", "+4 47700900123")) is some(read)
     and read.layout.fill(read.value.characters) == "+44 7700900123"
 }
+
+// Written out code by code from the ITU's list, where the table under test has ranges.
+const short_country_codes = """
+  1 7 20 27 30 31 32 33 34 36 39 40 41 43 44 45 46 47 48 49 51 52 53 54 55 56 57 58
+  60 61 62 63 64 65 66 81 82 84 86 90 91 92 93 94 95 98
+  """
+
+test "every country code has its length" {
+  digits = "{each(100..=999)}5550134"
+  code =
+    short_country_codes.words().first_where(short => digits.starts_with(short)) else digits[..3]
+  expect parts(:phone, "+{digits}") == "{code}|{digits[code.size..]}"
+}
