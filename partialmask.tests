@@ -88,6 +88,14 @@ test "phones and addresses are told apart too" {
     == ["j••n@x.org", "j••••a@x.org", "j•••@y.org"]
 }
 
+test "a missing country code tells nothing" {
+  masked = mask(entries_of(:phone, ["+1 415 555 0134", "415 555 0134"]), common_policies)
+  expect masked.texts() == ["+1 ••• ••• ••34", "••• ••• ••34"]
+  expect masked.ties == [Tie { first: 0, second: 1 }]
+  expect labels_of(:phone, ["+1 415 555 0134", "415 555 0734"])
+    == ["+1 ••• ••• •134", "••• ••• •734"]
+}
+
 test "a character that was seen is shown again before a new one is" {
   cards = [
     Entry { kind: :card, value: "4111110000001234", earlier: ["•••••1••••••1234"] },

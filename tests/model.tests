@@ -1,10 +1,30 @@
-// A slow, plain model of the rules, for short addresses. It works on the text of labels, as a
-// reader would, and calls none of the package's code.
+// A slow, plain model of the rules, for short values. It works on the text of labels, as a reader
+// would, and calls none of the package's code.
+//
+// Here a value or a label of any kind is its two parts around an @, with a star for each bullet. So
+// the phone number "+44 •••-34" is "44@***34".
 
-import partialmask { EmailPolicy, Entry, Rule, Span }
+import partialmask { Entry, Kind, Rule, Span }
 
-// An address or its label, with a star for each bullet.
-pub fn plain(label: Str) -> Text { label.replace("•", "*") }
+pub data Policy { head: Rule, tail: Rule, min_hidden: Size }
+
+// Reads a label into the model's form.
+pub fn plain(kind: Kind, label: Str) -> Text {
+  text = label.replace("•", "*")
+  match kind {
+    :card => "{unpunctuated(text)[..6]}@{unpunctuated(text)[6..]}"
+    :phone => {
+      international = text.strip_prefix("+") else return "@{unpunctuated(text)}"
+      end = international.skip(0, digits_and_stars)
+      "{international[..end]}@{unpunctuated(international[end..])}"
+    }
+    :email => text
+  }
+}
+
+const digits_and_stars = ascii_set("0123456789*")
+
+fn unpunctuated(number: Str) -> Text { number.replace(" ", "").replace("-", "") }
 
 fn offsets(spans: [Span], size: Size) -> List<Int> {
   forward = List<Int>.filled_by(size, at => at)
@@ -17,28 +37,24 @@ fn offsets(spans: [Span], size: Size) -> List<Int> {
   })
 }
 
-fn indexes(value: Str, in_name: [Span], in_domain: [Span]) -> List<Int> {
+fn indexes(value: Str, in_head: [Span], in_tail: [Span]) -> List<Int> {
   split = value.find_or_end('@')
-  offsets(in_name, split) + offsets(in_domain, value.size - split - 1).map(at => split + 1 + at)
+  offsets(in_head, split) + offsets(in_tail, value.size - split - 1).map(at => split + 1 + at)
 }
 
-pub fn permitted(policy: EmailPolicy, value: Str) -> List<Int> {
-  indexes(
-    value,
-    policy.name.standard + policy.name.extra,
-    policy.domain.standard + policy.domain.extra,
-  )
+pub fn permitted(policy: Policy, value: Str) -> List<Int> {
+  indexes(value, policy.head.standard + policy.head.extra, policy.tail.standard + policy.tail.extra)
 }
 
-pub fn obeys(policy: EmailPolicy, label: Str) -> Bool {
+pub fn obeys(policy: Policy, label: Str) -> Bool {
   allowed = permitted(policy, label)
   for at, byte in label.bytes {
     if byte is not '*' | '@' and not allowed.has(at) { return false }
   }
 
   parts = label.split('@').list()
-  parts[0].count("*") >= min(policy.name.min_hidden, parts[0].size)
-    and parts[1].count("*") >= min(policy.domain.min_hidden, parts[1].size)
+  parts[0].count("*") >= min(policy.head.min_hidden, parts[0].size)
+    and parts[1].count("*") >= min(policy.tail.min_hidden, parts[1].size)
     and label.count("*") >= min(policy.min_hidden, label.size - 1)
 }
 
@@ -60,10 +76,10 @@ pub fn blank(value: Str) -> Text {
 }
 
 // All that the earlier masks have shown of a value.
-pub fn history(entries: [Entry], value: Str) -> Text {
+pub fn history(entries: [Entry], kind: Kind, value: Str) -> Text {
   var seen = blank(value)
-  for entry in entries.filter(entry => entry.value == value) {
-    for label in entry.earlier { seen = together(seen, plain(label)) }
+  for entry in entries.filter(entry => entry.kind == kind and entry.value == value) {
+    for label in entry.earlier { seen = together(seen, label) }
   }
 
   seen
@@ -73,17 +89,17 @@ pub fn newly_shown(seen: Str, label: Str) -> Int {
   seen.count("*") - together(seen, label).count("*")
 }
 
-pub fn is_safe(policy: EmailPolicy, seen: Str, label: Str) -> Bool {
+pub fn is_safe(policy: Policy, seen: Str, label: Str) -> Bool {
   obeys(policy, label) and (newly_shown(seen, label) == 0 or obeys(policy, together(seen, label)))
 }
 
-pub fn standard(policy: EmailPolicy, seen: Str, value: Str) -> Text {
+pub fn standard(policy: Policy, seen: Str, value: Str) -> Text {
   var label = blank(value)
-  for (in_name, in_domain) in [
-    (policy.name.standard, List<Span>()),
-    (List<Span>(), policy.domain.standard),
+  for (in_head, in_tail) in [
+    (policy.head.standard, List<Span>()),
+    (List<Span>(), policy.tail.standard),
   ] {
-    for at in indexes(value, in_name, in_domain).sorted_by(at => seen[at] == '*') {
+    for at in indexes(value, in_head, in_tail).sorted_by(at => seen[at] == '*') {
       wider = with_byte(label, at, value[at])
       if is_safe(policy, seen, wider) { label = wider }
     }
@@ -93,7 +109,7 @@ pub fn standard(policy: EmailPolicy, seen: Str, value: Str) -> Text {
 }
 
 // Every safe label that shows at least the standard mask. An overexposed value gets no more.
-pub fn choices(policy: EmailPolicy, seen: Str, value: Str) -> List<Text> {
+pub fn choices(policy: Policy, seen: Str, value: Str) -> List<Text> {
   var labels: List<Text> = [standard(policy, seen, value)]
   if not obeys(policy, seen) { return labels }
 
@@ -107,6 +123,7 @@ pub fn choices(policy: EmailPolicy, seen: Str, value: Str) -> List<Text> {
   labels
 }
 
+// For labels of one kind.
 pub fn are_apart(a: Str, b: Str) -> Bool {
   ours = a.split('@').list()
   theirs = b.split('@').list()
@@ -114,6 +131,7 @@ pub fn are_apart(a: Str, b: Str) -> Bool {
 }
 
 fn parts_differ(a: [u8], b: [u8]) -> Bool {
+  if a.is_empty() or b.is_empty() { return false }  // A missing country code tells nothing.
   if a.size != b.size {
     return starts_differ(a, b) or starts_differ(a.reversed(), b.reversed())
   }
@@ -130,10 +148,11 @@ fn starts_differ(a: [u8], b: [u8]) -> Bool {
   a.first() != b.first() or starts_differ(a[1..], b[1..])
 }
 
-pub fn ties(labels: [Text]) -> List<(Int, Int)> {
+pub fn ties(entries: [Entry], labels: [Text]) -> List<(Int, Int)> {
   var pairs = List<(Int, Int)>()
   for first, label in labels {
     for second in first + 1..labels.size {
+      if entries[first].kind != entries[second].kind { continue }
       if not are_apart(label, labels[second]) { pairs.push((first, second)) }
     }
   }

@@ -1,29 +1,43 @@
 // Checks each rule in NOTES.md against the model, on small lists that collide often.
 
-import partialmask { EmailPolicy, Entry, Masked, Policies, Rule, Span, common_policies }
+import partialmask {
+  CardPolicy, EmailPolicy, Entry, Kind, Masked, PhonePolicy, Policies, Rule, Span,
+}
 import random { Rng }
-import ./model
+import ./model { Policy }
 
 const case_count = 1500
 
-data Case { policy: EmailPolicy, entries: List<Entry>, max_steps: Size }
+// The entries are in the model's form, and there's a policy for each kind.
+data Case { policies: List<Policy>, entries: List<Entry>, max_steps: Size }
 
-fn draw_case(seed: Int, max_entries: Size) -> Case {
+// Tries many cases of each kind alone, and of all the kinds on one page.
+fn each_case(count: Size, max_entries: Size) -> Case {
+  mixes: List<(List<Kind>, Size)> = [
+    ([:email], count),
+    ([:phone], count / 2),
+    ([:card], count / 5),
+    ([:card, :phone, :email], count / 5),
+  ]
+  (kinds, seeds) = mixes[each(0..mixes.size)]
+  draw_case(each(0..seeds), kinds, max_entries)
+}
+
+fn draw_case(seed: Int, kinds: [Kind], max_entries: Size) -> Case {
   var rng = random.new(seed)
-  policy = EmailPolicy {
-    name: draw_rule(edit rng),
-    domain: draw_rule(edit rng),
-    min_hidden: rng.below(4),
-  }
+  policies = Kind.all.map(_ => {
+    Policy { head: draw_rule(edit rng), tail: draw_rule(edit rng), min_hidden: rng.below(4) }
+  })
 
   var entries = List<Entry>()
   for _ in 0..2 + rng.below(max_entries - 1) {
-    value = "{draw_word(edit rng, 3)}@{draw_word(edit rng, 1)}"
+    kind = kinds[rng.below(kinds.size)]
+    value = draw_value(edit rng, kind)
     earlier = List.filled_by(rng.below(3), _ => draw_mask(edit rng, value))
-    entries.push(Entry { kind: :email, value, earlier })
+    entries.push(Entry { kind, value, earlier })
   }
 
-  Case { policy, entries, max_steps: if rng.below(2) == 0 { rng.below(30) } else { 100_000 } }
+  Case { policies, entries, max_steps: if rng.below(2) == 0 { rng.below(30) } else { 100_000 } }
 }
 
 fn draw_rule(edit rng: Rng) -> Rule {
@@ -38,10 +52,24 @@ fn draw_span(edit rng: Rng) -> Span {
   spans[rng.below(spans.size)]
 }
 
-// One word in four is a letter longer.
-fn draw_word(edit rng: Rng, size: Size) -> Text {
+fn draw_value(edit rng: Rng, kind: Kind) -> Text {
+  match kind {
+    :card => {
+      issuers = ["411111", "411112", "421111", "511121", "522111"]
+      "{issuers[rng.below(issuers.size)]}@{draw_word(edit rng, "111223", 1)}"
+    }
+    :phone => {
+      codes = ["", "", "1", "1", "7", "41", "44", "421"]
+      "{codes[rng.below(codes.size)]}@{draw_word(edit rng, "111447", 2)}"
+    }
+    :email => "{draw_word(edit rng, "aaabbc", 3)}@{draw_word(edit rng, "aaabbc", 1)}"
+  }
+}
+
+// One word in four is a character longer.
+fn draw_word(edit rng: Rng, alphabet: Str, size: Size) -> Text {
   var word = ""
-  for _ in 0..size + rng.below(4) / 3 { word.push("aaabbc"[rng.below(6)]) }
+  for _ in 0..size + rng.below(4) / 3 { word.push(alphabet[rng.below(alphabet.size)]) }
   word
 }
 
@@ -54,54 +82,106 @@ fn draw_mask(edit rng: Rng, value: Str) -> Text {
   label
 }
 
-fn Case.run(self) -> Masked {
-  partialmask.mask(@entries, Policies { ..common_policies, email: @policy }, @max_steps)
+// Writes a value or a mask as a caller would. Neighbors get different styles, so that a value
+// that's listed twice may have two spellings.
+fn spell(kind: Kind, plain: Str, style: Int) -> Text {
+  gap = ["", " ", "-"][style % 3]
+  text = match kind {
+    :card => plain.replace("@", gap)
+    :phone => "{if plain.starts_with("@") { "" } else { "+" }}{plain.replace("@", gap)}"
+    :email => if style % 2 == 0 { copy plain } else { plain.upper_ascii() }
+  }
+
+  text.replace("*", ["*", "•", "x", "X"][style % if kind is :email { 2 } else { 4 }])
 }
 
-fn labels_of(masked: Masked) -> List<Text> { masked.labels.map(label => model.plain(label.text)) }
+fn Case.policy(self, kind: Kind) -> read Policy { @policies[Int(kind)] }
 
-fn Case.seen(self, entry: Int) -> Text { model.history(@entries, @entries[entry].value) }
+fn Case.run(self) -> Masked {
+  card = @policy(:card)
+  phone = @policy(:phone)
+  email = @policy(:email)
+  policies = Policies {
+    card: CardPolicy { issuer: card.head, account: card.tail, min_hidden: card.min_hidden },
+    phone: PhonePolicy {
+      country_code: phone.head,
+      number: phone.tail,
+      min_hidden: phone.min_hidden,
+    },
+    email: EmailPolicy { name: email.head, domain: email.tail, min_hidden: email.min_hidden },
+  }
+
+  var spelled = List<Entry>()
+  for at, entry in @entries {
+    earlier = entry.earlier.map(label => spell(entry.kind, label, at + 1))
+    spelled.push(Entry { kind: entry.kind, value: spell(entry.kind, entry.value, at), earlier })
+  }
+
+  partialmask.mask(spelled, policies, @max_steps)
+}
+
+fn Case.labels(self, masked: Masked) -> List<Text> {
+  expect masked.labels.size == @entries.size
+  List.filled_by(@entries.size, at => model.plain(@entries[at].kind, masked.labels[at].text))
+}
+
+fn Case.seen(self, entry: Int) -> Text {
+  model.history(@entries, @entries[entry].kind, @entries[entry].value)
+}
+
+fn Case.policy_of(self, entry: Int) -> read Policy { @policy(@entries[entry].kind) }
+
+fn Case.drop_repeats(edit self) {
+  @entries = Map.of(@entries, entry => ((entry.kind, entry.value), entry)).values()
+}
 
 fn Case.choices(self, entry: Int) -> List<Text> {
-  model.choices(@policy, @seen(entry), @entries[entry].value)
+  model.choices(@policy_of(entry), @seen(entry), @entries[entry].value)
 }
 
 test "each label is safe and has its standard mask, and the ties are exact" {
-  case = draw_case(each(0..case_count), 8)
+  case = each_case(case_count, 8)
   masked = case.run()
-  labels = labels_of(masked)
-  expect labels.size == case.entries.size
-  expect masked.ties.map(tie => (Int(tie.first), Int(tie.second))) == model.ties(labels)
+  labels = case.labels(masked)
+  expect masked.ties.map(tie => (Int(tie.first), Int(tie.second)))
+    == model.ties(case.entries, labels)
   for at, label in labels {
     expect case.choices(at).has(label)
-    expect masked.labels[at].is_overexposed == not model.obeys(case.policy, case.seen(at))
+    expect masked.labels[at].is_overexposed == not model.obeys(case.policy_of(at), case.seen(at))
     for other, entry in case.entries {
-      if entry.value == case.entries[at].value { expect labels[other] == label }
+      if entry.kind == case.entries[at].kind and entry.value == case.entries[at].value {
+        expect labels[other] == label
+      }
     }
   }
 }
 
 test "hiding any extra character would make a tie" {
-  case = draw_case(each(0..case_count), 8)
-  labels = labels_of(case.run())
+  case = each_case(case_count, 8)
+  labels = case.labels(case.run())
   for index, label in labels {
-    standard = model.standard(case.policy, case.seen(index), case.entries[index].value)
+    var rivals = List<Text>()
+    for other, entry in case.entries {
+      if entry.kind == case.entries[index].kind { rivals.push(labels[other]) }
+    }
+
+    standard = model.standard(case.policy_of(index), case.seen(index), case.entries[index].value)
     for at, byte in label.bytes {
       if byte == standard[at] { continue }
       less = model.with_byte(label, at, '*')
-      expect labels.any(other => model.are_apart(label, other) and not model.are_apart(less, other))
+      expect rivals.any(other => model.are_apart(label, other) and not model.are_apart(less, other))
     }
   }
 }
 
 test "showing more can't break a tie that's reported" {
-  case = draw_case(each(0..case_count), 8)
-  labels = labels_of(case.run())
+  case = each_case(case_count, 8)
+  labels = case.labels(case.run())
   wider = List.filled_by(labels.size, at => {
     case.choices(at).filter(choice => model.newly_shown(choice, labels[at]) == 0)
   })
 
-  for (first, second) in model.ties(labels) {
+  for (first, second) in model.ties(case.entries, labels) {
     expect not wider[first].any(a => wider[second].any(b => model.are_apart(a, b)))
   }
 }
@@ -110,12 +190,19 @@ test "showing more can't break a tie that's reported" {
 fn Case.cost(self, labels: [Text]) -> (Int, Int, Int) {
   var newly_shown = 0
   for at, label in labels { newly_shown += model.newly_shown(@seen(at), label) }
-  (model.ties(labels).size, newly_shown, labels.sum(label => label.size - label.count("*")))
+  (
+    model.ties(@entries, labels).size,
+    newly_shown,
+    labels.sum(label => label.size - label.count("*")),
+  )
 }
 
 test "no choice of labels beats an optimal one" {
-  var case = draw_case(each(0..case_count / 3), 4)
-  case.entries = Map.of(case.entries, entry => (entry.value, entry)).values()
+  var case = each_case(case_count / 3, 4)
+  case.drop_repeats()
+
+  // Six free digits in each of four cards would be too many choices to try.
+  case.policies[Int(Kind.card)].head.min_hidden += 4
   masked = case.run()
   if case.max_steps == 100_000 { expect masked.is_optimal }
   if not masked.is_optimal { return }
@@ -125,46 +212,51 @@ test "no choice of labels beats an optimal one" {
     ways = case.choices(at).flat_map(label => ways.map(way => way + [label]))
   }
 
-  expect ways.map(way => case.cost(way)).min() == case.cost(labels_of(masked))
+  expect ways.map(way => case.cost(way)).min() == case.cost(case.labels(masked))
 }
 
 test "asking again with the last labels reveals nothing new" {
-  expect_nothing_new_the_second_time(draw_case(each(0..case_count), 8))
+  expect_nothing_new_the_second_time(each_case(case_count, 8))
 }
 
 test "an overexposed value doesn't switch characters between calls" {
   name = Rule { extra: [:from_end(0), :first(1)], min_hidden: 1 }
-  policy = EmailPolicy { name, domain: Rule { extra: [:last(2)] }, min_hidden: 3 }
+  policy = Policy { head: name, tail: Rule { extra: [:last(2)] }, min_hidden: 3 }
   addresses = ["aab@a", "bcb@bb", "bab@ac", "bac@a", "bab@ba", "acc@a", "baa@b", "aba@c"]
   var entries = addresses.map(value => Entry { kind: :email, value })
   entries[0].earlier = ["**b@a"]
   entries[5].earlier = ["a*c@*"]
 
-  case = Case { policy, entries, max_steps: 100_000 }
+  case = Case { policies: List.filled(3, policy), entries, max_steps: 100_000 }
   expect case.run().labels[0].text == "•••@•"
   expect_nothing_new_the_second_time(case)
 }
 
 fn expect_nothing_new_the_second_time(take case: Case) {
   first = case.run()
-  for at, label in first.labels { case.entries[at].earlier.push(label.text) }
+  for at, label in case.labels(first) { case.entries[at].earlier.push(label) }
 
   second = case.run()
-  for at, label in labels_of(second) { expect model.newly_shown(case.seen(at), label) == 0 }
+  for at, label in case.labels(second) { expect model.newly_shown(case.seen(at), label) == 0 }
   expect second.ties == first.ties
 }
 
 test "forbidden characters have no effect on the answer" {
-  var case = draw_case(each(0..case_count), 8)
-  case.entries =
-    Set.of(case.entries.map(entry => entry.value)).map(value => Entry { kind: :email, value })
+  var case = each_case(case_count, 8)
+  case.drop_repeats()
+  for edit entry in case.entries { entry.earlier.clear() }
   before = case.run()
 
   for index in 0..case.entries.size {
-    edit value = case.entries[index].value
-    for at in 0..value.size {
-      if value[at] == '@' or model.permitted(case.policy, value).has(at) { continue }
-      value = model.with_byte(value, at, "stuvwxyz"[index])
+    Entry { kind, value, .. } = copy case.entries[index]
+    permitted = model.permitted(case.policy(kind), value)
+
+    // A country code's digits settle its length, which a label always shows.
+    first = if kind is :phone { value.find_or_end('@') } else { 0 }
+    for at in first..value.size {
+      if value[at] == '@' or permitted.has(at) { continue }
+      other = (if kind is :email { "stuvwxyz" } else { "02356894" })[index]
+      case.entries[index].value = model.with_byte(case.entries[index].value, at, other)
     }
   }
 
@@ -172,14 +264,15 @@ test "forbidden characters have no effect on the answer" {
 }
 
 test "adding look-alikes one at a time can't draw a value out" {
-  policy = EmailPolicy { ..common_policies.email, name: Rule { extra: [:all], min_hidden: 4 } }
+  name = Rule { extra: [:all], min_hidden: 4 }
+  policies = List.filled(3, Policy { head: name, tail: Rule { standard: [:all] }, min_hidden: 1 })
   var target = Entry { kind: :email, value: "secrets@x.org" }
   for at in 0..7 {
     probe = Entry { kind: :email, value: model.with_byte(target.value, at, 'z') }
-    masked = Case { policy, entries: [target, probe], max_steps: 1000 }.run()
+    masked = Case { policies, entries: [target, probe], max_steps: 1000 }.run()
     expect masked.is_tied(0) == (at >= 3)
-    target.earlier.push(masked.labels[0].text)
+    target.earlier.push(model.plain(:email, masked.labels[0].text))
   }
 
-  expect model.history([target], target.value) == "sec****@x.org"
+  expect model.history([target], :email, target.value) == "sec****@x.org"
 }
