@@ -1,0 +1,152 @@
+// Writes masks as other systems do, from a known set of positions, and checks that reading one
+// never counts fewer than it showed. The values have few different characters, so that a wrong
+// reading often fits too.
+
+import partialmask { CardPolicy, EmailPolicy, Entry, Kind, PhonePolicy, Policies, Rule }
+import random { Rng }
+import /core/earlier
+import /core/values
+
+const case_count = 4000
+
+data Style {
+  hider: Text,
+  run_size: Size?,  // None for one hider in place of each character.
+}
+
+// `shown` has the positions that the mask's writer let through.
+data Sample { kind: Kind, value: Text, size: Size, mask: Text = "", shown: Set<Int> = Set() }
+
+fn pick(edit rng: Rng, choices: [Str]) -> Text { choices[rng.below(choices.size)] }
+
+fn draw_word(edit rng: Rng, alphabet: [Str], size: Size) -> List<Text> {
+  List.filled_by(size, _ => pick(edit rng, alphabet))
+}
+
+fn draw_style(edit rng: Rng, hiders: [Str]) -> Style {
+  Style {
+    hider: pick(edit rng, hiders),
+    run_size: if rng.below(3) == 0 { none } else { 1 + rng.below(12) },
+  }
+}
+
+// Adds a mask of some characters, the first of which is at position `start`.
+fn Sample.write(edit self, edit rng: Rng, characters: [Text], start: Size, style: Style) {
+  var pieces = List<(Text, Int?)>()
+  if style.run_size is some(run_size) {
+    front = rng.below(min(characters.size, 6) + 1)
+    back = rng.below(min(characters.size - front, 4) + 1)
+    for at in 0..front { pieces.push((characters[at], at)) }
+    pieces.grow_by(run_size, (style.hider, none))
+    for at in characters.size - back..characters.size { pieces.push((characters[at], at)) }
+  } else {
+    for at, character in characters {
+      pieces.push(if rng.below(3) == 0 { (character, some(at)) } else { (style.hider, none) })
+    }
+  }
+
+  for (text, position) in pieces {
+    @mask.add(text)
+    if position is some(at) { @shown.add(start + at) }
+    if @kind is not :email { @mask.add(pick(edit rng, ["", "", "", " ", "-", ".", ") "])) }
+  }
+}
+
+const number_hiders = ["*", "•", "x", "X"]
+
+fn draw_card(edit rng: Rng) -> Sample {
+  digits = draw_word(edit rng, ["4", "1"], 7 + rng.below(13))
+  var sample = Sample { kind: :card, value: digits.join(""), size: digits.size }
+  sample.write(edit rng, digits, 0, draw_style(edit rng, number_hiders))
+  sample
+}
+
+type PhoneMask = with_plus | without_plus | without_code
+
+fn draw_phone(edit rng: Rng, form: PhoneMask) -> Sample {
+  code = pick(edit rng, ["1", "44", "41", "421"])
+  number = draw_word(edit rng, ["4", "1"], 1 + rng.below(10))
+  digits = code.char_list().map(c => "{c}") + number
+  style = draw_style(edit rng, number_hiders)
+
+  var sample = Sample { kind: :phone, value: "+{digits.join("")}", size: digits.size }
+  if form is :with_plus { sample.mask.add("+") }
+  start = if form is :without_code { code.size } else { 0 }
+  sample.write(edit rng, digits[start..], start, style)
+  sample
+}
+
+fn draw_address(edit rng: Rng, alphabet: [Str], hiders: [Str]) -> Sample {
+  name = draw_word(edit rng, alphabet, 1 + rng.below(8))
+  domain = draw_word(edit rng, alphabet, 1 + rng.below(8))
+  value = "{name.join("")}@{domain.join("")}"
+
+  var sample = Sample { kind: :email, value, size: name.size + domain.size }
+  sample.write(edit rng, name, 0, draw_style(edit rng, hiders))
+  sample.mask.add("@")
+  sample.write(edit rng, domain, name.size, draw_style(edit rng, hiders))
+  if rng.below(2) == 0 { sample.mask = sample.mask.upper_ascii() }
+  sample
+}
+
+fn Sample.counted(self) -> Set<Int>? {
+  spelling = values.parse(@kind, @value) else panic("a drawn value is valid")
+  Set.of(try earlier.positions_shown(spelling.value, @mask))
+}
+
+// These masks have only one reading.
+fn each_clear_sample(seed: Int) -> Sample {
+  var rng = random.new(seed)
+  match each(0..4) {
+    0 => draw_card(edit rng)
+    1 => draw_phone(edit rng, :with_plus)
+    2 => draw_address(edit rng, ["a", "x", ".", "é", "q\u{308}"], ["*", "•"])
+    else => draw_address(edit rng, ["a", "*"], ["•"])
+  }
+}
+
+fn each_phone_with_no_plus(seed: Int) -> Sample {
+  var rng = random.new(seed)
+  draw_phone(edit rng, each(PhoneMask.without_plus, PhoneMask.without_code))
+}
+
+test "a mask with one reading counts as exactly what it showed" {
+  sample = each_clear_sample(each(0..case_count))
+  expect sample.counted() == sample.shown
+}
+
+test "a phone mask with no plus counts as at least what it showed" {
+  sample = each_phone_with_no_plus(each(0..case_count))
+  expect sample.counted() is some(counted) and counted.has_all(sample.shown)
+}
+
+// A hider that the address has too can't be told from the real character.
+test "a mask that hides with an address's own letters is refused, or counts as enough" {
+  var rng = random.new(each(0..case_count))
+  sample = draw_address(edit rng, ["a", "*", "x"], ["*", "x"])
+  if sample.counted() is some(counted) { expect counted.has_all(sample.shown) }
+}
+
+test "a new label and another system's mask together leave enough hidden" {
+  seed = each(0..case_count / 8)
+  sample = if each(true, false) { each_clear_sample(seed) } else { each_phone_with_no_plus(seed) }
+
+  // The standard mask takes all of the room that it finds, which is two more characters.
+  min_hidden = max(sample.size - sample.shown.size - 2, 0)
+  rule = Rule { standard: [if seed % 2 == 0 { :all } else { :last(99) }] }
+  policies = Policies {
+    card: CardPolicy { issuer: rule, account: rule, min_hidden },
+    phone: PhonePolicy { country_code: rule, number: rule, min_hidden },
+    email: EmailPolicy { name: rule, domain: rule, min_hidden },
+  }
+
+  entry = Entry { kind: sample.kind, value: sample.value, earlier: [sample.mask] }
+  label = partialmask.mask([entry], policies).labels[0].text
+
+  var together = sample.shown
+  for at, c in label.char_list().filter(c => c is not '+' | ' ' | '@' | '\u{308}') {
+    if c != '•' { together.add(at) }
+  }
+
+  expect sample.size - together.size >= min_hidden
+}
