@@ -12,6 +12,10 @@
 - **Is a value's length a secret?** Taken as no: a label has one bullet for each hidden character.
 - **Does "reveal" cover what a reader can infer?** Taken as no: it counts characters shown. A card's
   check digit, or a tie with a value that the reader knows, can still give hints.
+- **What if another system's mask only lines up by chance?** It's taken at its word. One with a mark
+  for each character is read by position, even if its writer used runs of a fixed length, since it
+  looks just like one of our labels. One that drops a trunk prefix, such as Russia's 8, is refused
+  unless its first digits happen to fit. Either could count the wrong positions as seen.
 - **Who says where a part ends?** The package does. A policy gives a rule for each part.
 
 ## Rules that must always hold
@@ -43,3 +47,5 @@
   characters too. If a part has a `*` of its own, only `•` hides in that part's earlier masks.
 - A country code is set off by a space if nothing else follows it. An earlier mask may leave it out,
   and if the mask fits both with and without it, both readings count as seen.
+- A number that's saved with no + may still begin with a country code. Its earlier masks have to fit
+  all of it, but one of another length that also fits without that code counts both ways.

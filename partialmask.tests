@@ -167,3 +167,10 @@ fn expect_reads_back(kind: Kind, text: Str, picks: [u8]) {
   expect earlier.positions_shown(value, spelling.layout.fill(characters)) is some(found)
     and Set.of(found) == shown
 }
+
+test "a mask with no country code uses up room, even if the number is saved with no plus" {
+  number = Rule { standard: [:first(2), :last(2)], extra: [:all], min_hidden: 8 }
+  policies = Policies { ..common_policies, phone: PhonePolicy { ..common_policies.phone, number } }
+  entry = Entry { kind: :phone, value: "919876543210", earlier: ["9XXXXXXX10"] }
+  expect mask([entry], policies).texts() == ["9•••••••••10"]
+}

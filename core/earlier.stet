@@ -31,12 +31,18 @@ fn number_marks(mask: Str) -> List<Mark>? {
 
 fn read_phone(value: Value, mask: Str) -> List<Int>? {
   marks = try number_marks(mask)
-  international = align(marks, value.characters, 0)
-  if mask.contains("+") { return international }
+  whole = align(marks, value.characters, 0)
+  if mask.contains("+") { return whole }
+
+  // A number with no plus only might have a code, which is no reason to accept a mask that doesn't
+  // fit it. Its own labels have a mark for each digit, and have to read back as just what they
+  // show.
+  if value.head_size == 0 and (whole is none or marks.size == value.size()) { return whole }
 
   // With no plus, the mask may have left out the country code. If it fits both ways, both count.
-  national = align(marks, value.part(:tail), value.head_size) else return international
-  if international is some(others) { national + others } else { national }
+  code_size = value.possible_code_size()
+  national = align(marks, value.characters[code_size..], code_size) else return whole
+  if whole is some(others) { national + others } else { national }
 }
 
 fn read_email(value: Value, mask: Str) -> List<Int>? {

@@ -30,4 +30,17 @@ test "a phone's mask may leave out the country code" {
   expect shown_by(:phone, "+33 3 12 34 56 78", "+3***") == [0]
 }
 
+test "a phone's mask may have a plus that the number lacks, or leave out only the plus" {
+  expect shown_by(:phone, "415 555 0134", "+* *** *** 0134") == [6, 7, 8, 9]
+  expect shown_by(:phone, "+1 415 555 0134", "1-415-xxx-xxxx") == [0, 1, 2, 3]
+}
+
+test "a number with no plus may still begin with a country code" {
+  expect shown_by(:phone, "919876543210", "9XXXXXXX10") == [0, 2, 10, 11]
+  expect shown_by(:phone, "919876543210", "9•••••••••10") == [0, 10, 11]
+  expect shown_by(:phone, "919876543210", "98XXXXXX10") is none
+  expect shown_by(:phone, "0300 123 4567", "0***") == [0]
+  expect shown_by(:phone, each("4", "44"), "4***") == [0]
+}
+
 test "an address's own star counts as shown" { expect shown_by(:email, "a*b@x", "•*•@•") == [1] }

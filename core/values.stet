@@ -92,6 +92,16 @@ fn parse_phone(text: Str) -> Spelling? {
   Spelling { value, layout: layout.with_head_set_off(head_size) }
 }
 
+// How many of a phone number's first digits may be its country code. Numbers are often saved with
+// their code and no plus, as in 919876543210, but no code begins with a 0.
+pub fn Value.possible_code_size(self) -> Size {
+  if @head_size > 0 { return @head_size }
+
+  first_two_digits = @characters.first_items(2).join("").to_int() else return 0
+  size = country_code_size(first_two_digits)
+  if first_two_digits < 10 or size >= @size() { 0 } else { size }
+}
+
 // Labels are compared part by part, so a reader has to see where a country code ends.
 fn Layout.with_head_set_off(take self, head_size: Size) -> Layout {
   for at in 1..head_size { @before[at] = "" }

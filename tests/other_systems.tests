@@ -120,6 +120,19 @@ test "a phone mask with no plus counts as at least what it showed" {
   expect sample.counted() is some(counted) and counted.has_all(sample.shown)
 }
 
+test "a number that's saved without its plus counts as enough too" {
+  var rng = random.new(each(0..case_count))
+  form = each(PhoneMask.all)
+  var sample = draw_phone(edit rng, form)
+  sample.value = copy sample.value.trim_prefix("+")
+
+  // A run that brings a mask to the number's full length makes it look just like one of our labels.
+  marks = sample.mask.char_list().count(c => c.is_digit() or number_hiders.has("{c}"))
+  if form is :without_code and marks == sample.size { return }
+
+  if sample.counted() is some(counted) { expect counted.has_all(sample.shown) }
+}
+
 // A hider that the address has too can't be told from the real character.
 test "a mask that hides with an address's own letters is refused, or counts as enough" {
   var rng = random.new(each(0..case_count))
