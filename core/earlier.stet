@@ -8,6 +8,13 @@ type Mark = Text?
 // Returns none if this isn't a mask of the value, or doesn't say which positions it showed. A guess
 // could count too few of them.
 pub fn positions_shown(value: Value, mask: Str) -> List<Int>? {
+  claim (result is not none) == is_mask_of(value, values.tidy(mask))
+  claim if result is some(found) {
+    every at: Int {
+      found.has(at) == may_have_shown(value, values.tidy(mask), at)
+    }
+  }
+
   text = values.tidy(mask)
   match value.kind {
     :card => align(try number_marks(text), value.characters, 0)
@@ -17,8 +24,14 @@ pub fn positions_shown(value: Value, mask: Str) -> List<Int>? {
 }
 
 fn number_marks(mask: Str) -> List<Mark>? {
+  claim (result is not none) == (stray_count(mask) == 0)
+  claim if result is some(marks) { marks.map(mark => code_points(mark)) == marks_in(mask) }
+
   var marks = List<Mark>()
   for c in mask.chars {
+    invariant stray_count(_rest) == stray_count(mask)
+    invariant marks.map(mark => code_points(mark)) + marks_in(_rest) == marks_in(mask)
+
     match c {
       '0'..='9' => marks.push("{c}")
       '•' | '*' | 'x' | 'X' => marks.push(none)
@@ -54,6 +67,8 @@ fn read_email(value: Value, mask: Str) -> List<Int>? {
 }
 
 fn address_marks(mask: [Text], characters: [Text]) -> List<Mark> {
+  claim result == marks_against(mask, characters)
+
   // An address may have a star of its own, and then a star in its mask may be that one.
   stars_hide = not characters.has("*")
   mask.map(mark => if mark == bullet or (stars_hide and mark == "*") { none } else { some(mark) })
@@ -61,8 +76,21 @@ fn address_marks(mask: [Text], characters: [Text]) -> List<Mark> {
 
 // Lines the marks up with the characters, the first of which is at position `start`.
 fn align(marks: [Mark], characters: [Text], start: Size) -> List<Int>? {
+  claim (result is not none) == fits(marks, characters)
+  claim if result is some(found) {
+    every at: Int { found.has(at) == reveals(marks, characters, at - start) }
+  }
+
+  resized = try resize(marks, characters.size)
+
   var shown = List<Int>()
-  for at, mark in try resize(marks, characters.size) {
+  for at, mark in resized {
+    invariant every done in 0..at { resized[done] is none or resized[done] == characters[done] }
+    invariant every position: Int {
+      shown.has(position)
+        == (start <= position < start + at and resized[position - start] is not none)
+    }
+
     character = mark else continue
     if character != characters[at] { return none }
     shown.push(start + at)
@@ -74,12 +102,138 @@ fn align(marks: [Mark], characters: [Text], start: Size) -> List<Int>? {
 // Many systems write a fixed number of stars, as in "**** 1234". That leaves no doubt as long as
 // there's only one run of them.
 fn resize(marks: [Mark], size: Size) -> List<Mark>? {
+  claim (result is not none) == (marks.size == size or any run: Run { run.is_in(marks, size) })
+  claim if result is some(resized) {
+    resized.size == size and (marks.size != size or resized == marks)
+  }
+
+  claim if result is some(resized) {
+    every run: Run {
+      if run.is_in(marks, size) {
+        every at, mark in resized { mark == run.mark_for(marks, size, at) }
+      }
+    }
+  }
+
   if marks.size == size { return marks }
+
+  prove every run: Run {
+    if run.is_in(marks, size) { marks[run.before] is none }
+  }
 
   first = try marks.find_where(mark => mark is none)
   last = try marks.find_last_where(mark => mark is none)
   if marks[first..last].any(mark => mark is not none) { return none }
 
   hidden = try Size.of(size - first - marks[last + 1..].size)
+  prove Run { before: first, after: marks.size - last - 1 }.is_in(marks, size)
   marks[..first] + List<Mark>.filled(hidden, none) + marks[last + 1..]
+}
+
+// Whether a tidied text is a mask of the value, written in any of the ways below.
+spec fn is_mask_of(value: Value, mask: Str) -> Bool {
+  head = value.characters[..value.head_size]
+  tail = value.characters[value.head_size..]
+  if value.kind is :email {
+    (name, domain) = values.split_address(mask) else return false
+    return fits(marks_against(name, head), head) and fits(marks_against(domain, tail), tail)
+  }
+
+  marks = number_marks(mask) else return false
+  fits(marks, value.characters) or (may_lack_code(value, mask, marks) and fits(marks, tail))
+}
+
+spec fn may_have_shown(value: Value, mask: Str, at: Int) -> Bool {
+  head = value.characters[..value.head_size]
+  tail = value.characters[value.head_size..]
+  if value.kind is :email {
+    (name, domain) = values.split_address(mask) else return false
+    return reveals(marks_against(name, head), head, at)
+      or reveals(marks_against(domain, tail), tail, at - head.size)
+  }
+
+  marks = number_marks(mask) else return false
+  code_size = value.possible_code_size()
+  reveals(marks, value.characters, at)
+    or (may_lack_code(value, mask, marks)
+      and reveals(marks, value.characters[code_size..], at - code_size))
+}
+
+spec fn may_lack_code(value: Value, mask: Str, marks: [Mark]) -> Bool {
+  value.kind is :phone
+    and not mask.contains("+")
+    and (value.head_size > 0 or marks.size != value.characters.size)
+}
+
+spec fn marks_against(mask: [Text], part: [Text]) -> [Mark] {
+  mask.map(mark => if mark == "•" or (mark == "*" and not part.has("*")) {
+    none
+  } else {
+    some(mark)
+  })
+}
+
+// A number's marks as code points, where one that hides has none.
+spec fn marks_in(mask: [u8]) -> [[Int]] {
+  utf8_chars(mask).filter(c => is_mark(c)).map(c => if '0' <= c <= '9' { [c] } else { [] })
+}
+
+spec fn code_points(mark: Mark) -> [Int] {
+  if mark is some(text) { utf8_chars(text) } else { [] }
+}
+
+spec fn is_mark(c: Int) -> Bool {
+  '0' <= c <= '9' or c == Int('•') or c == '*' or c == 'x' or c == 'X'
+}
+
+// Any other character might be hiding a digit, and skipping it would shift those that follow.
+spec fn stray_count(mask: [u8]) -> Int {
+  utf8_chars(mask).count(c => not is_mark(c) and not values.is_gap(c))
+}
+
+// There are two ways to write marks. These definitions call none of the code above.
+spec fn fits(marks: [Mark], characters: [Text]) -> Bool {
+  fits_by_position(marks, characters) or any run: Run { run.fits(marks, characters) }
+}
+
+// Whether any way of writing these marks shows the character at this offset.
+spec fn reveals(marks: [Mark], characters: [Text], offset: Int) -> Bool {
+  0 <= offset < characters.size
+    and ((fits_by_position(marks, characters) and marks[offset] is not none) or any run: Run {
+      run.fits(marks, characters) and (offset < run.before or offset >= characters.size - run.after)
+    })
+}
+
+// The first way has one mark for each character.
+spec fn fits_by_position(marks: [Mark], characters: [Text]) -> Bool {
+  marks.size == characters.size
+    and every at, mark in marks { mark is none or mark == characters[at] }
+}
+
+// The second shows this many characters from each end, around a hidden run of any length.
+spec data Run { before: Int, after: Int }
+
+spec fn Run.fits(self, marks: [Mark], characters: [Text]) -> Bool {
+  @is_in(marks, characters.size) and every at, character in characters {
+    @mark_for(marks, characters.size, at) is none
+      or @mark_for(marks, characters.size, at) == character
+  }
+}
+
+spec fn Run.is_in(self, marks: [Mark], size: Int) -> Bool {
+  @before >= 0
+    and @after >= 0
+    and @before + @after < marks.size
+    and @before + @after <= size
+    and every at, mark in marks { (mark is none) == (@before <= at < marks.size - @after) }
+}
+
+spec fn Run.mark_for(self, marks: [Mark], size: Int, at: Int) -> Mark {
+  if at < @before {
+    marks.get(at) else none
+  } else if at >= size - @after {
+    marks.get(at + marks.size - size) else none
+  } else {
+    none
+  }
 }

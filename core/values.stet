@@ -95,6 +95,9 @@ fn parse_phone(text: Str) -> Spelling? {
 // How many of a phone number's first digits may be its country code. Numbers are often saved with
 // their code and no plus, as in 919876543210, but no code begins with a 0.
 pub fn Value.possible_code_size(self) -> Size {
+  claim result <= @characters.size
+  claim if @head_size > 0 { result == @head_size }
+
   if @head_size > 0 { return @head_size }
 
   first_two_digits = @characters.first_items(2).join("").to_int() else return 0
@@ -118,7 +121,16 @@ table country_code_size(first_two_digits: Int) -> Size {
 }
 
 pub fn is_number_punctuation(c: Char) -> Bool {
+  claim result == is_gap(Int(c))
+
   c.is_space() or c is '+' | '-' | '.' | '/' | '(' | ')' | '\u{2010}'..='\u{2015}'
+}
+
+// The code points of Unicode's spaces, its dashes, and the signs that numbers are written with.
+pub spec fn is_gap(c: Int) -> Bool {
+  c is 9..=13 | 0x20 | 0x85 | 0xa0 | 0x1680 | 0x2000..=0x200a | 0x2028 | 0x2029 | 0x202f | 0x205f
+    or c is 0x3000 | 0x2010..=0x2015
+    or c is '+' | '-' | '.' | '/' | '(' | ')'
 }
 
 fn split_digits(text: Str) -> (List<Text>, Layout)? {
