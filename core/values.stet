@@ -40,9 +40,44 @@ pub data Layout { before: List<Text>, after: Text }
 pub fn Layout.fill(self, characters: [Text]) -> Text {
   require characters.size == @before.size
 
+  claim result.bytes == interleaved(@before, characters) + @after.bytes
+
   var text = ""
-  for at, character in characters { text.add("{@before[at]}{character}") }
+  for at, character in characters {
+    invariant text.bytes == interleaved(@before, characters[..at])
+
+    text.add("{@before[at]}{character}")
+  }
+
   text + @after
+}
+
+// Each character, after its punctuation.
+pub spec fn interleaved(before: [Text], characters: [Text]) -> [u8] {
+  last = characters.size - 1
+  if not (0 <= last < before.size) { return [] }
+  interleaved(before, characters[..last]) + before[last].bytes + characters[last].bytes
+}
+
+// A label always shows its layout, so that mustn't hold any of the value.
+pub spec fn is_only_punctuation(layout: Layout, value: Value) -> Bool {
+  if layout.before.size != value.characters.size { return false }
+  if value.kind is not :email { return has_only_gaps(layout) }
+  layout.after == "" and every at, text in layout.before {
+    text == if at == value.head_size { "@" } else { "" }
+  }
+}
+
+spec fn has_only_gaps(layout: Layout) -> Bool {
+  are_gaps(layout.after) and every text in layout.before { are_gaps(text) }
+}
+
+spec fn are_gaps(text: [u8]) -> Bool {
+  every c in utf8_chars(text) { is_gap(c) }
+}
+
+spec fn digits_in(text: [u8]) -> [[Int]] {
+  utf8_chars(text).filter(c => '0' <= c <= '9').map(c => [c])
 }
 
 pub data Spelling { value: Value, layout: Layout }
@@ -50,6 +85,16 @@ pub data Spelling { value: Value, layout: Layout }
 // Returns none for text that isn't of this kind, since a policy's positions would mean nothing
 // there.
 pub fn parse(kind: Kind, text: Str) -> Spelling? {
+  claim if result is some(read) {
+    read.value.kind == kind and is_only_punctuation(read.layout, read.value)
+  }
+
+  claim if kind is not :email and result is some(read) {
+    read.value.characters.map(digit => utf8_chars(digit)) == digits_in(tidy(text))
+  }
+
+  claim if kind is :card and result is some(read) { read.value.head_size == 6 }
+
   trimmed = tidy(text)
   match kind {
     :card => parse_card(trimmed)
@@ -134,8 +179,17 @@ pub spec fn is_gap(c: Int) -> Bool {
 }
 
 fn split_digits(text: Str) -> (List<Text>, Layout)? {
+  claim if result is some((digits, layout)) {
+    digits.map(digit => utf8_chars(digit)) == digits_in(text)
+      and layout.before.size == digits.size
+      and has_only_gaps(layout)
+  }
+
   var digits = List<Text>(), before = List<Text>(), punctuation = ""
   for c in text.chars {
+    invariant digits.map(digit => utf8_chars(digit)) + digits_in(_rest) == digits_in(text)
+    invariant are_gaps(punctuation) and every gap in before { are_gaps(gap) }
+
     if c is '0'..='9' {
       digits.push("{c}")
       before.push(replace(edit punctuation, ""))
