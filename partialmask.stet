@@ -95,18 +95,35 @@ pub const default_max_steps = 100_000
 // labels, for each group of entries that collide. The policies are kept whatever it is.
 pub fn mask(entries: [Entry], policies: Policies, max_steps: Size = default_max_steps) -> Masked
     fails Problem {
+  // Which positions each label shows. The claims below hold these to the caller's own arguments.
+  spec chosen = choose_masks(read_entries(entries), policies, max_steps).0
+
+  claim succeeds == every entry in entries { is_readable(entry) }
+  claim if fails problem { is_to_blame(problem, entries) }
+  claim if succeeds {
+    result.labels.size == entries.size
+      and chosen.size == entries.size
+      and every at, entry in entries {
+        belongs_to(chosen[at].subject, entry, entries, policies)
+          and masking.is_safe(chosen[at].subject, chosen[at].shown)
+          and values.parse(entry.kind, entry.value) is some(spelling)
+          and is_label_of(result.labels[at], spelling.layout, chosen[at])
+      }
+  }
+
+  claim if succeeds { has_one_mask_per_value(chosen) }
+  claim if succeeds {
+    every tie: Tie { result.ties.has(tie) == collisions.is_tie(chosen, tie) }
+  }
+
   label_readings(read_entries(entries), policies, max_steps)
 }
 
 fn label_readings(readings: [Reading], policies: Policies, max_steps: Size) -> Masked {
-  // Every Mask is safe for its subject, so these carry that over to what the caller gets.
   spec chosen = choose_masks(readings, policies, max_steps).0
 
   claim result.labels.size == readings.size
-  claim every at, reading in readings {
-    result.labels[at].text == reading.layout.fill(chosen[at].characters())
-  }
-
+  claim every at, reading in readings { is_label_of(result.labels[at], reading.layout, chosen[at]) }
   claim every tie: Tie { result.ties.has(tie) == collisions.is_tie(chosen, tie) }
 
   (masks, is_optimal) = choose_masks(readings, policies, max_steps)
@@ -118,12 +135,22 @@ fn label_readings(readings: [Reading], policies: Policies, max_steps: Size) -> M
 data Reading { value: Value, layout: Layout, seen: List<Int> }
 
 fn read_entries(entries: [Entry]) -> List<Reading> fails Problem {
+  claim succeeds == every entry in entries { is_readable(entry) }
+  claim if fails problem { is_to_blame(problem, entries) }
+  claim if succeeds {
+    result.size == entries.size and every at, entry in entries { is_reading_of(result[at], entry) }
+  }
+
   var readings = List<Reading>()
   for index, entry in entries { readings.push(read_entry(entry, index)) }
   readings
 }
 
 fn read_entry(entry: Entry, index: Size) -> Reading fails Problem {
+  claim succeeds == is_readable(entry)
+  claim if fails problem { is_problem_with(problem, entry, index) }
+  claim if succeeds { is_reading_of(result, entry) }
+
   spelling = values.parse(entry.kind, entry.value) else fail :invalid_value(index)
 
   var seen = List<Int>()
@@ -141,6 +168,8 @@ fn choose_masks(readings: [Reading], policies: Policies, max_steps: Size) -> (Li
   claim every at, chosen in result.0 {
     chosen.subject.value == readings[at].value and is_faithful(chosen.subject, readings, policies)
   }
+
+  claim has_one_mask_per_value(result.0)
 
   distinct = Set.of(readings.map(reading => reading.value)).keys()
   var masks = distinct.map(value => Mask.standard(subject_of(value, readings, policies)))
@@ -160,8 +189,36 @@ fn subject_of(value: Value, readings: [Reading], policies: Policies) -> Subject 
   Subject { value, policy: policies.of_kind(value.kind), seen }
 }
 
-// The subject has its kind's policy, and all that was seen of its value under any entry.
-spec fn is_faithful(subject: Subject, readings: [Reading], policies: Policies) -> Bool {
+fn label(layout: Layout, chosen: Mask) -> Label {
+  claim is_label_of(result, layout, chosen)
+
+  Label { text: layout.fill(chosen.characters()), is_overexposed: chosen.subject.is_overexposed() }
+}
+
+// The subject is the entry's value, with its kind's policy and the history of every entry that has
+// that value.
+spec fn belongs_to(subject: Subject, entry: Entry, entries: [Entry], policies: Policies) -> Bool {
+  has_value(entry, subject.value)
+    and subject.value.kind == entry.kind
+    and has_own_policy(subject, policies)
+    and every at: Int {
+      subject.seen.has(at) == any other in entries {
+        has_value(other, subject.value) and has_shown(other, subject.value, at)
+      }
+    }
+}
+
+spec fn has_value(entry: Entry, value: Value) -> Bool {
+  values.parse(entry.kind, entry.value) is some(spelling) and spelling.value == value
+}
+
+spec fn has_shown(entry: Entry, value: Value, at: Int) -> Bool {
+  any text in entry.earlier {
+    earlier.positions_shown(value, text) is some(found) and found.has(at)
+  }
+}
+
+spec fn has_own_policy(subject: Subject, policies: Policies) -> Bool {
   rules_used = (subject.policy.head, subject.policy.tail, subject.policy.min_hidden)
   rules_given = match subject.value.kind {
     :card => (policies.card.issuer, policies.card.account, policies.card.min_hidden)
@@ -169,11 +226,57 @@ spec fn is_faithful(subject: Subject, readings: [Reading], policies: Policies) -
     :email => (policies.email.name, policies.email.domain, policies.email.min_hidden)
   }
 
-  rules_used == rules_given and every reading in readings {
-    reading.value != subject.value or every at in reading.seen { subject.seen.has(at) }
+  rules_used == rules_given
+}
+
+// The label has the characters that the mask shows, a bullet for each other one, and the layout.
+spec fn is_label_of(label: Label, layout: Layout, chosen: Mask) -> Bool {
+  subject = chosen.subject
+  characters = range_list(0, subject.value.characters.size)
+    .map(at => if chosen.shown.has(at) { subject.value.characters[at] } else { "•" })
+  label.text.bytes == values.interleaved(layout.before, characters) + layout.after.bytes
+    and label.is_overexposed == not rules.obeys(subject.policy, subject.value, subject.seen)
+}
+
+// Two different masks of one value could each be safe, and together show too much.
+spec fn has_one_mask_per_value(masks: [Mask]) -> Bool {
+  every a in masks {
+    every b in masks {
+      if a.subject.value == b.subject.value { identical(a.shown, b.shown) }
+    }
   }
 }
 
-fn label(layout: Layout, chosen: Mask) -> Label {
-  Label { text: layout.fill(chosen.characters()), is_overexposed: chosen.subject.is_overexposed() }
+spec fn is_readable(entry: Entry) -> Bool {
+  values.parse(entry.kind, entry.value) is some(spelling)
+    and every text in entry.earlier { earlier.positions_shown(spelling.value, text) is not none }
+}
+
+spec fn is_to_blame(problem: Problem, entries: [Entry]) -> Bool {
+  any index, entry in entries { is_problem_with(problem, entry, index) }
+}
+
+spec fn is_problem_with(problem: Problem, entry: Entry, index: Int) -> Bool {
+  match problem {
+    :invalid_value(named) => named == index and values.parse(entry.kind, entry.value) is none
+    :invalid_earlier_mask(named, at) => named == index
+      and at < entry.earlier.size
+      and values.parse(entry.kind, entry.value) is some(spelling)
+      and earlier.positions_shown(spelling.value, entry.earlier[at]) is none
+  }
+}
+
+spec fn is_reading_of(reading: Reading, entry: Entry) -> Bool {
+  values.parse(entry.kind, entry.value) is some(spelling)
+    and reading.value == spelling.value
+    and reading.layout == spelling.layout
+    and every at: Int { reading.seen.has(at) == has_shown(entry, reading.value, at) }
+}
+
+// The subject has its kind's policy, and just what was seen of its value under any reading.
+spec fn is_faithful(subject: Subject, readings: [Reading], policies: Policies) -> Bool {
+  has_own_policy(subject, policies) and every at: Int {
+    subject.seen.has(at)
+      == any reading in readings { reading.value == subject.value and reading.seen.has(at) }
+  }
 }
