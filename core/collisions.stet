@@ -4,8 +4,6 @@
 // and a hidden character might be the very one that the other mask shows. Parts of different
 // lengths only line up at their ends, so those are read inward from each end, as far as the first
 // bullet.
-//
-// Showing more never makes two masks collide, and the search relies on that.
 
 import ./masking { Mask }
 import ./policies
@@ -33,15 +31,73 @@ pub fn among(masks: [Mask]) -> List<Pair> {
 }
 
 pub spec fn is_tie(masks: [Mask], pair: Pair) -> Bool {
-  pair.first < pair.second < masks.size and collide(masks[pair.first], masks[pair.second])
+  pair.first < pair.second < masks.size and not are_apart(masks[pair.first], masks[pair.second])
 }
 
 pub fn collide(a: Mask, b: Mask) -> Bool {
+  claim result == not are_apart(a, b)
   claim if look_alike(a, b) { result }
 
   a.subject.value.kind == b.subject.value.kind
     and not shows_difference(a, b, :head)
     and not shows_difference(a, b, :tail)
+}
+
+// The rule for telling masks apart, by nothing but what a reader sees of them.
+spec fn are_apart(a: Mask, b: Mask) -> Bool {
+  a.subject.value.kind != b.subject.value.kind
+    or parts_differ(a, b, :head)
+    or parts_differ(a, b, :tail)
+}
+
+spec fn parts_differ(a: Mask, b: Mask, part: Part) -> Bool {
+  if length(a, part) != length(b, part) {
+    return ends_differ(a, b, part, :front) or ends_differ(a, b, part, :back)
+  }
+
+  any offset in 0..length(a, part) {
+    visible(a, part, :front, offset) is some(one)
+      and visible(b, part, :front, offset) is some(other)
+      and one != other
+  }
+}
+
+// Reading inward, both show everything up to a place where they differ or the shorter one has
+// ended.
+spec fn ends_differ(a: Mask, b: Mask, part: Part, side: Side) -> Bool {
+  shorter = min(length(a, part), length(b, part))
+  shorter > 0 and any offset in 0..=shorter {
+    has_no_bullet(a, part, side, offset)
+      and has_no_bullet(b, part, side, offset)
+      and visible(a, part, side, offset) != visible(b, part, side, offset)
+  }
+}
+
+spec fn has_no_bullet(mask: Mask, part: Part, side: Side, through: Int) -> Bool {
+  every offset in 0..min(through + 1, length(mask, part)) {
+    visible(mask, part, side, offset) is not none
+  }
+}
+
+// The character this far in from one side of a part. It's none if that's hidden or past the end.
+spec fn visible(mask: Mask, part: Part, side: Side, offset: Int) -> Text? {
+  if not (0 <= offset < length(mask, part)) { return none }
+
+  start = if part is :head { 0 } else { mask.subject.value.head_size }
+  at = start + if side is :front { offset } else { length(mask, part) - 1 - offset }
+  if mask.shown.has(at) { mask.subject.value.characters[at] } else { none }
+}
+
+spec fn length(mask: Mask, part: Part) -> Int {
+  value = mask.subject.value
+  if part is :head { value.head_size } else { value.characters.size - value.head_size }
+}
+
+// Showing more never makes two masks collide, and the search relies on that.
+pub proof fn showing_more_keeps_apart(a: Mask, wider: Mask, b: Mask) {
+  require wider.subject.value == a.subject.value, wider.shown.has_all(a.shown)
+
+  claim if are_apart(a, b) { are_apart(wider, b) and are_apart(b, wider) }
 }
 
 // Whatever the rule for telling masks apart, it mustn't pass two that agree wherever both show.
@@ -57,6 +113,8 @@ spec fn look_alike(a: Mask, b: Mask) -> Bool {
 }
 
 fn shows_difference(a: Mask, b: Mask, part: Part) -> Bool {
+  claim result == parts_differ(a, b, part)
+
   size = a.subject.value.part(part).size
   if size != b.subject.value.part(part).size {
     return differs_inward(a, b, part, :front) or differs_inward(a, b, part, :back)
@@ -125,6 +183,10 @@ fn run(value: Value, part: Part, side: Side, depth: Size) -> List<Int> {
 type Side = front | back
 
 fn differs_inward(a: Mask, b: Mask, part: Part, side: Side) -> Bool {
+  proved require length(a, part) != length(b, part)
+
+  claim result == ends_differ(a, b, part, side)
+
   depth = telling_depth(a.subject.value, b.subject.value, part, side) else return false
   shows_run(a, part, side, depth) and shows_run(b, part, side, depth)
 }
@@ -145,6 +207,8 @@ fn telling_depth(a: Value, b: Value, part: Part, side: Side) -> Size? {
 }
 
 fn shows_run(mask: Mask, part: Part, side: Side, depth: Size) -> Bool {
+  claim result == has_no_bullet(mask, part, side, depth - 1)
+
   for offset in 0..min(depth, mask.subject.value.part(part).size) {
     if not shows(mask, part, side, offset) { return false }
   }
