@@ -53,6 +53,8 @@ test "a value that was once shown whole is still masked" {
 test "an earlier mask of another value is refused" {
   entry = Entry { kind: :card, value: "4111222233331234", earlier: ["*1234", "*9999"] }
   expect mask([entry], common_policies) fails :invalid_earlier_mask(0, 1)
+  expect "{Problem.invalid_earlier_mask(0, 1)}"
+    == "earlier mask 1 of entry 0 doesn't line up with its value"
 }
 
 test "cards that differ only in forbidden digits stay masked, and tie" {
@@ -140,6 +142,23 @@ test "room isn't wasted on the first difference that's found" {
 test "a search that runs out of steps says so" {
   masked = three_cards_with_little_room(0)
   expect masked.ties == [Tie { first: 1, second: 2 }] and not masked.is_optimal
+}
+
+test "one group that runs out of steps is enough to say so" {
+  hard = entries_of(:card, ["4100000000001234", "5200000000001234", "5300000000001234"])
+  easy = entries_of(:card, ["4100001111115678", "4100002222225678"])
+  expect mask(easy, common_policies, 0).is_optimal
+  expect not mask(
+    if each(true, false) { hard + easy } else { easy + hard },
+    common_policies,
+    0,
+  ).is_optimal
+}
+
+test "the default number of steps is enough for six cards that all collide" {
+  issuers = ["411111", "424242", "510510", "555555", "601111", "400005"]
+  cards = issuers.map(issuer => Entry { kind: :card, value: "{issuer}0000001234" })
+  expect mask(cards, common_policies).is_optimal
 }
 
 test "a number's label reads back as the positions that it shows" (

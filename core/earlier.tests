@@ -11,6 +11,11 @@ test "a full-length mask is read by position, whatever its punctuation" {
   expect shown_by(:card, card, card)?.size == 16
 }
 
+test "a pasted mask may have invisible characters" {
+  expect shown_by(:card, card, "\u{202a}**** 12\u{200b}34\u{202c}") == [12, 13, 14, 15]
+  expect shown_by(:email, "anna@x.org", "\u{a0}a\u{200b}***@***") == [0]
+}
+
 test "one run of stars may have any length" {
   expect shown_by(:card, card, each("*1234", "•••• 1234")) == [12, 13, 14, 15]
   expect shown_by(:email, "anna@x.org", "a*******a@*g") == [0, 3, 8]

@@ -20,6 +20,15 @@ test "an address is the same in any case and normal form" {
   expect parts(:email, spelling) == "zoë|example.com"
 }
 
+test "an address is the same whichever of case and accents comes first" {
+  expect parts(:email, "I\u{307}J\u{30c}@x") == parts(:email, "İǰ@x")
+}
+
+test "an address ends at its last @, and loses any spaces around it" {
+  expect parts(:email, "\u{a0}\"a@b\"@x.org\u{2003}") == "\"a@b\"|x.org"
+  expect parse(:email, each("a\u{a0}b@x", "a@x\u{3000}y")) is none
+}
+
 test "a letter and its accents are one character" {
   expect parse(:email, "q\u{308}x@y")?.value.head_size == 2
 }
@@ -45,6 +54,8 @@ test "any text is read or refused" (kind: Kind, text: Text) {
 test "a country code is set off from its number" {
   expect parse(:phone, each("+447700900123", "+4 47700900123")) is some(read)
     and read.layout.fill(read.value.characters) == "+44 7700900123"
+  expect parse(:phone, "+3 5-3851234567") is some(irish)
+    and irish.layout.fill(irish.value.characters) == "+353 851234567"
 }
 
 // Written out code by code from the ITU's list, where the table under test has ranges.

@@ -64,3 +64,8 @@ test standard_label {
   :email, "ann@x"                 => "a••@x"
   :email, "a@x"                   => "•@x"
 }
+
+test "a hidden country code doesn't make up for a number that showed too much" {
+  entry = Entry { kind: :phone, value: "+44 7700 900123", earlier: ["+•• 77•• ••0123"] }
+  expect partialmask.mask([entry], common_policies).labels[0].is_overexposed
+}

@@ -23,6 +23,10 @@ fn each_case(count: Size, max_entries: Size) -> Case {
   draw_case(each(0..seeds), kinds, max_entries)
 }
 
+fn each_case_or_crowd() -> Case {
+  if each(true, false) { each_case(case_count, 8) } else { draw_crowd(each(0..case_count / 3)) }
+}
+
 fn draw_case(seed: Int, kinds: [Kind], max_entries: Size) -> Case {
   var rng = random.new(seed)
   policies = Kind.all.map(_ => {
@@ -38,6 +42,20 @@ fn draw_case(seed: Int, kinds: [Kind], max_entries: Size) -> Case {
   }
 
   Case { policies, entries, max_steps: if rng.below(2) == 0 { rng.below(30) } else { 100_000 } }
+}
+
+// Many addresses that all collide and have little room, with no steps for the search. The greedy
+// pass then has to keep every rule by itself.
+fn draw_crowd(seed: Int) -> Case {
+  var rng = random.new(seed)
+  name = Rule { extra: [:all], min_hidden: 1 + rng.below(3) }
+  policy = Policy { head: name, tail: Rule { standard: [:all] }, min_hidden: 0 }
+  entries = List.filled_by(4 + rng.below(5), _ => {
+    value = "{draw_word(edit rng, "aab", 4)}@x"
+    Entry { kind: :email, value, earlier: [draw_mask(edit rng, value)] }
+  })
+
+  Case { policies: List.filled(3, policy), entries, max_steps: 0 }
 }
 
 fn draw_rule(edit rng: Rng) -> Rule {
@@ -140,7 +158,7 @@ fn Case.choices(self, entry: Int) -> List<Text> {
 }
 
 test "each label is safe and has its standard mask, and the ties are exact" {
-  case = each_case(case_count, 8)
+  case = each_case_or_crowd()
   masked = case.run()
   labels = case.labels(masked)
   expect masked.ties.map(tie => (Int(tie.first), Int(tie.second)))
@@ -157,7 +175,7 @@ test "each label is safe and has its standard mask, and the ties are exact" {
 }
 
 test "hiding any extra character would make a tie" {
-  case = each_case(case_count, 8)
+  case = each_case_or_crowd()
   labels = case.labels(case.run())
   for index, label in labels {
     var rivals = List<Text>()
@@ -175,7 +193,7 @@ test "hiding any extra character would make a tie" {
 }
 
 test "showing more can't break a tie that's reported" {
-  case = each_case(case_count, 8)
+  case = each_case_or_crowd()
   labels = case.labels(case.run())
   wider = List.filled_by(labels.size, at => {
     case.choices(at).filter(choice => model.newly_shown(choice, labels[at]) == 0)
@@ -216,7 +234,7 @@ test "no choice of labels beats an optimal one" {
 }
 
 test "asking again with the last labels reveals nothing new" {
-  expect_nothing_new_the_second_time(each_case(case_count, 8))
+  expect_nothing_new_the_second_time(each_case_or_crowd())
 }
 
 test "an overexposed value doesn't switch characters between calls" {
@@ -242,7 +260,7 @@ fn expect_nothing_new_the_second_time(take case: Case) {
 }
 
 test "forbidden characters have no effect on the answer" {
-  var case = each_case(case_count, 8)
+  var case = each_case_or_crowd()
   case.drop_repeats()
   for edit entry in case.entries { entry.earlier.clear() }
   before = case.run()
