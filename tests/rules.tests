@@ -193,7 +193,19 @@ test "hiding any extra character would make a tie" {
 }
 
 test "showing more can't break a tie that's reported" {
-  case = each_case_or_crowd()
+  expect_no_tie_can_break(each_case_or_crowd())
+}
+
+// Drawn cases hardly ever need more than two rounds.
+test "the greedy pass goes on for as long as hiding makes room" {
+  name = Rule { extra: [:all], min_hidden: 4 }
+  policies = List.filled(3, Policy { head: name, tail: Rule { standard: [:all] }, min_hidden: 0 })
+  names = "aaaabab aaaabaa aaaaaaa abbaaaa bbbaaab aababbb baaabaa abaaabb"
+  entries = names.words().map(word => Entry { kind: :email, value: "{word}@x" })
+  expect_no_tie_can_break(Case { policies, entries, max_steps: 0 })
+}
+
+fn expect_no_tie_can_break(case: Case) {
   labels = case.labels(case.run())
   wider = List.filled_by(labels.size, at => {
     case.choices(at).filter(choice => model.newly_shown(choice, labels[at]) == 0)
