@@ -85,7 +85,6 @@ fn align(marks: [Mark], characters: [Text], start: Size) -> List<Int>? {
 
   var shown = List<Int>()
   for at, mark in resized {
-    invariant every done in 0..at { resized[done] is none or resized[done] == characters[done] }
     invariant every position: Int {
       shown.has(position)
         == (start <= position < start + at and resized[position - start] is not none)

@@ -43,12 +43,7 @@ pub fn Layout.fill(self, characters: [Text]) -> Text {
   claim result.bytes == interleaved(@before, characters) + @after.bytes
 
   var text = ""
-  for at, character in characters {
-    invariant text.bytes == interleaved(@before, characters[..at])
-
-    text.add("{@before[at]}{character}")
-  }
-
+  for at, character in characters { text.add("{@before[at]}{character}") }
   text + @after
 }
 
@@ -188,7 +183,6 @@ fn split_digits(text: Str) -> (List<Text>, Layout)? {
   var digits = List<Text>(), before = List<Text>(), punctuation = ""
   for c in text.chars {
     invariant digits.map(digit => utf8_chars(digit)) + digits_in(_rest) == digits_in(text)
-    invariant are_gaps(punctuation) and every gap in before { are_gaps(gap) }
 
     if c is '0'..='9' {
       digits.push("{c}")
