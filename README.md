@@ -69,6 +69,8 @@ A label always shows each part's length, a number's punctuation and an address's
 ## Earlier masks
 Pass this package's labels, or another system's masks. They hide with `•` or `*`, or in a number
 with `x` or `X`. A single run of those may have any length, as in `**** 1234` or `j***@example.com`.
+A mask with several runs needs one mark for each character. A phone's mask may leave out the country
+code, and if it fits both with and without one, both readings count.
 
 ## What you get
 - `labels`, in the entries' order. One that `is_overexposed` has earlier masks that break the policy
@@ -83,19 +85,43 @@ with `x` or `X`. A single run of those may have any length, as in `**** 1234` or
 Five cards with the same last four take about 1 ms, ten take 0.3 s and a thousand take 2 s.
 
 ## What's proved
-For every policy, once the values and earlier masks have been read into characters and positions:
-- A label's characters are the value's own or bullets, and a forbidden position is always a bullet.
+These are claims on `mask` itself, for any entries, policies and `max_steps`:
+- Each label is its own entry's value, with a bullet for each hidden character. All else in it is a
+  number's punctuation or an address's @. A position that its kind's policy forbids is a bullet.
 - A label hides as many characters as the policy asks, in each part and in all, or every character
   where there are fewer.
-- A label and all the earlier masks of its value keep the policy together, even if the value is
-  listed twice. If the earlier masks already broke it, the label shows nothing new.
-- The ties are exactly the pairs that the package's comparison can't tell apart. They include any two
-  labels of the same kind and part lengths that agree wherever both show a character.
+- A value's history is just the earlier masks of all the entries that have that value, and those
+  entries all show the same positions.
+- A label and that history keep the policy together. `is_overexposed` is true exactly when the
+  history breaks it alone, and then the label shows nothing new.
+- The ties are exactly the pairs of one kind that a reader can't tell apart, by the rule in
+  NOTES.md. They include any two with the same part lengths that agree wherever both show a
+  character.
+- The call fails exactly when a value or an earlier mask can't be read, and it names one that can't.
+
+And of the reading that comes first:
+- A number's characters are the digits of its text, in order. A card's issuer is the first six.
+- An earlier mask is accepted exactly when it fits its value in a way that's described above and in
+  NOTES.md. The positions that count as seen are those of every way that fits.
+
+So a label never breaks the policy. That it shows enough, and no more than it needs to, is only
+tested. The proofs start after text has been tidied and an address split into characters, and take
+a country code's length as given. They don't rule out a panic, or a search that never ends. Nor can
+they say that another system wrote its mask in one of those ways, and NOTES.md has the cases that
+could be misread.
 
 ## What's only tested
-- Reading values and earlier masks, and putting the punctuation back around a label.
-- The rest of the comparison, against a plain model. The same model, on short addresses, checks that:
+- Which values are accepted, and that a label has the punctuation that its value had.
+- Dropping invisible characters, and an address's parts, case and accents. Those decide which
+  entries have the same value.
+- The length of each country code, and of the one that a number with no + may begin with.
+- That `common_policies` is the table above.
+- That masks written as other systems write them count as no less than they showed, and that this
+  package's labels read back as just what they show.
+- The choice of what to show. A plain model checks it on short cards, phone numbers and addresses,
+  alone and mixed:
   - a label has as much of the standard mask as is safe, and nothing more that it could do without
   - showing more can't break a reported tie, and trying every choice can't beat optimal labels
   - asking again with the last labels as earlier masks reveals nothing new
-  - among different values, forbidden characters have no effect on the answer
+  - among different values, forbidden characters have no effect on the answer, apart from a country
+    code's, which set its length
