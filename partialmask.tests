@@ -193,3 +193,13 @@ test "a mask with no country code uses up room, even if the number is saved with
   entry = Entry { kind: :phone, value: "919876543210", earlier: ["9XXXXXXX10"] }
   expect mask([entry], policies).texts() == ["9•••••••••10"]
 }
+
+// The mask showed the number's own first digit, but it also fits the country code's.
+test "an overexposed label doesn't show a digit that was only perhaps seen" {
+  rule = Rule { standard: [:all] }
+  phone = PhonePolicy { country_code: rule, number: rule, min_hidden: 9 }
+  entry = Entry { kind: :phone, value: "+91 98765 43210", earlier: ["9XXXXXXX10"] }
+  expect mask([entry], Policies { ..common_policies, phone }).texts() == ["+•• ••••• •••10"]
+  expect mask([Entry { ..entry, earlier: ["9XXX543210"] }], common_policies).texts()
+    == ["+•• ••••• •••10"]
+}
