@@ -15,7 +15,14 @@ data Style {
 }
 
 // `shown` has the positions that the mask's writer let through.
-data Sample { kind: Kind, value: Text, size: Size, mask: Text = "", shown: Set<Int> = Set() }
+data Sample {
+  kind: Kind,
+  value: Text,
+  size: Size,
+  mask: Text = "",
+  shown: Set<Int> = Set(),
+  passes_for_label: Bool = false,  // If so, it's misread, as NOTES.md says.
+}
 
 fn pick(edit rng: Rng, choices: [Str]) -> Text { choices[rng.below(choices.size)] }
 
@@ -31,7 +38,7 @@ fn draw_style(edit rng: Rng, hiders: [Str]) -> Style {
 }
 
 // Adds a mask of some characters, the first of which is at position `start`.
-fn Sample.write(edit self, edit rng: Rng, characters: [Text], start: Size, style: Style) {
+fn Sample.write(edit self, edit rng: Rng, characters: [Text], start: Int, style: Style) {
   var pieces = List<(Text, Int?)>()
   if style.run_size is some(run_size) {
     front = rng.below(min(characters.size, 6) + 1)
@@ -61,18 +68,39 @@ fn draw_card(edit rng: Rng) -> Sample {
   sample
 }
 
-type PhoneMask = with_plus | without_plus | without_code
+// How a number is saved, or written in a mask.
+type PhoneForm = with_plus | without_plus | without_code
 
-fn draw_phone(edit rng: Rng, form: PhoneMask) -> Sample {
+fn PhoneForm.prefix(self, code: Str) -> List<Text> {
+  digits = match self {
+    :with_plus | :without_plus => copy code
+    :without_code => ""
+  }
+
+  digits.char_list().map(c => "{c}")
+}
+
+fn draw_phone(edit rng: Rng, saved: PhoneForm, masked: PhoneForm) -> Sample {
   code = pick(edit rng, ["1", "44", "41", "421"])
   number = draw_word(edit rng, ["4", "1"], 1 + rng.below(10))
-  digits = code.char_list().map(c => "{c}") + number
   style = draw_style(edit rng, number_hiders)
 
-  var sample = Sample { kind: :phone, value: "+{digits.join("")}", size: digits.size }
-  if form is :with_plus { sample.mask.add("+") }
-  start = if form is :without_code { code.size } else { 0 }
-  sample.write(edit rng, digits[start..], start, style)
+  digits = saved.prefix(code) + number
+  value = "{if saved is :with_plus { "+" } else { "" }}{digits.join("")}"
+  var sample = Sample { kind: :phone, value, size: digits.size }
+  if masked is :with_plus { sample.mask.add("+") }
+
+  // The two end together, and a prefix that only the mask has is no part of the value.
+  in_mask = masked.prefix(code) + number
+  sample.write(edit rng, in_mask, digits.size - in_mask.size, style)
+  sample.shown.retain(at => at >= 0)
+
+  // A run that brings a mask to the number's full length makes it look just like one of our labels.
+  marks = sample.mask.char_list().count(c => c.is_digit() or number_hiders.has("{c}"))
+  sample.passes_for_label = saved is not :with_plus
+    and masked is not :with_plus
+    and saved != masked
+    and marks == sample.size
   sample
 }
 
@@ -99,7 +127,7 @@ fn each_clear_sample(seed: Int) -> Sample {
   var rng = random.new(seed)
   match each(0..4) {
     0 => draw_card(edit rng)
-    1 => draw_phone(edit rng, :with_plus)
+    1 => draw_phone(edit rng, :with_plus, :with_plus)
     2 => draw_address(edit rng, ["a", "x", ".", "é", "q\u{308}"], ["*", "•"])
     else => draw_address(edit rng, ["a", "*"], ["•"])
   }
@@ -107,7 +135,7 @@ fn each_clear_sample(seed: Int) -> Sample {
 
 fn each_phone_with_no_plus(seed: Int) -> Sample {
   var rng = random.new(seed)
-  draw_phone(edit rng, each(PhoneMask.without_plus, PhoneMask.without_code))
+  draw_phone(edit rng, :with_plus, each(PhoneForm.without_plus, PhoneForm.without_code))
 }
 
 test "a mask with one reading counts as exactly what it showed" {
@@ -120,32 +148,31 @@ test "a phone mask with no plus counts as at least what it showed" {
   expect sample.counted() is some(counted) and counted.has_all(sample.shown)
 }
 
-test "a number that's saved without its plus counts as enough too" {
-  var rng = random.new(each(0..case_count))
-  form = each(PhoneMask.all)
-  var sample = draw_phone(edit rng, form)
-  sample.value = copy sample.value.trim_prefix("+")
+// These may have several readings, or none.
+fn each_doubtful_sample(seed: Int) -> Sample {
+  var rng = random.new(seed)
+  if each(true, false) {
+    return draw_phone(edit rng, each(PhoneForm.all), each(PhoneForm.all))
+  }
 
-  // A run that brings a mask to the number's full length makes it look just like one of our labels.
-  marks = sample.mask.char_list().count(c => c.is_digit() or number_hiders.has("{c}"))
-  if form is :without_code and marks == sample.size { return }
+  // A hider that the address has too can't be told from the real character.
+  draw_address(edit rng, ["a", "*", "x"], ["*", "x"])
+}
 
+test "a doubtful mask is refused, or counts as at least what it showed" {
+  sample = each_doubtful_sample(each(0..case_count))
+  if sample.passes_for_label { return }
   if sample.counted() is some(counted) { expect counted.has_all(sample.shown) }
 }
 
-// A hider that the address has too can't be told from the real character.
-test "a mask that hides with an address's own letters is refused, or counts as enough" {
-  var rng = random.new(each(0..case_count))
-  sample = draw_address(edit rng, ["a", "*", "x"], ["*", "x"])
-  if sample.counted() is some(counted) { expect counted.has_all(sample.shown) }
-}
-
-test "a new label and another system's mask together leave enough hidden" {
+test "a new label and another system's mask leave enough hidden, or the label adds nothing" {
   seed = each(0..case_count / 8)
-  sample = if each(true, false) { each_clear_sample(seed) } else { each_phone_with_no_plus(seed) }
+  sample = if each(true, false) { each_clear_sample(seed) } else { each_doubtful_sample(seed) }
+  if sample.passes_for_label or sample.counted() is none { return }
 
-  // The standard mask takes all of the room that it finds, which is two more characters.
-  min_hidden = max(sample.size - sample.shown.size - 2, 0)
+  // The standard mask takes all of the room that it finds. Below 0, the mask showed too much.
+  room = each(-1, 0, 2)
+  min_hidden = max(sample.size - sample.shown.size - room, 0)
   rule = Rule { standard: [if seed % 2 == 0 { :all } else { :last(99) }] }
   policies = Policies {
     card: CardPolicy { issuer: rule, account: rule, min_hidden },
@@ -156,10 +183,10 @@ test "a new label and another system's mask together leave enough hidden" {
   entry = Entry { kind: sample.kind, value: sample.value, earlier: [sample.mask] }
   label = partialmask.mask([entry], policies).labels[0].text
 
-  var together = sample.shown
+  var together = copy sample.shown
   for at, c in label.char_list().filter(c => c is not '+' | ' ' | '@' | '\u{308}') {
     if c != '•' { together.add(at) }
   }
 
-  expect sample.size - together.size >= min_hidden
+  expect sample.size - together.size >= min_hidden or together == sample.shown
 }
