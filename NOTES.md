@@ -2,7 +2,7 @@
 
 ## Open questions about the spec
 - **What if the earlier masks alone break the policy,** say after it was tightened? No label can
-  undo that. The value gets only those characters of its standard mask that were already seen, and
+  undo that. The value gets only those characters of its standard mask that were surely seen, and
   its label says `is_overexposed`. The call doesn't fail, so the rest of the page still shows.
 - **When are two entries told apart?** Only when both labels show a character in the same place and
   the two differ. A different number of bullets doesn't count, nor does punctuation, nor a character
@@ -39,6 +39,9 @@
 - Letters that only look alike, such as a Latin and a Cyrillic a, count as different.
 - When the standard mask doesn't fit, it keeps what was seen before. The room that's left goes to
   the first part, then the second, in the order of the rule's spans, with `:last` running backward.
+- What an earlier mask only may have shown uses up room, and can make a value overexposed, but an
+  overexposed label doesn't repeat it. That's an address's own `*`, and all but the closing digits
+  of a phone's mask, unless both it and the number have a + or it looks like one of our labels.
 - The best labels have the fewest ties, then the fewest characters that are new, then the fewest in all.
 - A card has seven or more digits, and its check digit isn't tested. A phone number has a digit after
   its country code, and no letters or extension. An address has something on each side of its last

@@ -59,8 +59,8 @@ fn Policies.of_kind(self, kind: Kind) -> Policy {
 // `earlier` has the masks that have already been shown for this value, here or anywhere else.
 pub data Entry { kind: Kind, value: Text, earlier: List<Text> = [] }
 
-// `is_overexposed` means that the earlier masks break the policy by themselves. The label then
-// shows nothing that they didn't.
+// `is_overexposed` means that the earlier masks break the policy by themselves, counting all that
+// they may have shown. The label then shows nothing that they didn't.
 pub data Label { text: Text, is_overexposed: Bool }
 
 // The indexes of two entries whose labels don't tell them apart. `first` is less than `second`.
@@ -131,8 +131,8 @@ fn label_readings(readings: [Reading], policies: Policies, max_steps: Size) -> M
   Masked { labels, ties: collisions.among(masks), is_optimal }
 }
 
-// An entry's value, and the positions that its own earlier masks showed.
-data Reading { value: Value, layout: Layout, seen: List<Int> }
+// An entry's value, and the positions that its own earlier masks may have shown, or surely did.
+data Reading { value: Value, layout: Layout, seen: List<Int>, surely_seen: List<Int> }
 
 fn read_entries(entries: [Entry]) -> List<Reading> fails Problem {
   claim succeeds == every entry in entries { is_readable(entry) }
@@ -153,12 +153,13 @@ fn read_entry(entry: Entry, index: Size) -> Reading fails Problem {
 
   spelling = values.parse(entry.kind, entry.value) else fail :invalid_value(index)
 
-  var seen = List<Int>()
+  var seen = List<Int>(), surely_seen = List<Int>()
   for at, text in entry.earlier {
     seen += earlier.positions_shown(spelling.value, text) else fail :invalid_earlier_mask(index, at)
+    surely_seen += earlier.positions_surely_shown(spelling.value, text)
   }
 
-  Reading { value: spelling.value, layout: spelling.layout, seen }
+  Reading { value: spelling.value, layout: spelling.layout, seen, surely_seen }
 }
 
 // Returns a mask for each reading, and whether they're optimal. A value that's listed twice has one
@@ -181,12 +182,14 @@ fn choose_masks(readings: [Reading], policies: Policies, max_steps: Size) -> (Li
 fn subject_of(value: Value, readings: [Reading], policies: Policies) -> Subject {
   claim result.value == value and is_faithful(result, readings, policies)
 
-  var seen = Set<Int>()
+  var seen = Set<Int>(), surely_seen = Set<Int>()
   for reading in readings {
-    if reading.value == value { seen.extend(reading.seen) }
+    if reading.value != value { continue }
+    seen.extend(reading.seen)
+    surely_seen.extend(reading.surely_seen)
   }
 
-  Subject { value, policy: policies.of_kind(value.kind), seen }
+  Subject { value, policy: policies.of_kind(value.kind), seen, surely_seen }
 }
 
 fn label(layout: Layout, chosen: Mask) -> Label {
@@ -206,6 +209,11 @@ spec fn belongs_to(subject: Subject, entry: Entry, entries: [Entry], policies: P
         has_value(other, subject.value) and has_shown(other, subject.value, at)
       }
     }
+    and every at: Int {
+      subject.surely_seen.has(at) == any other in entries {
+        has_value(other, subject.value) and has_surely_shown(other, subject.value, at)
+      }
+    }
 }
 
 spec fn has_value(entry: Entry, value: Value) -> Bool {
@@ -216,6 +224,10 @@ spec fn has_shown(entry: Entry, value: Value, at: Int) -> Bool {
   any text in entry.earlier {
     earlier.positions_shown(value, text) is some(found) and found.has(at)
   }
+}
+
+spec fn has_surely_shown(entry: Entry, value: Value, at: Int) -> Bool {
+  any text in entry.earlier { earlier.positions_surely_shown(value, text).has(at) }
 }
 
 spec fn has_own_policy(subject: Subject, policies: Policies) -> Bool {
@@ -270,13 +282,22 @@ spec fn is_reading_of(reading: Reading, entry: Entry) -> Bool {
   values.parse(entry.kind, entry.value) is some(spelling)
     and reading.value == spelling.value
     and reading.layout == spelling.layout
-    and every at: Int { reading.seen.has(at) == has_shown(entry, reading.value, at) }
+    and every at: Int {
+      reading.seen.has(at) == has_shown(entry, reading.value, at)
+        and reading.surely_seen.has(at) == has_surely_shown(entry, reading.value, at)
+    }
 }
 
 // The subject has its kind's policy, and just what was seen of its value under any reading.
 spec fn is_faithful(subject: Subject, readings: [Reading], policies: Policies) -> Bool {
-  has_own_policy(subject, policies) and every at: Int {
-    subject.seen.has(at)
-      == any reading in readings { reading.value == subject.value and reading.seen.has(at) }
-  }
+  has_own_policy(subject, policies)
+    and every at: Int {
+      subject.seen.has(at)
+        == any reading in readings { reading.value == subject.value and reading.seen.has(at) }
+    }
+    and every at: Int {
+      subject.surely_seen.has(at) == any reading in readings {
+        reading.value == subject.value and reading.surely_seen.has(at)
+      }
+    }
 }

@@ -5,8 +5,8 @@ import ./values { Value, bullet }
 // A character of an earlier mask, or none where it hid something.
 type Mark = Text?
 
-// Returns none if this isn't a mask of the value, or doesn't say which positions it showed. A guess
-// could count too few of them.
+// Returns every position that the mask may have shown. It's none if this isn't a mask of the value,
+// or doesn't say which positions it showed. A guess could count too few of them.
 pub fn positions_shown(value: Value, mask: Str) -> List<Int>? {
   claim (result is not none) == is_mask_of(value, values.tidy(mask))
   claim if result is some(found) {
@@ -21,6 +21,41 @@ pub fn positions_shown(value: Value, mask: Str) -> List<Int>? {
     :phone => read_phone(value, text)
     :email => read_email(value, text)
   }
+}
+
+// Counting too many positions only costs room. But one that's shown again because it was seen has
+// to be one that the mask showed, however it was written.
+pub fn positions_surely_shown(value: Value, mask: Str) -> List<Int> {
+  claim every at in result {
+    positions_shown(value, mask) is some(found) and found.has(at)
+  }
+
+  found = positions_shown(value, mask) else return []
+  match value.kind {
+    :card => found
+    :phone => {
+      first = first_sure_digit(value, values.tidy(mask))
+      found.filter(at => at >= first)
+    }
+    :email => found.filter(at => value.characters[at] != "*")  // That star may have been hiding it.
+  }
+}
+
+// A phone's mask may begin with a prefix that the value lacks, or lack one that it has. Then only
+// the digits that it ends with are sure.
+fn first_sure_digit(value: Value, mask: Str) -> Int {
+  marks = number_marks(mask) else panic("the mask has been read")
+  if value.head_size > 0 and mask.contains("+") { return 0 }
+  if passes_for_label(value, mask, marks) { return 0 }
+
+  last_hidden = marks.find_last_where(mark => mark is none) else -1
+  value.size() - marks[last_hidden + 1..].size
+}
+
+// Whether a mask looks like one of our labels for a number with no plus. Those have to read back as
+// just what they show.
+fn passes_for_label(value: Value, mask: Str, marks: [Mark]) -> Bool {
+  value.head_size == 0 and not mask.contains("+") and marks.size == value.size()
 }
 
 fn number_marks(mask: Str) -> List<Mark>? {
@@ -45,12 +80,11 @@ fn number_marks(mask: Str) -> List<Mark>? {
 fn read_phone(value: Value, mask: Str) -> List<Int>? {
   marks = try number_marks(mask)
   whole = align(marks, value.characters, 0)
-  if mask.contains("+") { return whole }
+  if mask.contains("+") or passes_for_label(value, mask, marks) { return whole }
 
   // A number with no plus only might have a code, which is no reason to accept a mask that doesn't
-  // fit it. Its own labels have a mark for each digit, and have to read back as just what they
-  // show.
-  if value.head_size == 0 and (whole is none or marks.size == value.size()) { return whole }
+  // fit it.
+  if value.head_size == 0 and whole is none { return none }
 
   // With no plus, the mask may have left out the country code. If it fits both ways, both count.
   code_size = value.possible_code_size()

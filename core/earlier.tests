@@ -48,4 +48,19 @@ test "a number with no plus may still begin with a country code" {
   expect shown_by(:phone, each("4", "44"), "4***") == [0]
 }
 
+fn surely_shown_by(kind: values.Kind, text: Str, mask: Str) -> List<Int> {
+  spelling = values.parse(kind, text) else panic("the test's value is valid")
+  Set.of(positions_surely_shown(spelling.value, mask)).keys().sorted()
+}
+
+test surely_shown_by {
+  :card, "4111 2222 3333 1234", "41*34"        => [0, 1, 14, 15]
+  :phone, "+1 415 555 0134", "+1 4** *** **34" => [0, 1, 9, 10]
+  :phone, "+1 415 555 0134", "4** *** **34"    => [9, 10]
+  :phone, "415 555 0134", "4•• ••• ••34"       => [0, 8, 9]
+  :phone, "91234 56789", "+91 XXXXXX89"        => [8, 9]
+  :phone, "+1 555 0134", "555 0134"            => [1, 2, 3, 4, 5, 6, 7]
+  :email, "a*b@x", "a*b@*"                     => [0, 2]
+}
+
 test "an address's own star counts as shown" { expect shown_by(:email, "a*b@x", "•*•@•") == [1] }

@@ -4,8 +4,9 @@
 import ./policies { Policy, less_obeys, obey_together, obeys }
 import ./values { Part, Value, bullet }
 
-// A value to mask. `seen` has the positions that its earlier masks showed.
-pub data Subject { value: Value, policy: Policy, seen: Set<Int> }
+// A value to mask. `seen` has every position that its earlier masks may have shown, and
+// `surely_seen` leaves out those that are in doubt.
+pub data Subject { value: Value, policy: Policy, seen: Set<Int>, surely_seen: Set<Int> }
 
 // Whether the earlier masks break the policy by themselves.
 pub fn Subject.is_overexposed(self) -> Bool {
@@ -17,7 +18,7 @@ pub fn Subject.is_overexposed(self) -> Bool {
 // A mask keeps the policy by itself, and together with the earlier masks unless it adds nothing.
 pub spec fn is_safe(subject: Subject, shown: Set<Int>) -> Bool {
   obeys(subject.policy, subject.value, shown)
-    and (subject.seen.has_all(shown)
+    and (subject.surely_seen.has_all(shown)
       or obey_together(subject.policy, subject.value, shown, subject.seen))
 }
 
@@ -27,7 +28,7 @@ fn Subject.may_show(self, shown: Set<Int>) -> Bool {
   both = shown.union(@seen)
   proof less_obeys(@policy, @value, shown, @seen, both, both)
   proof less_obeys(@policy, @value, both, both, shown, @seen)
-  @policy.allows(@value, shown) and (@seen.has_all(shown) or @policy.allows(@value, both))
+  @policy.allows(@value, shown) and (@surely_seen.has_all(shown) or @policy.allows(@value, both))
 }
 
 pub type Mask { pub readonly subject: Subject, pub readonly shown: Set<Int> }
@@ -37,13 +38,14 @@ pub type Mask { pub readonly subject: Subject, pub readonly shown: Set<Int> }
 pub fn Mask.standard(take subject: Subject) -> Mask {
   claim identical(result.subject, old subject)
 
+  repeatable = if subject.is_overexposed() { subject.surely_seen } else { subject.seen }
   var mask = Mask { subject, shown: Set() }
   for part in Part.all {
     wanted = policies.positions(subject.policy.rule(part).standard, subject.value, part)
 
     // Showing a position again uses no room, so one that doesn't fit mustn't hold those up.
-    mask.show_while_safe(wanted.filter(at => subject.seen.has(at)))
-    mask.show_while_safe(wanted.filter(at => not subject.seen.has(at)))
+    mask.show_while_safe(wanted.filter(at => repeatable.has(at)))
+    mask.show_while_safe(wanted.filter(at => not repeatable.has(at)))
   }
 
   mask

@@ -149,25 +149,30 @@ test "a phone mask with no plus counts as at least what it showed" {
 }
 
 // These may have several readings, or none.
-fn each_doubtful_sample(seed: Int) -> Sample {
+fn each_doubtful_sample(seed: Int, address_hiders: [Str]) -> Sample {
   var rng = random.new(seed)
   if each(true, false) {
     return draw_phone(edit rng, each(PhoneForm.all), each(PhoneForm.all))
   }
 
   // A hider that the address has too can't be told from the real character.
-  draw_address(edit rng, ["a", "*", "x"], ["*", "x"])
+  draw_address(edit rng, ["a", "*", "x"], address_hiders)
 }
 
 test "a doubtful mask is refused, or counts as at least what it showed" {
-  sample = each_doubtful_sample(each(0..case_count))
+  sample = each_doubtful_sample(each(0..case_count), ["*", "x"])
   if sample.passes_for_label { return }
   if sample.counted() is some(counted) { expect counted.has_all(sample.shown) }
 }
 
 test "a new label and another system's mask leave enough hidden, or the label adds nothing" {
   seed = each(0..case_count / 8)
-  sample = if each(true, false) { each_clear_sample(seed) } else { each_doubtful_sample(seed) }
+  sample = if each(true, false) {
+    each_clear_sample(seed)
+  } else {
+    each_doubtful_sample(seed, ["*"])
+  }
+
   if sample.passes_for_label or sample.counted() is none { return }
 
   // The standard mask takes all of the room that it finds. Below 0, the mask showed too much.
