@@ -203,3 +203,16 @@ test "an overexposed label doesn't show a digit that was only perhaps seen" {
   expect mask([Entry { ..entry, earlier: ["9XXX543210"] }], common_policies).texts()
     == ["+•• ••••• •••10"]
 }
+
+// Each mask left out the number's prefix, and showed a digit that happens to match the first.
+test "a mask that leaves out any prefix of a number with no plus uses up room" {
+  (value, shown_before, min_hidden, expected) = each(
+    ("8 812 555 0134", "8** ***-**-34", 8, "• ••• ••• ••34"),
+    ("0039 06 1234 5678", "0* **** **78", 11, "•••• •• •••• ••78"),
+    ("919876543210", "9*********10", 9, "••••••••••10"),
+  )
+  number = Rule { standard: [:first(1), :last(2)] }
+  phone = PhonePolicy { country_code: Rule {}, number, min_hidden }
+  entry = Entry { kind: :phone, value, earlier: [shown_before] }
+  expect mask([entry], Policies { ..common_policies, phone }).texts() == [expected]
+}
