@@ -68,38 +68,53 @@ fn draw_card(edit rng: Rng) -> Sample {
   sample
 }
 
-// How a number is saved, or written in a mask.
-type PhoneForm = with_plus | without_plus | without_code
-
-fn PhoneForm.prefix(self, code: Str) -> List<Text> {
-  digits = match self {
-    :with_plus | :without_plus => copy code
-    :without_code => ""
-  }
-
-  digits.char_list().map(c => "{c}")
+// A country's numbers are drawn from two digits that its prefixes have too.
+table Country | code: Str | trunk: Str | digits: Str {
+  america     | "1"       | ""         | "41"
+  russia      | "7"       | "8"        | "87"
+  italy       | "39"      | ""         | "03"
+  switzerland | "41"      | "0"        | "41"
+  britain     | "44"      | "0"        | "41"
+  slovakia    | "421"     | "0"        | "41"
 }
 
+// How a number is saved, or written in a mask.
+type PhoneForm = with_plus | without_plus | without_code | with_trunk | with_exit_code
+
+fn PhoneForm.prefix(self, country: Country) -> Text {
+  match self {
+    :with_plus | :without_plus => country.code
+    :without_code => ""
+    :with_trunk => country.trunk
+    :with_exit_code => "00{country.code}"
+  }
+}
+
+fn characters_of(text: Str) -> List<Text> { text.char_list().map(c => "{c}") }
+
 fn draw_phone(edit rng: Rng, saved: PhoneForm, masked: PhoneForm) -> Sample {
-  code = pick(edit rng, ["1", "44", "41", "421"])
-  number = draw_word(edit rng, ["4", "1"], 1 + rng.below(10))
+  country = Country.all[rng.below(Country.all.size)]
+  number = draw_word(edit rng, [country.digits[..1], country.digits[1..]], 1 + rng.below(10))
   style = draw_style(edit rng, number_hiders)
 
-  digits = saved.prefix(code) + number
+  digits = characters_of(saved.prefix(country)) + number
   value = "{if saved is :with_plus { "+" } else { "" }}{digits.join("")}"
   var sample = Sample { kind: :phone, value, size: digits.size }
   if masked is :with_plus { sample.mask.add("+") }
 
   // The two end together, and a prefix that only the mask has is no part of the value.
-  in_mask = masked.prefix(code) + number
+  in_mask = characters_of(masked.prefix(country)) + number
   sample.write(edit rng, in_mask, digits.size - in_mask.size, style)
-  sample.shown.retain(at => at >= 0)
+  shares_prefix = (saved is :with_trunk) == (masked is :with_trunk)
+  first_shared = if shares_prefix { 0 } else { digits.size - number.size }
+  sample.shown.retain(at => at >= first_shared)
 
-  // A run that brings a mask to the number's full length makes it look just like one of our labels.
-  marks = sample.mask.char_list().count(c => c.is_digit() or number_hiders.has("{c}"))
+  // Bullets that bring a mask to the number's full length make it look just like one of our labels.
+  marks = sample.mask.char_list().count(c => c.is_digit() or c == '•')
   sample.passes_for_label = saved is not :with_plus
     and masked is not :with_plus
-    and saved != masked
+    and style.hider == "•"
+    and in_mask.size != sample.size
     and marks == sample.size
   sample
 }
