@@ -12,10 +12,16 @@
 - **Is a value's length a secret?** Taken as no: a label has one bullet for each hidden character.
 - **Does "reveal" cover what a reader can infer?** Taken as no: it counts characters shown. A card's
   check digit, or a tie with a value that the reader knows, can still give hints.
-- **What if another system's mask only lines up by chance?** It's taken at its word. One with a mark
-  for each character is read by position, even if its writer used runs of a fixed length, since it
-  looks just like one of our labels. One that drops a trunk prefix, such as Russia's 8, is refused
-  unless its first digits happen to fit. Either could count the wrong positions as seen.
+- **What if another system's mask only lines up by chance?** It's taken at its word, and the
+  wrong positions could count as seen. Refusing all that might would refuse most honest masks. It
+  takes a coincidence, and one of these:
+  - several runs of a fixed length, which add up to the value's
+  - a run of bullets that just makes up for the prefix of a number with no +, as in `9•••••••••10`
+    for 919876543210, which is also one of our labels
+  - leaving out more than a prefix, as `5**-**34` leaves out the area code of +1 510 555 0134
+  - hiding part of an address with a character that it really has there, such as an x
+- **Should a mask with a prefix that the number lacks be read?** `07*** ***123` is refused for
+  +44 7700 900123, and that fails the whole call. Reading it takes each country's trunk prefix.
 - **Who says where a part ends?** The package does. A policy gives a rule for each part.
 
 ## Rules that must always hold
@@ -49,6 +55,7 @@
 - An address is shown in lower case, and a letter with its accents is one character. Its dots are
   characters too. If a part has a `*` of its own, only `•` hides in that part's earlier masks.
 - A country code is set off by a space if nothing else follows it. An earlier mask may leave it out,
-  and if the mask fits both with and without it, both readings count as seen.
-- A number that's saved with no + may still begin with a country code. Its earlier masks have to fit
-  all of it, but one of another length that also fits without that code counts both ways.
+  or have 00 in place of the +, and every reading that fits counts as seen.
+- A number that's saved with no + may still begin with a prefix: a trunk 0 or 8, or a country code
+  with or without 00. Its earlier masks have to fit all of it, but one that also fits without a
+  prefix counts both ways, unless it looks like our labels, with a digit or a bullet for each digit.

@@ -70,7 +70,7 @@ A label always shows each part's length, a number's punctuation and an address's
 Pass this package's labels, or another system's masks. They hide with `•` or `*`, or in a number
 with `x` or `X`. A single run of those may have any length, as in `**** 1234` or `j***@example.com`.
 A mask with several runs needs one mark for each character. A phone's mask may leave out the country
-code, and if it fits both with and without one, both readings count.
+code or have 00 for its +, and if it fits in several ways, they all count.
 
 ## What you get
 - `labels`, in the entries' order. One that `is_overexposed` has earlier masks that break the policy
@@ -114,7 +114,7 @@ could be misread.
 - Which values are accepted, and that a label has the punctuation that its value had.
 - Dropping invisible characters, and an address's parts, case and accents. Those decide which
   entries have the same value.
-- The length of each country code, and of the one that a number with no + may begin with.
+- The length of each country code, and the prefixes that a number with no + may begin with.
 - That `common_policies` is the table above.
 - That masks written as other systems write them count as no less than they showed, and that this
   package's labels read back as just what they show.

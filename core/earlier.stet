@@ -55,7 +55,9 @@ fn first_sure_digit(value: Value, mask: Str) -> Int {
 // Whether a mask looks like one of our labels for a number with no plus. Those have to read back as
 // just what they show.
 fn passes_for_label(value: Value, mask: Str, marks: [Mark]) -> Bool {
-  value.head_size == 0 and not mask.contains("+") and marks.size == value.size()
+  value.head_size == 0
+    and marks.size == value.size()
+    and not (mask.contains("+") or mask.contains("*") or mask.contains("x") or mask.contains("X"))
 }
 
 fn number_marks(mask: Str) -> List<Mark>? {
@@ -78,18 +80,54 @@ fn number_marks(mask: Str) -> List<Mark>? {
 }
 
 fn read_phone(value: Value, mask: Str) -> List<Int>? {
+  proved require value.kind is :phone
+
+  claim (result is not none) == is_mask_of(value, mask)
+  claim if result is some(found) {
+    every at: Int { found.has(at) == may_have_shown(value, mask, at) }
+  }
+
   marks = try number_marks(mask)
   whole = align(marks, value.characters, 0)
   if mask.contains("+") or passes_for_label(value, mask, marks) { return whole }
 
-  // A number with no plus only might have a code, which is no reason to accept a mask that doesn't
-  // fit it.
+  // A number with no plus only might have a prefix, which is no reason to accept a mask that
+  // doesn't fit it.
   if value.head_size == 0 and whole is none { return none }
 
-  // With no plus, the mask may have left out the country code. If it fits both ways, both count.
-  code_size = value.possible_code_size()
-  national = align(marks, value.characters[code_size..], code_size) else return whole
-  if whole is some(others) { national + others } else { national }
+  // With no plus, the mask may have left out a prefix, or have 00 in place of the plus. Every way
+  // that it fits counts.
+  found = either(whole, align_from_each(marks, value.characters, value.tail_starts()))
+  has_exit_code = value.head_size > 0 and marks.get(0) == some("0") and marks.get(1) == some("0")
+  if has_exit_code { either(found, align(marks[2..], value.characters, 0)) } else { found }
+}
+
+fn align_from_each(marks: [Mark], characters: [Text], starts: [Size]) -> List<Int>? {
+  require starts.all(start => start <= characters.size)
+
+  claim (result is not none) == any start in starts { fits(marks, characters[start..]) }
+  claim every at: Int {
+    is_among(at, result) == any start in starts { reveals(marks, characters[start..], at - start) }
+  }
+
+  var found: List<Int>? = none
+  for start in starts {
+    found = either(found, align(marks, characters[start..], start))
+  }
+
+  found
+}
+
+spec fn is_among(at: Int, found: List<Int>?) -> Bool {
+  found is some(positions) and positions.has(at)
+}
+
+fn either(a: List<Int>?, b: List<Int>?) -> List<Int>? {
+  claim (result is none) == (a is none and b is none)
+  claim every at: Int { is_among(at, result) == (is_among(at, a) or is_among(at, b)) }
+
+  if a is none and b is none { return none }
+  (a else []) + (b else [])
 }
 
 fn read_email(value: Value, mask: Str) -> List<Int>? {
@@ -173,7 +211,9 @@ spec fn is_mask_of(value: Value, mask: Str) -> Bool {
   }
 
   marks = number_marks(mask) else return false
-  fits(marks, value.characters) or (may_lack_code(value, mask, marks) and fits(marks, tail))
+  fits(marks, value.characters)
+    or (may_lack_prefix(value, mask, marks) and fits(marks, tail))
+    or (may_have_exit_code(value, mask, marks) and fits(marks[2..], value.characters))
 }
 
 spec fn may_have_shown(value: Value, mask: Str, at: Int) -> Bool {
@@ -186,16 +226,30 @@ spec fn may_have_shown(value: Value, mask: Str, at: Int) -> Bool {
   }
 
   marks = number_marks(mask) else return false
-  code_size = value.possible_code_size()
   reveals(marks, value.characters, at)
-    or (may_lack_code(value, mask, marks)
-      and reveals(marks, value.characters[code_size..], at - code_size))
+    or (may_lack_prefix(value, mask, marks) and any start in value.tail_starts() {
+      reveals(marks, value.characters[start..], at - start)
+    })
+    or (may_have_exit_code(value, mask, marks) and reveals(marks[2..], value.characters, at))
 }
 
-spec fn may_lack_code(value: Value, mask: Str, marks: [Mark]) -> Bool {
+spec fn may_have_exit_code(value: Value, mask: Str, marks: [Mark]) -> Bool {
+  value.kind is :phone
+    and value.head_size > 0
+    and not mask.contains("+")
+    and marks.size >= 2
+    and marks[0] == "0"
+    and marks[1] == "0"
+}
+
+spec fn may_lack_prefix(value: Value, mask: Str, marks: [Mark]) -> Bool {
   value.kind is :phone
     and not mask.contains("+")
-    and (value.head_size > 0 or marks.size != value.characters.size)
+    and (value.head_size > 0
+      or marks.size != value.characters.size
+      or mask.contains("*")
+      or mask.contains("x")
+      or mask.contains("X"))
 }
 
 spec fn marks_against(mask: [Text], part: [Text]) -> [Mark] {

@@ -40,6 +40,11 @@ test "a phone's mask may have a plus that the number lacks, or leave out only th
   expect shown_by(:phone, "+1 415 555 0134", "1-415-xxx-xxxx") == [0, 1, 2, 3]
 }
 
+test "a phone's mask may have 00 in place of the plus" {
+  expect shown_by(:phone, "+44 7700 900123", "0044 7*** ****23") == [0, 1, 2, 10, 11]
+  expect shown_by(:phone, "+39 0030030", "003***") == [0, 2, 3, 4]
+}
+
 test "a number with no plus may still begin with a country code" {
   expect shown_by(:phone, "919876543210", "9XXXXXXX10") == [0, 2, 10, 11]
   expect shown_by(:phone, "919876543210", "9•••••••••10") == [0, 10, 11]

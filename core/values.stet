@@ -132,17 +132,26 @@ fn parse_phone(text: Str) -> Spelling? {
   Spelling { value, layout: layout.with_head_set_off(head_size) }
 }
 
-// How many of a phone number's first digits may be its country code. Numbers are often saved with
-// their code and no plus, as in 919876543210, but no code begins with a 0.
-pub fn Value.possible_code_size(self) -> Size {
-  claim result <= @characters.size
-  claim if @head_size > 0 { result == @head_size }
+// The positions at which the tail may really begin. A phone number with no plus is all tail, but
+// it's often saved with a prefix: a trunk 0 or 8, as in 07700 900123, or its country code, as in
+// 919876543210 or 0091 98765 43210.
+pub fn Value.tail_starts(self) -> List<Size> {
+  claim result.has(@head_size)
+  claim every start in result { @head_size <= start <= @characters.size }
+  claim if @kind is not :phone or @head_size > 0 { result == [@head_size] }
 
-  if @head_size > 0 { return @head_size }
+  if @kind is not :phone or @head_size > 0 { return [@head_size] }
 
-  first_two_digits = @characters.first_items(2).join("").to_int() else return 0
-  size = country_code_size(first_two_digits)
-  if first_two_digits < 10 or size >= @size() { 0 } else { size }
+  digits = @characters.first_items(4).join("")
+  var prefixes = List<Size>()
+  if digits.starts_with("0") or digits.starts_with("8") { prefixes.push(1) }
+
+  exit_size = if digits.starts_with("00") { 2 } else { 0 }
+  if digits[exit_size..].first_bytes(2).to_int() is some(first_two) and first_two >= 10 {
+    prefixes.push(exit_size + country_code_size(first_two))
+  }
+
+  [@head_size] + prefixes.filter(size => size < @size())
 }
 
 // Labels are compared part by part, so a reader has to see where a country code ends.

@@ -70,3 +70,19 @@ test "every country code has its length" {
     short_country_codes.words().first_where(short => digits.starts_with(short)) else digits[..3]
   expect parts(:phone, "+{digits}") == "{code}|{digits[code.size..]}"
 }
+
+fn tail_starts_of(kind: Kind, text: Str) -> List<Size> {
+  (parse(kind, text) else panic("the test's value is valid")).value.tail_starts()
+}
+
+test tail_starts_of {
+  :card, "8000 1234 5678 9010" => [6]
+  :phone, "+81 3 1234 5678"    => [2]
+  :phone, "1 415 555 0134"     => [0, 1]
+  :phone, "353 85 123 4567"    => [0, 3]
+  :phone, "07700 900123"       => [0, 1]
+  :phone, "8 916 555 0134"     => [0, 1, 3]
+  :phone, "0044 7700 900123"   => [0, 1, 4]
+  :phone, "0044"               => [0, 1]
+  :phone, "0"                  => [0]
+}

@@ -110,6 +110,8 @@ fn spell(kind: Kind, plain: Str, style: Int) -> Text {
     :email => if style % 2 == 0 { copy plain } else { plain.upper_ascii() }
   }
 
+  // The model reads a mask by position. For a number with no plus, only bullets have to mean that.
+  if kind is :phone and plain.starts_with("@") { return text.replace("*", "•") }
   text.replace("*", ["*", "•", "x", "X"][style % if kind is :email { 2 } else { 4 }])
 }
 
