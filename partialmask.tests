@@ -216,3 +216,13 @@ test "a mask that leaves out any prefix of a number with no plus uses up room" {
   entry = Entry { kind: :phone, value, earlier: [shown_before] }
   expect mask([entry], Policies { ..common_policies, phone }).texts() == [expected]
 }
+
+// Both numbers are 415 numbers, so the 4 of one and the 1 of the other are no way to choose.
+test "one number's prefix doesn't tell it from another's first digit" {
+  expect labels_of(:phone, ["+1 415 555 0134", "1 415 777 0734"])
+    == ["+1 ••• ••• •134", "1 ••• ••• •734"]
+
+  masked = mask(entries_of(:phone, ["+44 7700 900123", "07700 900123"]), common_policies)
+  expect masked.texts() == ["+44 •••• ••••23", "••••• ••••23"]
+  expect masked.ties == [Tie { first: 0, second: 1 }]
+}
