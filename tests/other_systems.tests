@@ -6,6 +6,7 @@ import partialmask { CardPolicy, EmailPolicy, Entry, Kind, PhonePolicy, Policies
 import random { Rng }
 import /core/earlier
 import /core/values
+import ./phones { Country, PhoneForm }
 
 const case_count = 4000
 
@@ -68,28 +69,6 @@ fn draw_card(edit rng: Rng) -> Sample {
   sample
 }
 
-// A country's numbers are drawn from two digits that its prefixes have too.
-table Country | code: Str | trunk: Str | digits: Str {
-  america     | "1"       | ""         | "41"
-  russia      | "7"       | "8"        | "87"
-  italy       | "39"      | ""         | "03"
-  switzerland | "41"      | "0"        | "41"
-  britain     | "44"      | "0"        | "41"
-  slovakia    | "421"     | "0"        | "41"
-}
-
-// How a number is saved, or written in a mask.
-type PhoneForm = with_plus | without_plus | without_code | with_trunk | with_exit_code
-
-fn PhoneForm.prefix(self, country: Country) -> Text {
-  match self {
-    :with_plus | :without_plus => country.code
-    :without_code => ""
-    :with_trunk => country.trunk
-    :with_exit_code => "00{country.code}"
-  }
-}
-
 fn characters_of(text: Str) -> List<Text> { text.char_list().map(c => "{c}") }
 
 fn draw_phone(edit rng: Rng, saved: PhoneForm, masked: PhoneForm) -> Sample {
@@ -98,7 +77,7 @@ fn draw_phone(edit rng: Rng, saved: PhoneForm, masked: PhoneForm) -> Sample {
   style = draw_style(edit rng, number_hiders)
 
   digits = characters_of(saved.prefix(country)) + number
-  value = "{if saved is :with_plus { "+" } else { "" }}{digits.join("")}"
+  value = saved.write(country, number.join(""))
   var sample = Sample { kind: :phone, value, size: digits.size }
   if masked is :with_plus { sample.mask.add("+") }
 
