@@ -22,6 +22,11 @@
   - hiding part of an address with a character that it really has there, such as an x
 - **Should a mask with a prefix that the number lacks be read?** `07*** ***123` is refused for
   +44 7700 900123, and that fails the whole call. Reading it takes each country's trunk prefix.
+- **Is a number with and without its prefix one value?** Taken as no, since one with no + may be in
+  any country. So if +1 415 555 0134 and 415 555 0134 are both listed, each keeps the policy with
+  its own history, but the two together may show more. And numbers of one length are compared place
+  by place, so 7 916 555 0134 is told from 8 916 555 0134. Saving every number with its + avoids
+  both. The alternative is to ask the caller for a country, and carry each one's dialing rules.
 - **Who says where a part ends?** The package does. A policy gives a rule for each part.
 
 ## Rules that must always hold
@@ -37,11 +42,12 @@
 - Entries of different kinds never tie.
 - Parts of different lengths are compared from each end, only as far as the first bullet. A part
   that's wholly shown differs from a longer one that shows its next character. A missing country
-  code tells nothing.
+  code tells nothing. From the front, a number with no + has to differ both as it's written and
+  after each prefix that it may have.
 - Entries are one value if they differ only in a number's punctuation, an address's case or Unicode
   normal form, or invisible characters. They share one history and one mask, always tie, and count
-  once in the search. A number with and without its country code is two values, as are two aliases
-  of one mailbox.
+  once in the search. A + counts as more than punctuation, and two aliases of one mailbox are two
+  values.
 - Letters that only look alike, such as a Latin and a Cyrillic a, count as different.
 - When the standard mask doesn't fit, it keeps what was seen before. The room that's left goes to
   the first part, then the second, in the order of the rule's spans, with `:last` running backward.

@@ -118,6 +118,7 @@ could be misread.
 - That `common_policies` is the table above.
 - That masks written as other systems write them count as no less than they showed, and that this
   package's labels read back as just what they show.
+- That a phone number's prefix doesn't tell it from a number of another length.
 - The choice of what to show. A plain model checks it on short cards, phone numbers and addresses,
   alone and mixed:
   - a label has as much of the standard mask as is safe, and nothing more that it could do without

@@ -220,9 +220,17 @@ test "a mask that leaves out any prefix of a number with no plus uses up room" {
 // Both numbers are 415 numbers, so the 4 of one and the 1 of the other are no way to choose.
 test "one number's prefix doesn't tell it from another's first digit" {
   expect labels_of(:phone, ["+1 415 555 0134", "1 415 777 0734"])
-    == ["+1 ••• ••• •134", "1 ••• ••• •734"]
+    == ["+1 ••• ••• •134", "• ••• ••• •734"]
 
   masked = mask(entries_of(:phone, ["+44 7700 900123", "07700 900123"]), common_policies)
   expect masked.texts() == ["+44 •••• ••••23", "••••• ••••23"]
   expect masked.ties == [Tie { first: 0, second: 1 }]
+}
+
+test "numbers of different lengths are told apart after their prefixes" {
+  expect labels_of(:phone, ["+1 415 555 0134", "1 212 555 0134"])
+    == ["+1 4•• ••• ••34", "1 2•• ••• ••34"]
+  expect labels_of(:phone, ["+44 7700 900123", "020 7946 0123"])
+    == ["+44 7••• ••••23", "02• •••• ••23"]
+  expect labels_of(:phone, ["030 1234567", "0171 1234567"]) == ["03• •••••67", "01•• •••••67"]
 }

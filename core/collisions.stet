@@ -3,7 +3,8 @@
 // That takes a place where both show a character and the two differ. People don't count bullets,
 // and a hidden character might be the very one that the other mask shows. Parts of different
 // lengths only line up at their ends, so those are read inward from each end, as far as the first
-// bullet.
+// bullet. A phone number with no plus may begin with a prefix, so from the front it has to differ
+// wherever it might really begin.
 
 import ./masking { Mask }
 import ./policies
@@ -62,14 +63,22 @@ spec fn parts_differ(a: Mask, b: Mask, part: Part) -> Bool {
   }
 }
 
-// Reading inward, both show everything up to a place where they differ or the shorter one has
-// ended.
 spec fn ends_differ(a: Mask, b: Mask, part: Part, side: Side) -> Bool {
-  shorter = min(length(a, part), length(b, part))
+  every skip_a in skips(a.subject.value, part, side) {
+    every skip_b in skips(b.subject.value, part, side) {
+      rests_differ(a, skip_a, b, skip_b, part, side)
+    }
+  }
+}
+
+// Reading inward, both show everything up to a place where what follows the skipped characters
+// differs, or the shorter one has ended.
+spec fn rests_differ(a: Mask, skip_a: Int, b: Mask, skip_b: Int, part: Part, side: Side) -> Bool {
+  shorter = min(length(a, part) - skip_a, length(b, part) - skip_b)
   shorter > 0 and any offset in 0..=shorter {
-    has_no_bullet(a, part, side, offset)
-      and has_no_bullet(b, part, side, offset)
-      and visible(a, part, side, offset) != visible(b, part, side, offset)
+    has_no_bullet(a, part, side, skip_a + offset)
+      and has_no_bullet(b, part, side, skip_b + offset)
+      and visible(a, part, side, skip_a + offset) != visible(b, part, side, skip_b + offset)
   }
 }
 
@@ -98,6 +107,28 @@ pub proof fn showing_more_keeps_apart(a: Mask, wider: Mask, b: Mask) {
   require wider.subject.value == a.subject.value, wider.shown.has_all(a.shown)
 
   claim if are_apart(a, b) { are_apart(wider, b) and are_apart(b, wider) }
+
+  showing_more_keeps_parts_apart(a, wider, b, :head)
+  showing_more_keeps_parts_apart(a, wider, b, :tail)
+}
+
+proof fn showing_more_keeps_parts_apart(a: Mask, wider: Mask, b: Mask, part: Part) {
+  require wider.subject.value == a.subject.value, wider.shown.has_all(a.shown)
+
+  claim if parts_differ(a, b, part) {
+    parts_differ(wider, b, part) and parts_differ(b, wider, part)
+  }
+
+  showing_more_keeps_ends_apart(a, wider, b, part, :front)
+  showing_more_keeps_ends_apart(a, wider, b, part, :back)
+}
+
+proof fn showing_more_keeps_ends_apart(a: Mask, wider: Mask, b: Mask, part: Part, side: Side) {
+  require wider.subject.value == a.subject.value, wider.shown.has_all(a.shown)
+
+  claim if ends_differ(a, b, part, side) {
+    ends_differ(wider, b, part, side) and ends_differ(b, wider, part, side)
+  }
 }
 
 // Whatever the rule for telling masks apart, it mustn't pass two that agree wherever both show.
@@ -156,16 +187,29 @@ fn clues_in(a: Mask, b: Mask, part: Part) -> List<Clue> {
       }
     }
   } else {
-    for side in Side.all {
-      depth = telling_depth(one, other, part, side) else continue
-      found.push(Clue {
-        first: still_hidden(a, run(one, part, side, depth)),
-        second: still_hidden(b, run(other, part, side, depth)),
-      })
-    }
+    found = Side.all.filter_map(side => inward_clue(a, b, part, side))
   }
 
   found
+}
+
+fn inward_clue(a: Mask, b: Mask, part: Part, side: Side) -> Clue? {
+  one = a.subject.value
+  other = b.subject.value
+
+  var first: Size = 0, second: Size = 0
+  for skip_a in skips(one, part, side) {
+    for skip_b in skips(other, part, side) {
+      depth = try telling_depth(one, skip_a, other, skip_b, part, side)
+      first = max(first, skip_a + depth)
+      second = max(second, skip_b + depth)
+    }
+  }
+
+  Clue {
+    first: still_hidden(a, run(one, part, side, first)),
+    second: still_hidden(b, run(other, part, side, second)),
+  }
 }
 
 fn permits_all(mask: Mask, positions: [Int]) -> Bool {
@@ -182,28 +226,49 @@ fn run(value: Value, part: Part, side: Side, depth: Size) -> List<Int> {
 
 type Side = front | back
 
-fn differs_inward(a: Mask, b: Mask, part: Part, side: Side) -> Bool {
-  proved require length(a, part) != length(b, part)
+// How many characters at one side of a part may be a prefix. Only a phone number with no plus has
+// any.
+fn skips(value: Value, part: Part, side: Side) -> List<Size> {
+  claim result.has(0)
+  claim if value.kind is not :phone or value.head_size > 0 or side is :back { result == [0] }
 
-  claim result == ends_differ(a, b, part, side)
-
-  depth = telling_depth(a.subject.value, b.subject.value, part, side) else return false
-  shows_run(a, part, side, depth) and shows_run(b, part, side, depth)
+  if part is :tail and side is :front and value.head_size == 0 { value.tail_starts() } else { [0] }
 }
 
-// How many characters have to be read from one side before two parts differ, or one of them runs
-// out. A missing part tells nothing, since a number with no country code may be in any country.
-fn telling_depth(a: Value, b: Value, part: Part, side: Side) -> Size? {
-  shorter = min(a.part(part).size, b.part(part).size)
-  if shorter == 0 { return none }
+fn differs_inward(a: Mask, b: Mask, part: Part, side: Side) -> Bool {
+  claim result == ends_differ(a, b, part, side)
+
+  skips(a.subject.value, part, side).all(skip_a => {
+    skips(b.subject.value, part, side)
+      .all(skip_b => differs_after(a, skip_a, b, skip_b, part, side))
+  })
+}
+
+fn differs_after(a: Mask, skip_a: Size, b: Mask, skip_b: Size, part: Part, side: Side) -> Bool {
+  claim result == rests_differ(a, skip_a, b, skip_b, part, side)
+
+  depth =
+    telling_depth(a.subject.value, skip_a, b.subject.value, skip_b, part, side) else return false
+
+  shows_run(a, part, side, skip_a + depth) and shows_run(b, part, side, skip_b + depth)
+}
+
+// How many more characters have to be read from one side before two parts differ, or one of them
+// runs out. A missing part tells nothing, since a number with no country code may be in any
+// country.
+fn telling_depth(a: Value, skip_a: Size, b: Value, skip_b: Size, part: Part, side: Side) -> Size? {
+  left_in_a = a.part(part).size - skip_a
+  left_in_b = b.part(part).size - skip_b
+  shorter = min(left_in_a, left_in_b)
+  if shorter <= 0 { return none }
 
   for offset in 0..shorter {
-    in_a = a.characters[position(a, part, side, offset)]
-    in_b = b.characters[position(b, part, side, offset)]
+    in_a = a.characters[position(a, part, side, skip_a + offset)]
+    in_b = b.characters[position(b, part, side, skip_b + offset)]
     if in_a != in_b { return offset + 1 }
   }
 
-  shorter + 1
+  if left_in_a == left_in_b { none } else { shorter + 1 }
 }
 
 fn shows_run(mask: Mask, part: Part, side: Side, depth: Size) -> Bool {

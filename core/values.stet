@@ -143,15 +143,16 @@ pub fn Value.tail_starts(self) -> List<Size> {
   if @kind is not :phone or @head_size > 0 { return [@head_size] }
 
   digits = @characters.first_items(4).join("")
-  var prefixes = List<Size>()
-  if digits.starts_with("0") or digits.starts_with("8") { prefixes.push(1) }
+  var starts: List<Size> = [0]
+  if digits.starts_with("0") or digits.starts_with("8") { starts.push(1) }
 
   exit_size = if digits.starts_with("00") { 2 } else { 0 }
-  if digits[exit_size..].first_bytes(2).to_int() is some(first_two) and first_two >= 10 {
-    prefixes.push(exit_size + country_code_size(first_two))
+  if exit_size > 0 or not digits.starts_with("0") {
+    first_two = digits[exit_size..].first_bytes(2).to_int() else 0  // A number may be just 00.
+    starts.push(min(exit_size + country_code_size(first_two), @size()))
   }
 
-  [@head_size] + prefixes.filter(size => size < @size())
+  starts
 }
 
 // Labels are compared part by part, so a reader has to see where a country code ends.

@@ -83,6 +83,6 @@ test tail_starts_of {
   :phone, "07700 900123"       => [0, 1]
   :phone, "8 916 555 0134"     => [0, 1, 3]
   :phone, "0044 7700 900123"   => [0, 1, 4]
-  :phone, "0044"               => [0, 1]
-  :phone, "0"                  => [0]
+  :phone, "00"                 => [0, 1, 2]
+  :phone, "44"                 => [0, 2]
 }

@@ -127,13 +127,24 @@ pub fn choices(policy: Policy, seen: Str, value: Str) -> List<Text> {
 pub fn are_apart(a: Str, b: Str) -> Bool {
   ours = a.split('@').list()
   theirs = b.split('@').list()
-  parts_differ(ours[0], theirs[0]) or parts_differ(ours[1], theirs[1])
+  parts_differ(ours[0], [ours[0]], theirs[0], [theirs[0]])
+    or parts_differ(ours[1], beginnings(a), theirs[1], beginnings(b))
 }
 
-fn parts_differ(a: [u8], b: [u8]) -> Bool {
+// A label's second part, and for a number with no plus, what follows the code that it may begin
+// with. The cases draw those numbers from 1, 4 and 7, and a code that begins with a 4 has two
+// digits.
+fn beginnings(label: Str) -> List<Text> {
+  number = label.strip_prefix("@") else return [label.split('@').list()[1]]
+  code = number.first_bytes(if number[0] == '4' { 2 } else { 1 })
+  if code.has('*') or code == number { ["*"] } else { [number, number[code.size..]] }
+}
+
+fn parts_differ(a: [u8], a_fronts: [Text], b: [u8], b_fronts: [Text]) -> Bool {
   if a.is_empty() or b.is_empty() { return false }  // A missing country code tells nothing.
   if a.size != b.size {
-    return starts_differ(a, b) or starts_differ(a.reversed(), b.reversed())
+    return a_fronts.all(ours => b_fronts.all(theirs => starts_differ(ours, theirs)))
+      or starts_differ(a.reversed(), b.reversed())
   }
 
   for at, byte in a {
@@ -144,7 +155,7 @@ fn parts_differ(a: [u8], b: [u8]) -> Bool {
 }
 
 fn starts_differ(a: [u8], b: [u8]) -> Bool {
-  if a.first() == '*' or b.first() == '*' { return false }
+  if a == b or a.first() == '*' or b.first() == '*' { return false }
   a.first() != b.first() or starts_differ(a[1..], b[1..])
 }
 
