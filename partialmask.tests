@@ -234,3 +234,9 @@ test "numbers of different lengths are told apart after their prefixes" {
     == ["+44 7••• ••••23", "02• •••• ••23"]
   expect labels_of(:phone, ["030 1234567", "0171 1234567"]) == ["03• •••••67", "01•• •••••67"]
 }
+
+test "an address that ends in a sigma is one value in either case" {
+  masked = mask(entries_of(:email, ["νικος@x.gr", "ΝΙΚΟΣ@x.gr"]), common_policies)
+  expect masked.texts() == ["ν••••@x.gr", "ν••••@x.gr"]
+  expect masked.ties == [Tie { first: 0, second: 1 }]
+}
