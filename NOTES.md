@@ -48,7 +48,8 @@
   normal form, or invisible characters. They share one history and one mask, always tie, and count
   once in the search. A + counts as more than punctuation, and two aliases of one mailbox are two
   values.
-- Letters that only look alike, such as a Latin and a Cyrillic a, count as different.
+- Letters that only look alike, such as a Latin and a Cyrillic a, count as different. So do ß and
+  ss, and a Turkish ı and I. A Greek ς is shown as σ.
 - When the standard mask doesn't fit, it keeps what was seen before. The room that's left goes to
   the first part, then the second, in the order of the rule's spans, with `:last` running backward.
 - What an earlier mask only may have shown uses up room, and can make a value overexposed, but an
