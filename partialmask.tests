@@ -240,3 +240,10 @@ test "an address that ends in a sigma is one value in either case" {
   expect masked.texts() == ["ν••••@x.gr", "ν••••@x.gr"]
   expect masked.ties == [Tie { first: 0, second: 1 }]
 }
+
+test "long addresses don't hold up a policy that lets any letter show" {
+  name = Rule { extra: [:all], min_hidden: 2 }
+  policies = Policies { ..common_policies, email: EmailPolicy { ..common_policies.email, name } }
+  entries = ["a", "b"].map(letter => Entry { kind: :email, value: "{letter.repeat(50_000)}@x" })
+  expect mask(entries, policies).labels[1].text == "b{"•".repeat(49_999)}@x"
+}
