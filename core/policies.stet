@@ -76,6 +76,7 @@ fn hides_enough(shown: Set<Int>, start: Size, end: Size, min_hidden: Size) -> Bo
 
   var hidden = 0
   for at in start..end {
+    if hidden >= min_hidden { return true }
     if not shown.has(at) { hidden += 1 }
   }
 
