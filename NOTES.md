@@ -27,7 +27,8 @@
   its own history, but the two together may show more. And numbers of one length are compared place
   by place, so 7 916 555 0134 is told from 8 916 555 0134. Saving every number with its + avoids
   both. The alternative is to ask the caller for a country, and carry each one's dialing rules.
-- **Who says where a part ends?** The package does. A policy gives a rule for each part.
+- **Who says where a part ends?** The package does. A policy gives a rule for each part. All of a
+  number with no + comes under the `number` rule, even digits that are really its country code.
 
 ## Rules that must always hold
 1. A position that my policy forbids is never shown.

@@ -74,7 +74,7 @@ code or have 00 for its +, and if it fits in several ways, they all count.
 
 ## What you get
 - `labels`, in the entries' order. One that `is_overexposed` has earlier masks that break the policy
-  by themselves, and shows nothing that they didn't.
+  by themselves, counting all that they may have shown. It shows nothing that they didn't.
 - `ties`, the pairs of entries that still can't be told apart. Two are told apart when both labels
   show a character in the same place, and those differ. The number of bullets doesn't count.
 - `is_optimal`, which says that no other choice of extra characters leaves fewer ties between
@@ -82,7 +82,9 @@ code or have 00 for its +, and if it fits in several ways, they all count.
   search may stop at `max_steps`, an optional third argument. Everything else here still holds.
 
 `mask` fails with `:invalid_value` or `:invalid_earlier_mask`, which hold indexes and never a value.
-Five cards with the same last four take about 1 ms, ten take 0.3 s and a thousand take 2 s.
+Five cards with the same last four take about 1 ms, ten take 0.3 s and a thousand take 2 s. If a
+policy lets a whole name show, the time can grow with the square of its length, so limit that where
+people type it.
 
 ## What's proved
 These are claims on `mask` itself, for any entries, policies and `max_steps`:
@@ -93,7 +95,7 @@ These are claims on `mask` itself, for any entries, policies and `max_steps`:
 - A value's history is just the earlier masks of all the entries that have that value, and those
   entries all show the same positions.
 - A label and that history keep the policy together. `is_overexposed` is true exactly when the
-  history breaks it alone, and then the label shows nothing new.
+  history breaks it alone, and then the label shows only what counts as surely seen.
 - The ties are exactly the pairs of one kind that a reader can't tell apart, by the rule in
   NOTES.md. They include any two with the same part lengths that agree wherever both show a
   character.
@@ -102,22 +104,24 @@ These are claims on `mask` itself, for any entries, policies and `max_steps`:
 And of the reading that comes first:
 - A number's characters are the digits of its text, in order. A card's issuer is the first six.
 - An earlier mask is accepted exactly when it fits its value in a way that's described above and in
-  NOTES.md. The positions that count as seen are those of every way that fits.
+  NOTES.md. The positions that count as seen are those of every way that fits, and those that count
+  as surely seen are among them.
 
-So a label never breaks the policy. That it shows enough, and no more than it needs to, is only
-tested. The proofs start after text has been tidied and an address split into characters, and take
-a country code's length as given. They don't rule out a panic, or a search that never ends. Nor can
-they say that another system wrote its mask in one of those ways, and NOTES.md has the cases that
-could be misread.
+So a label never breaks the policy by itself, or with its history as that was read. That it shows
+enough, and no more than it needs to, is only tested: a label of nothing but bullets would pass the
+proofs. They start after text has been tidied and an address split into characters, and take a phone
+number's country code and possible prefixes as given. They don't rule out a panic, or a search that
+never ends. Nor can they say that another system wrote its mask in one of those ways, and NOTES.md
+has the cases that could be misread.
 
 ## What's only tested
 - Which values are accepted, and that a label has the punctuation that its value had.
 - Dropping invisible characters, and an address's parts, case and accents. Those decide which
   entries have the same value.
-- The length of each country code, and the prefixes that a number with no + may begin with.
-- That `common_policies` is the table above.
-- That masks written as other systems write them count as no less than they showed, and that this
-  package's labels read back as just what they show.
+- Which numbers have a country code, its length, and the prefixes that one with no + may have.
+- That `common_policies` is the table above, and that `is_tied` agrees with `ties`.
+- That masks written as other systems write them count as no less than they showed, and as surely
+  showing no more. This package's labels read back as just what they show.
 - That a phone number's prefix doesn't tell it from a number of another length.
 - The choice of what to show. A plain model checks it on short cards, phone numbers and addresses,
   alone and mixed:
