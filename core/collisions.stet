@@ -108,6 +108,7 @@ pub proof fn showing_more_keeps_apart(a: Mask, wider: Mask, b: Mask) {
 
   claim if are_apart(a, b) { are_apart(wider, b) and are_apart(b, wider) }
 
+  // One step for each part.
   showing_more_keeps_parts_apart(a, wider, b, :head)
   showing_more_keeps_parts_apart(a, wider, b, :tail)
 }
@@ -119,6 +120,7 @@ proof fn showing_more_keeps_parts_apart(a: Mask, wider: Mask, b: Mask, part: Par
     parts_differ(wider, b, part) and parts_differ(b, wider, part)
   }
 
+  // Parts of different lengths take one step for each side.
   showing_more_keeps_ends_apart(a, wider, b, part, :front)
   showing_more_keeps_ends_apart(a, wider, b, part, :back)
 }
