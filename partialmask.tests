@@ -247,3 +247,15 @@ test "long addresses don't hold up a policy that lets any letter show" {
   entries = ["a", "b"].map(letter => Entry { kind: :email, value: "{letter.repeat(50_000)}@x" })
   expect mask(entries, policies).labels[1].text == "b{"•".repeat(49_999)}@x"
 }
+
+test "a national mask is read as showing what follows its trunk prefix" {
+  (shown_before, first, second, tie_count) = each(
+    ("07*** ***123", "+44 •••• ••0•23", "+44 •••• ••1•23", 0),
+    ("077** ***123", "+44 •••• ••••23", "+44 •••• ••••23", 1),
+  )
+  var entries = entries_of(:phone, ["+44 7700 900123", "+44 7700 901123"])
+  entries[0].earlier = [shown_before]
+  masked = mask(entries, common_policies)
+  expect masked.texts() == [first, second] and masked.ties.size == tie_count
+  expect not masked.labels.any(label => label.is_overexposed)
+}
