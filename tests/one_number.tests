@@ -1,0 +1,85 @@
+// Writes one phone number, and its masks, in each of the ways that people do. The writer knows
+// which of the number's digits each mark stands for, and calls none of the package's code.
+
+import random { Rng }
+import /core/earlier
+import /core/values
+
+const case_count = 200
+
+// Digits are drawn from the two that each country's prefixes make easiest to misread.
+table Country | code: Str | digits: Str {
+  america     | "1"       | "14"
+  russia      | "7"       | "78"
+  hungary     | "36"      | "36"
+  italy       | "39"      | "03"
+  britain     | "44"      | "47"
+  australia   | "61"      | "16"
+  slovakia    | "421"     | "04"
+}
+
+// A position counts the digits of the code, and then those of the rest.
+data Number { code: Text, rest: Text }
+
+fn draw_number(edit rng: Rng, country: Country) -> Number {
+  rest = List.filled_by(4 + rng.below(7), _ => "{Char(country.digits[rng.below(2)])}")
+  Number { code: country.code, rest: rest.join("") }
+}
+
+// What comes before the rest of a number, with a C for its country code.
+const mask_prefixes: List<Text> = ["+C ", "C ", "", "0", "8 ", "00C "]
+
+// Each character of a number as it's written, with its position if it's one of the number's own.
+fn Number.spell(self, prefix: Str) -> List<(Char, Int?)> {
+  var spelled = List<(Char, Int?)>()
+  for c in prefix.chars {
+    if c != 'C' {
+      spelled.push((c, none))
+      continue
+    }
+
+    for at, digit in @code.char_list() { spelled.push((digit, at)) }
+  }
+
+  for at, digit in @rest.char_list() { spelled.push((digit, @code.size + at)) }
+  spelled
+}
+
+fn Number.write(self, prefix: Str) -> Text { "{prefix.replace("C", @code)}{@rest}" }
+
+data EarlierMask { text: Text = "", shown: Set<Int> = Set() }
+
+// Hides each digit with a mark of its own, prefix and all, or else the middle with one run of
+// stars.
+fn draw_mask(edit rng: Rng, number: Number, prefix: Str) -> EarlierMask {
+  spelled = number.spell(prefix)
+  has_one_run = rng.below(2) == 0
+  run_start = rng.below(spelled.size) + if prefix.starts_with("+") { 1 } else { 0 }
+  run_end = max(run_start, spelled.size - rng.below(5))
+
+  var mask = EarlierMask {}
+  for at, (c, position) in spelled {
+    if has_one_run and at == run_start { mask.text.add("*".repeat(1 + rng.below(12))) }
+    if has_one_run and run_start <= at < run_end { continue }
+
+    if c.is_digit() and not has_one_run and rng.below(3) > 0 {
+      mask.text.add("•")
+    } else {
+      mask.text.push_char(c)
+      if position is some(shown) { mask.shown.add(shown) }
+    }
+  }
+
+  mask
+}
+
+test "a mask in any form is accepted, counts all that it showed, and is sure of no more" {
+  var rng = random.new(each(0..case_count))
+  number = draw_number(edit rng, each(Country.all))
+  mask = draw_mask(edit rng, number, mask_prefixes[each(0..mask_prefixes.size)])
+
+  spelling = values.parse(:phone, number.write("+C ")) else panic("a drawn number is valid")
+  expect earlier.positions_shown(spelling.value, mask.text) is some(counted)
+    and Set.of(counted).has_all(mask.shown)
+  expect mask.shown.has_all(Set.of(earlier.positions_surely_shown(spelling.value, mask.text)))
+}
