@@ -20,8 +20,6 @@
     for 919876543210, which is also one of our labels
   - leaving out more than a prefix, as `5**-**34` leaves out the area code of +1 510 555 0134
   - hiding part of an address with a character that it really has there, such as an x
-- **Should a mask with a prefix that the number lacks be read?** `07*** ***123` is refused for
-  +44 7700 900123, and that fails the whole call. Reading it takes each country's trunk prefix.
 - **Is a number with and without its prefix one value?** Taken as no, since one with no + may be in
   any country. So if +1 415 555 0134 and 415 555 0134 are both listed, each keeps the policy with
   its own history, but the two together may show more. And numbers of one length are compared place
@@ -56,14 +54,14 @@
 - What an earlier mask only may have shown uses up room, and can make a value overexposed, but an
   overexposed label doesn't repeat it. That's an address's own `*`, and all but the closing digits
   of a phone's mask, unless both it and the number have a + or it looks like one of our labels.
+  Nor is a digit sure if it might be the mask's prefix.
 - The best labels have the fewest ties, then the fewest characters that are new, then the fewest in all.
 - A card has seven or more digits, and its check digit isn't tested. A phone number has a digit after
   its country code, and no letters or extension. An address has something on each side of its last
   @, and no spaces, bullets or unprintable characters. One bad value or mask fails the whole call.
 - An address is shown in lower case, and a letter with its accents is one character. Its dots are
   characters too. If a part has a `*` of its own, only `•` hides in that part's earlier masks.
-- A country code is set off by a space if nothing else follows it. An earlier mask may leave it out,
-  or have 00 in place of the +, and every reading that fits counts as seen.
+- A country code is set off by a space if nothing else follows it.
 - A number that's saved with no + may still begin with a prefix: a trunk 0 or 8, or a country code
   with or without 00. Its earlier masks have to fit all of it, but one that also fits without a
   prefix counts both ways, unless it looks like our labels, with a digit or a bullet for each digit.

@@ -69,8 +69,11 @@ A label always shows each part's length, a number's punctuation and an address's
 ## Earlier masks
 Pass this package's labels, or another system's masks. They hide with `•` or `*`, or in a number
 with `x` or `X`. A single run of those may have any length, as in `**** 1234` or `j***@example.com`.
-A mask with several runs needs one mark for each character. A phone's mask may leave out the country
-code or have 00 for its +, and if it fits in several ways, they all count.
+A mask with several runs needs one mark for each character.
+
+For a number with a country code, a mask with no + may leave the code out, have a trunk 0 or 8 in
+its place, or have 00 for the +. Those prefixes may be shown or hidden. If a mask fits in several
+ways, they all count.
 
 ## What you get
 - `labels`, in the entries' order. One that `is_overexposed` has earlier masks that break the policy

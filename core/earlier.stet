@@ -33,23 +33,27 @@ pub fn positions_surely_shown(value: Value, mask: Str) -> List<Int> {
   found = positions_shown(value, mask) else return []
   match value.kind {
     :card => found
-    :phone => {
-      first = first_sure_digit(value, values.tidy(mask))
-      found.filter(at => at >= first)
-    }
+    :phone => sure_digits(value, values.tidy(mask), found)
     :email => found.filter(at => value.characters[at] != "*")  // That star may have been hiding it.
   }
 }
 
-// A phone's mask may begin with a prefix that the value lacks, or lack one that it has. Then only
-// the digits that it ends with are sure.
-fn first_sure_digit(value: Value, mask: Str) -> Int {
-  marks = number_marks(mask) else panic("the mask has been read")
-  if value.head_size > 0 and mask.contains("+") { return 0 }
-  if passes_for_label(value, mask, marks) { return 0 }
+// Returns those of a phone's digits that aren't in doubt.
+fn sure_digits(value: Value, mask: Str, found: [Int]) -> List<Int> {
+  claim every at in result { found.has(at) }
 
+  marks = number_marks(mask) else panic("the mask has been read")
+  if passes_for_label(value, mask, marks) { return found }
+
+  // Unless both have a plus, the mask may begin with a prefix that the value lacks, or lack one
+  // that it has. Then only the digits that it ends with are sure.
   last_hidden = marks.find_last_where(mark => mark is none) else -1
-  value.size() - marks[last_hidden + 1..].size
+  closing = value.size() - marks[last_hidden + 1..].size
+  first = if value.head_size > 0 and mask.contains("+") { 0 } else { closing }
+
+  // A digit that's the number's in one form may be a prefix in another.
+  readings = forms(mask).filter_map(form => Set.of(try align_in(marks, value, form)))
+  found.filter(at => at >= first and readings.all(shown => shown.has(at)))
 }
 
 // Whether a mask looks like one of our labels for a number with no plus. Those have to read back as
@@ -88,18 +92,64 @@ fn read_phone(value: Value, mask: Str) -> List<Int>? {
   }
 
   marks = try number_marks(mask)
-  whole = align(marks, value.characters, 0)
-  if mask.contains("+") or passes_for_label(value, mask, marks) { return whole }
+  if value.head_size > 0 { return align_in_each(marks, value, forms(mask)) }
 
   // A number with no plus only might have a prefix, which is no reason to accept a mask that
   // doesn't fit it.
-  if value.head_size == 0 and whole is none { return none }
+  whole = try align(marks, value.characters, 0)
+  if mask.contains("+") or passes_for_label(value, mask, marks) { return whole }
 
-  // With no plus, the mask may have left out a prefix, or have 00 in place of the plus. Every way
-  // that it fits counts.
-  found = either(whole, align_from_each(marks, value.characters, value.tail_starts()))
-  has_exit_code = value.head_size > 0 and marks.get(0) == some("0") and marks.get(1) == some("0")
-  if has_exit_code { either(found, align(marks[2..], value.characters, 0)) } else { found }
+  // With no plus, the mask may have left that prefix out. Every way that it fits counts.
+  align_from_each(marks, value.characters, value.tail_starts())
+}
+
+// How a mask begins, for a number that has a country code: with some digits that are dialed but are
+// no part of the number, and then with the code or without it.
+data Form { prefix: List<Text> = [], has_code: Bool }
+
+fn forms(mask: Str) -> List<Form> {
+  claim every form: Form { result.has(form) == may_have_form(mask, form) }
+
+  var found: List<Form> = [Form { has_code: true }]
+  if mask.contains("+") { return found }
+
+  found.push(Form { prefix: ["0", "0"], has_code: true })
+  found.push(Form { has_code: false })
+  found.push(Form { prefix: ["0"], has_code: false })
+  found.push(Form { prefix: ["8"], has_code: false })
+  found
+}
+
+// Every form that fits counts.
+fn align_in_each(marks: [Mark], value: Value, choices: [Form]) -> List<Int>? {
+  claim (result is not none) == any form in choices { fits(marks, form.digits(value)) }
+  claim every at: Int {
+    is_among(at, result) == any form in choices { form.reveals(marks, value, at) }
+  }
+
+  var found: List<Int>? = none
+  for form in choices { found = either(found, align_in(marks, value, form)) }
+  found
+}
+
+fn align_in(marks: [Mark], value: Value, form: Form) -> List<Int>? {
+  claim (result is not none) == fits(marks, form.digits(value))
+  claim every at: Int { is_among(at, result) == form.reveals(marks, value, at) }
+
+  code = value.characters[..if form.has_code { value.head_size } else { 0 }]
+  digits = form.prefix + code + value.part(:tail)
+  offsets = Set.of(try align(marks, digits, 0))
+
+  var shown = List<Int>()
+  for at in 0..code.size {
+    if offsets.has(form.prefix.size + at) { shown.push(at) }
+  }
+
+  for at in value.head_size..value.size() {
+    if offsets.has(digits.size - value.size() + at) { shown.push(at) }
+  }
+
+  shown
 }
 
 fn align_from_each(marks: [Mark], characters: [Text], starts: [Size]) -> List<Int>? {
@@ -211,9 +261,10 @@ spec fn is_mask_of(value: Value, mask: Str) -> Bool {
   }
 
   marks = number_marks(mask) else return false
-  fits(marks, value.characters)
-    or (may_lack_prefix(value, mask, marks) and fits(marks, tail))
-    or (may_have_exit_code(value, mask, marks) and fits(marks[2..], value.characters))
+  if value.kind is :card or value.head_size == 0 { return fits(marks, value.characters) }
+  any form: Form {
+    may_have_form(mask, form) and fits(marks, form.digits(value))
+  }
 }
 
 spec fn may_have_shown(value: Value, mask: Str, at: Int) -> Bool {
@@ -226,27 +277,47 @@ spec fn may_have_shown(value: Value, mask: Str, at: Int) -> Bool {
   }
 
   marks = number_marks(mask) else return false
+  if value.kind is :phone and value.head_size > 0 {
+    return any form: Form { may_have_form(mask, form) and form.reveals(marks, value, at) }
+  }
+
   reveals(marks, value.characters, at)
     or (may_lack_prefix(value, mask, marks) and any start in value.tail_starts() {
       reveals(marks, value.characters[start..], at - start)
     })
-    or (may_have_exit_code(value, mask, marks) and reveals(marks[2..], value.characters, at))
 }
 
-spec fn may_have_exit_code(value: Value, mask: Str, marks: [Mark]) -> Bool {
-  value.kind is :phone
-    and value.head_size > 0
-    and not mask.contains("+")
-    and marks.size >= 2
-    and marks[0] == "0"
-    and marks[1] == "0"
+// A mask with no plus may have an exit code in its place, or a trunk prefix in the code's.
+spec fn may_have_form(mask: Str, form: Form) -> Bool {
+  if mask.contains("+") { return form.has_code and form.prefix == [] }
+  form.prefix == []
+    or if form.has_code {
+      form.prefix == ["0", "0"]
+    } else {
+      form.prefix == ["0"] or form.prefix == ["8"]
+    }
+}
+
+spec fn Form.digits(self, value: Value) -> [Text] {
+  @prefix
+    + (if @has_code { value.characters[..value.head_size] } else { [] })
+    + value.characters[value.head_size..]
+}
+
+// The country code follows the prefix, and the tail ends where the mask does.
+spec fn Form.reveals(self, marks: [Mark], value: Value, at: Int) -> Bool {
+  digits = @digits(value)
+  if at < value.head_size {
+    return at >= 0 and @has_code and reveals(marks, digits, @prefix.size + at)
+  }
+
+  reveals(marks, digits, digits.size - value.characters.size + at)
 }
 
 spec fn may_lack_prefix(value: Value, mask: Str, marks: [Mark]) -> Bool {
   value.kind is :phone
     and not mask.contains("+")
-    and (value.head_size > 0
-      or marks.size != value.characters.size
+    and (marks.size != value.characters.size
       or mask.contains("*")
       or mask.contains("x")
       or mask.contains("X"))

@@ -69,3 +69,10 @@ test surely_shown_by {
 }
 
 test "an address's own star counts as shown" { expect shown_by(:email, "a*b@x", "•*•@•") == [1] }
+
+test "a phone's mask may have a trunk prefix, or a 00 that's hidden" {
+  number = "+44 7700 900123"
+  expect shown_by(:phone, number, each("07*** ***123", "*7*** ***123", "8 7*123")) == [2, 9, 10, 11]
+  expect shown_by(:phone, number, "**4* **** ****23") == [0, 10, 11]
+  expect shown_by(:phone, number, each("97*** ***123", "08*** ***123", "+07*** ***123")) is none
+}
