@@ -259,3 +259,12 @@ test "a national mask is read as showing what follows its trunk prefix" {
   expect masked.texts() == [first, second] and masked.ties.size == tie_count
   expect not masked.labels.any(label => label.is_overexposed)
 }
+
+test "a number isn't told from itself by a (0) after its country code" {
+  var entries = entries_of(:phone, ["+44 (0)7700 900123", "+44 7700 900123"])
+  if each(false, true) { entries[0].earlier = ["+44 (0)•••• ••••23"] }
+  masked = mask(entries, common_policies)
+  expect masked.texts() == ["+44 •••• ••••23", "+44 •••• ••••23"]
+  expect masked.ties == [Tie { first: 0, second: 1 }]
+  expect not masked.labels.any(label => label.is_overexposed)
+}
