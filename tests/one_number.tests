@@ -1,6 +1,7 @@
 // Writes one phone number, and its masks, in each of the ways that people do. The writer knows
 // which of the number's digits each mark stands for, and calls none of the package's code.
 
+import partialmask { Entry, Masked, PhonePolicy, Policies, Rule, common_policies }
 import random { Rng }
 import /core/earlier
 import /core/values
@@ -27,7 +28,10 @@ fn draw_number(edit rng: Rng, country: Country) -> Number {
 }
 
 // What comes before the rest of a number, with a C for its country code.
-const mask_prefixes: List<Text> = ["+C ", "C ", "", "0", "8 ", "00C "]
+const plus_prefixes: List<Text> = ["+C ", "+C", "+C (0)", "+C(0) ", "(+C) (0)-"]
+const mask_prefixes: List<Text> = ["+C ", "+C (0)", "C ", "C (0)", "", "0", "8 ", "00C ", "00C (0)"]
+
+fn pick(edit rng: Rng, choices: [Text]) -> Text { choices[rng.below(choices.size)] }
 
 // Each character of a number as it's written, with its position if it's one of the number's own.
 fn Number.spell(self, prefix: Str) -> List<(Char, Int?)> {
@@ -82,4 +86,51 @@ test "a mask in any form is accepted, counts all that it showed, and is sure of 
   expect earlier.positions_shown(spelling.value, mask.text) is some(counted)
     and Set.of(counted).has_all(mask.shown)
   expect mask.shown.has_all(Set.of(earlier.positions_surely_shown(spelling.value, mask.text)))
+}
+
+// An entry, and the positions that its earlier masks showed.
+data Listing { number: Number, entry: Entry, seen: Set<Int> }
+
+// One number that's listed three times, and two others that each differ from it in a digit.
+fn draw_page(edit rng: Rng, country: Country) -> List<Listing> {
+  number = draw_number(edit rng, country)
+  var numbers = List.filled(5, number)
+  for edit other in numbers[3..] {
+    at = rng.below(other.rest.size)
+    other.rest = "{other.rest[..at]}9{other.rest[at + 1..]}"
+  }
+
+  numbers.map(listed => {
+    masks = List.filled_by(rng.below(4) / 3, _ => {
+      draw_mask(edit rng, listed, pick(edit rng, mask_prefixes))
+    })
+
+    value = listed.write(pick(edit rng, plus_prefixes))
+    entry = Entry { kind: :phone, value, earlier: masks.map(mask => mask.text) }
+    Listing { number: listed, entry, seen: Set.of(masks.flat_map(mask => mask.shown.keys())) }
+  })
+}
+
+fn each_policy() -> Policies {
+  rule = Rule { standard: [:last(1)], extra: [:all], min_hidden: 3 }
+  loose = PhonePolicy { country_code: Rule { extra: [:all] }, number: rule, min_hidden: 4 }
+  Policies { ..common_policies, phone: each(common_policies.phone, loose) }
+}
+
+fn marks_of(label: Str) -> List<Char> { label.char_list().filter(c => c.is_digit() or c == '•') }
+
+fn Masked.marks(self) -> List<(List<Char>, Bool)> {
+  @labels.map(label => (marks_of(label.text), label.is_overexposed))
+}
+
+test "how numbers are written changes nothing but their labels' punctuation" {
+  var rng = random.new(each(0..case_count / 4))
+  page = draw_page(edit rng, each(Country.all))
+  policies = each_policy()
+
+  masked = partialmask.mask(page.map(listing => listing.entry), policies)
+  plain = page.map(listing => Entry { ..listing.entry, value: listing.number.write("+C ") })
+  expected = partialmask.mask(plain, policies)
+  expect masked.marks() == expected.marks() and masked.ties == expected.ties
+  expect masked.ties.count(tie => tie.second < 3) == 3
 }
