@@ -54,7 +54,7 @@
 - What an earlier mask only may have shown uses up room, and can make a value overexposed, but an
   overexposed label doesn't repeat it. That's an address's own `*`, and all but the closing digits
   of a phone's mask, unless both it and the number have a + or it looks like one of our labels.
-  Nor is a digit sure if it might be the mask's prefix.
+  Nor is a digit sure if it might be the mask's prefix or its (0).
 - The best labels have the fewest ties, then the fewest characters that are new, then the fewest in all.
 - A card has seven or more digits, and its check digit isn't tested. A phone number has a digit after
   its country code, and no letters or extension. An address has something on each side of its last

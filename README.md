@@ -64,7 +64,8 @@ Positions are `:all`, `:first(n)`, `:last(n)`, and the single ones `:from_start(
 | email | `name` | first 1 | first 3, last 2 | 2 | 1 |
 | | `domain` | all | | | |
 
-A label always shows each part's length, a number's punctuation and an address's @.
+A label always shows each part's length, a number's punctuation and an address's @. The (0) of
+`+44 (0)7700 900123` is no part of the number, and its label leaves it out.
 
 ## Earlier masks
 Pass this package's labels, or another system's masks. They hide with `•` or `*`, or in a number
@@ -72,8 +73,8 @@ with `x` or `X`. A single run of those may have any length, as in `**** 1234` or
 A mask with several runs needs one mark for each character.
 
 For a number with a country code, a mask with no + may leave the code out, have a trunk 0 or 8 in
-its place, or have 00 for the +. Those prefixes may be shown or hidden. If a mask fits in several
-ways, they all count.
+its place, or have 00 for the +. Any mask may have a (0) after the code. Those digits may be shown
+or hidden. If a mask fits in several ways, they all count.
 
 ## What you get
 - `labels`, in the entries' order. One that `is_overexposed` has earlier masks that break the policy

@@ -51,17 +51,17 @@ fn sure_digits(value: Value, mask: Str, found: [Int]) -> List<Int> {
   closing = value.size() - marks[last_hidden + 1..].size
   first = if value.head_size > 0 and mask.contains("+") { 0 } else { closing }
 
-  // A digit that's the number's in one form may be a prefix in another.
+  // A digit that's the number's in one form may be a prefix or a (0) in another.
   readings = forms(mask).filter_map(form => Set.of(try align_in(marks, value, form)))
   found.filter(at => at >= first and readings.all(shown => shown.has(at)))
 }
 
-// Whether a mask looks like one of our labels for a number with no plus. Those have to read back as
-// just what they show.
+// Whether a mask looks like one of our labels for a phone number. Those have to read back as just
+// what they show.
 fn passes_for_label(value: Value, mask: Str, marks: [Mark]) -> Bool {
-  value.head_size == 0
+  (value.head_size > 0) == mask.contains("+")
     and marks.size == value.size()
-    and not (mask.contains("+") or mask.contains("*") or mask.contains("x") or mask.contains("X"))
+    and not (mask.contains("*") or mask.contains("x") or mask.contains("X"))
 }
 
 fn number_marks(mask: Str) -> List<Mark>? {
@@ -104,21 +104,24 @@ fn read_phone(value: Value, mask: Str) -> List<Int>? {
 }
 
 // How a mask begins, for a number that has a country code: with some digits that are dialed but are
-// no part of the number, and then with the code or without it.
-data Form { prefix: List<Text> = [], has_code: Bool }
+// no part of the number, then with the code or without it, and then perhaps with a (0).
+data Form { prefix: List<Text> = [], has_code: Bool, has_zero: Bool = false }
 
 fn forms(mask: Str) -> List<Form> {
   claim every form: Form { result.has(form) == may_have_form(mask, form) }
 
-  var found: List<Form> = [Form { has_code: true }]
-  if mask.contains("+") { return found }
+  if mask.contains("+") { return with_code([]) }
 
-  found.push(Form { prefix: ["0", "0"], has_code: true })
-  found.push(Form { has_code: false })
-  found.push(Form { prefix: ["0"], has_code: false })
-  found.push(Form { prefix: ["8"], has_code: false })
-  found
+  with_code([])
+    + with_code(["0", "0"])
+    + [without_code([]), without_code(["0"]), without_code(["8"])]
 }
+
+fn with_code(prefix: [Text]) -> List<Form> {
+  [Form { prefix, has_code: true }, Form { prefix, has_code: true, has_zero: true }]
+}
+
+fn without_code(prefix: [Text]) -> Form { Form { prefix, has_code: false } }
 
 // Every form that fits counts.
 fn align_in_each(marks: [Mark], value: Value, choices: [Form]) -> List<Int>? {
@@ -137,7 +140,8 @@ fn align_in(marks: [Mark], value: Value, form: Form) -> List<Int>? {
   claim every at: Int { is_among(at, result) == form.reveals(marks, value, at) }
 
   code = value.characters[..if form.has_code { value.head_size } else { 0 }]
-  digits = form.prefix + code + value.part(:tail)
+  zero: List<Text> = if form.has_zero { ["0"] } else { [] }
+  digits = form.prefix + code + zero + value.part(:tail)
   offsets = Set.of(try align(marks, digits, 0))
 
   var shown = List<Int>()
@@ -290,17 +294,14 @@ spec fn may_have_shown(value: Value, mask: Str, at: Int) -> Bool {
 // A mask with no plus may have an exit code in its place, or a trunk prefix in the code's.
 spec fn may_have_form(mask: Str, form: Form) -> Bool {
   if mask.contains("+") { return form.has_code and form.prefix == [] }
-  form.prefix == []
-    or if form.has_code {
-      form.prefix == ["0", "0"]
-    } else {
-      form.prefix == ["0"] or form.prefix == ["8"]
-    }
+  if form.has_code { return form.prefix == [] or form.prefix == ["0", "0"] }
+  not form.has_zero and (form.prefix == [] or form.prefix == ["0"] or form.prefix == ["8"])
 }
 
 spec fn Form.digits(self, value: Value) -> [Text] {
   @prefix
     + (if @has_code { value.characters[..value.head_size] } else { [] })
+    + (if @has_zero { ["0"] } else { [] })
     + value.characters[value.head_size..]
 }
 

@@ -76,3 +76,15 @@ test "a phone's mask may have a trunk prefix, or a 00 that's hidden" {
   expect shown_by(:phone, number, "**4* **** ****23") == [0, 10, 11]
   expect shown_by(:phone, number, each("97*** ***123", "08*** ***123", "+07*** ***123")) is none
 }
+
+test "a phone's mask may have a (0), shown or hidden" {
+  mask = "{each("+44", "44", "0044")} ({each("0", "•", "*")})7••• ••••23"
+  expect shown_by(:phone, each("+44 7700 900123", "+44 (0)7700 900123"), mask) == [0, 1, 2, 10, 11]
+}
+
+test "a 0 that may be a (0) counts, but is only sure in one of our labels" {
+  number = "+39 06 1234 5678"
+  expect shown_by(:phone, number, "+39 (0)***78") == [0, 1, 2, 10, 11]
+  expect surely_shown_by(:phone, number, "+39 (0)***78") == [0, 1, 10, 11]
+  expect surely_shown_by(:phone, number, "+39 0• •••• ••78") == [0, 1, 2, 10, 11]
+}

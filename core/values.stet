@@ -2,6 +2,7 @@
 // and the punctuation around them.
 
 import unicode
+import ./dialing
 
 // What a label has in place of a hidden character.
 pub const bullet = "•"
@@ -84,8 +85,13 @@ pub fn parse(kind: Kind, text: Str) -> Spelling? {
     read.value.kind == kind and is_only_punctuation(read.layout, read.value)
   }
 
-  claim if kind is not :email and result is some(read) {
+  claim if kind is :card and result is some(read) {
     read.value.characters.map(digit => utf8_chars(digit)) == digits_in(tidy(text))
+  }
+
+  claim if kind is :phone and result is some(read) {
+    read.value.characters.map(digit => utf8_chars(digit))
+      == digits_in(dialing.without_bracketed_zero(tidy(text)))
   }
 
   claim if kind is :card and result is some(read) { read.value.head_size == 6 }
@@ -93,7 +99,7 @@ pub fn parse(kind: Kind, text: Str) -> Spelling? {
   trimmed = tidy(text)
   match kind {
     :card => parse_card(trimmed)
-    :phone => parse_phone(trimmed)
+    :phone => parse_phone(dialing.without_bracketed_zero(trimmed))
     :email => parse_email(trimmed)
   }
 }
@@ -163,7 +169,7 @@ fn Layout.with_head_set_off(take self, head_size: Size) -> Layout {
 }
 
 // Under ITU-T E.164, a number's first two digits settle how long its country code is.
-table country_code_size(first_two_digits: Int) -> Size {
+pub table country_code_size(first_two_digits: Int) -> Size {
   10..=19 or 70..=79 => 1
   20 or 27 or 30..=34 or 36 or 39 or 40 or 41 or 43..=49 => 2
   51..=58 or 60..=66 or 81 or 82 or 84 or 86 or 90..=95 or 98 => 2

@@ -86,3 +86,20 @@ test tail_starts_of {
   :phone, "00"                 => [0, 1, 2]
   :phone, "44"                 => [0, 2]
 }
+
+fn rewritten(text: Str) -> Text? {
+  spelling = try parse(:phone, text)
+  spelling.layout.fill(spelling.value.characters)
+}
+
+test "a (0) straight after the country code is left out" {
+  expect rewritten(each("+44 (0)7700", "+44(0)7700", "+44 (0) 7700", "+44(0) 7700")) == "+44 7700"
+  expect rewritten("(+44) (0)20-7946") == "(+44) 20-7946"
+  expect rewritten("+1 (0) (415) 555") == "+1 (415) 555"
+  expect rewritten("+44 (0)") is none
+}
+
+test "any other 0 is one of the number's digits" {
+  text = each("+44 07700", "+44 (020) 7946", "+44 7(0)700", "(0)7700", "44 (0)7700")
+  expect rewritten(text) == text
+}
