@@ -72,9 +72,10 @@ Pass this package's labels, or another system's masks. They hide with `•` or `
 with `x` or `X`. A single run of those may have any length, as in `**** 1234` or `j***@example.com`.
 A mask with several runs needs one mark for each character.
 
-For a number with a country code, a mask with no + may leave the code out, have a trunk 0 or 8 in
-its place, or have 00 for the +. Any mask may have a (0) after the code. Those digits may be shown
-or hidden. If a mask fits in several ways, they all count.
+For a number with a country code, a mask with no + may leave the code out, or have a trunk prefix in
+its place: 0, 8 or the home's. It may have 00 or the home's exit code for the +. Any mask may have a
+(0) after the code. Those digits may be shown or hidden. If a mask fits in several ways, they all
+count.
 
 ## What you get
 - `labels`, in the entries' order. One that `is_overexposed` has earlier masks that break the policy

@@ -4,6 +4,7 @@
 pub module
 
 import ./core/collisions
+import ./core/dialing
 import ./core/earlier
 import ./core/masking { Mask, Subject }
 import ./core/policies as rules { Policy }
@@ -13,6 +14,7 @@ import ./core/values { Layout, Value }
 pub type Kind = values.Kind
 pub type Span = rules.Span
 pub type Rule = rules.Rule
+pub type Home = dialing.Home
 
 // The issuer is the first six digits. In each policy, `min_hidden` counts both parts together.
 pub data CardPolicy { issuer: Rule, account: Rule, min_hidden: Size }
@@ -77,7 +79,10 @@ pub fn Masked.is_tied(self, entry: Size) -> Bool {
 }
 
 // These hold indexes and no text, so that logging one can't leak a value.
-pub type Problem = invalid_value(entry: Size) | invalid_earlier_mask(entry: Size, mask: Size)
+pub type Problem =
+  | invalid_value(entry: Size)
+  | invalid_earlier_mask(entry: Size, mask: Size)
+  | invalid_home
 
 Problem is Shown {
   fn text(self) -> Text {
@@ -85,6 +90,7 @@ Problem is Shown {
       :invalid_value(entry) => "entry {entry} isn't a value of its kind"
       :invalid_earlier_mask(entry, at) =>
         "earlier mask {at} of entry {entry} doesn't line up with its value"
+      :invalid_home => "a home needs one whole country code and an exit code, and only digits"
     }
   }
 }
@@ -93,18 +99,25 @@ pub const default_max_steps = 100_000
 
 // Returns a label for each of one person's entries. `max_steps` bounds the search for the best
 // labels, for each group of entries that collide. The policies are kept whatever it is.
-pub fn mask(entries: [Entry], policies: Policies, max_steps: Size = default_max_steps) -> Masked
-    fails Problem {
+pub fn mask(
+  entries: [Entry],
+  policies: Policies,
+  max_steps: Size = default_max_steps,
+  home: Home? = none,
+) -> Masked fails Problem {
   // Which positions each label shows. The claims below hold these to the caller's own arguments.
-  spec chosen = choose_masks(read_entries(entries), policies, max_steps).0
+  spec chosen = choose_masks(read_entries(entries, home), policies, max_steps).0
 
-  claim succeeds == every entry in entries { is_readable(entry) }
-  claim if fails problem { is_to_blame(problem, entries) }
+  claim succeeds == (is_usable(home) and every entry in entries { is_readable(entry, home) })
+  claim if fails problem {
+    if is_usable(home) { is_to_blame(problem, entries, home) } else { problem is :invalid_home }
+  }
+
   claim if succeeds {
     result.labels.size == entries.size
       and chosen.size == entries.size
       and every at, entry in entries {
-        belongs_to(chosen[at].subject, entry, entries, policies)
+        belongs_to(chosen[at].subject, entry, entries, policies, home)
           and masking.is_safe(chosen[at].subject, chosen[at].shown)
           and values.parse(entry.kind, entry.value) is some(spelling)
           and is_label_of(result.labels[at], spelling.layout, chosen[at])
@@ -116,7 +129,8 @@ pub fn mask(entries: [Entry], policies: Policies, max_steps: Size = default_max_
     every tie: Tie { result.ties.has(tie) == collisions.is_tie(chosen, tie) }
   }
 
-  label_readings(read_entries(entries), policies, max_steps)
+  if home is some(given) and not given.is_valid() { fail :invalid_home }
+  label_readings(read_entries(entries, home), policies, max_steps)
 }
 
 fn label_readings(readings: [Reading], policies: Policies, max_steps: Size) -> Masked {
@@ -134,29 +148,31 @@ fn label_readings(readings: [Reading], policies: Policies, max_steps: Size) -> M
 // An entry's value, and the positions that its own earlier masks may have shown, or surely did.
 data Reading { value: Value, layout: Layout, seen: List<Int>, surely_seen: List<Int> }
 
-fn read_entries(entries: [Entry]) -> List<Reading> fails Problem {
-  claim succeeds == every entry in entries { is_readable(entry) }
-  claim if fails problem { is_to_blame(problem, entries) }
+fn read_entries(entries: [Entry], home: Home?) -> List<Reading> fails Problem {
+  claim succeeds == every entry in entries { is_readable(entry, home) }
+  claim if fails problem { is_to_blame(problem, entries, home) }
   claim if succeeds {
-    result.size == entries.size and every at, entry in entries { is_reading_of(result[at], entry) }
+    result.size == entries.size
+      and every at, entry in entries { is_reading_of(result[at], entry, home) }
   }
 
   var readings = List<Reading>()
-  for index, entry in entries { readings.push(read_entry(entry, index)) }
+  for index, entry in entries { readings.push(read_entry(entry, index, home)) }
   readings
 }
 
-fn read_entry(entry: Entry, index: Size) -> Reading fails Problem {
-  claim succeeds == is_readable(entry)
-  claim if fails problem { is_problem_with(problem, entry, index) }
-  claim if succeeds { is_reading_of(result, entry) }
+fn read_entry(entry: Entry, index: Size, home: Home?) -> Reading fails Problem {
+  claim succeeds == is_readable(entry, home)
+  claim if fails problem { is_problem_with(problem, entry, index, home) }
+  claim if succeeds { is_reading_of(result, entry, home) }
 
   spelling = values.parse(entry.kind, entry.value) else fail :invalid_value(index)
 
   var seen = List<Int>(), surely_seen = List<Int>()
   for at, text in entry.earlier {
-    seen += earlier.positions_shown(spelling.value, text) else fail :invalid_earlier_mask(index, at)
-    surely_seen += earlier.positions_surely_shown(spelling.value, text)
+    seen += earlier.positions_shown(spelling.value, text, home)
+      else fail :invalid_earlier_mask(index, at)
+    surely_seen += earlier.positions_surely_shown(spelling.value, text, home)
   }
 
   Reading { value: spelling.value, layout: spelling.layout, seen, surely_seen }
@@ -200,18 +216,24 @@ fn label(layout: Layout, chosen: Mask) -> Label {
 
 // The subject is the entry's value, with its kind's policy and the history of every entry that has
 // that value.
-spec fn belongs_to(subject: Subject, entry: Entry, entries: [Entry], policies: Policies) -> Bool {
+spec fn belongs_to(
+  subject: Subject,
+  entry: Entry,
+  entries: [Entry],
+  policies: Policies,
+  home: Home?,
+) -> Bool {
   has_value(entry, subject.value)
     and subject.value.kind == entry.kind
     and has_own_policy(subject, policies)
     and every at: Int {
       subject.seen.has(at) == any other in entries {
-        has_value(other, subject.value) and has_shown(other, subject.value, at)
+        has_value(other, subject.value) and has_shown(other, subject.value, at, home)
       }
     }
     and every at: Int {
       subject.surely_seen.has(at) == any other in entries {
-        has_value(other, subject.value) and has_surely_shown(other, subject.value, at)
+        has_value(other, subject.value) and has_surely_shown(other, subject.value, at, home)
       }
     }
 }
@@ -220,14 +242,14 @@ spec fn has_value(entry: Entry, value: Value) -> Bool {
   values.parse(entry.kind, entry.value) is some(spelling) and spelling.value == value
 }
 
-spec fn has_shown(entry: Entry, value: Value, at: Int) -> Bool {
+spec fn has_shown(entry: Entry, value: Value, at: Int, home: Home?) -> Bool {
   any text in entry.earlier {
-    earlier.positions_shown(value, text) is some(found) and found.has(at)
+    earlier.positions_shown(value, text, home) is some(found) and found.has(at)
   }
 }
 
-spec fn has_surely_shown(entry: Entry, value: Value, at: Int) -> Bool {
-  any text in entry.earlier { earlier.positions_surely_shown(value, text).has(at) }
+spec fn has_surely_shown(entry: Entry, value: Value, at: Int, home: Home?) -> Bool {
+  any text in entry.earlier { earlier.positions_surely_shown(value, text, home).has(at) }
 }
 
 spec fn has_own_policy(subject: Subject, policies: Policies) -> Bool {
@@ -259,32 +281,36 @@ spec fn has_one_mask_per_value(masks: [Mask]) -> Bool {
   }
 }
 
-spec fn is_readable(entry: Entry) -> Bool {
-  values.parse(entry.kind, entry.value) is some(spelling)
-    and every text in entry.earlier { earlier.positions_shown(spelling.value, text) is not none }
+spec fn is_usable(home: Home?) -> Bool { home?.is_valid() else true }
+
+spec fn is_readable(entry: Entry, home: Home?) -> Bool {
+  values.parse(entry.kind, entry.value) is some(spelling) and every text in entry.earlier {
+    earlier.positions_shown(spelling.value, text, home) is not none
+  }
 }
 
-spec fn is_to_blame(problem: Problem, entries: [Entry]) -> Bool {
-  any index, entry in entries { is_problem_with(problem, entry, index) }
+spec fn is_to_blame(problem: Problem, entries: [Entry], home: Home?) -> Bool {
+  any index, entry in entries { is_problem_with(problem, entry, index, home) }
 }
 
-spec fn is_problem_with(problem: Problem, entry: Entry, index: Int) -> Bool {
+spec fn is_problem_with(problem: Problem, entry: Entry, index: Int, home: Home?) -> Bool {
   match problem {
     :invalid_value(named) => named == index and values.parse(entry.kind, entry.value) is none
     :invalid_earlier_mask(named, at) => named == index
       and at < entry.earlier.size
       and values.parse(entry.kind, entry.value) is some(spelling)
-      and earlier.positions_shown(spelling.value, entry.earlier[at]) is none
+      and earlier.positions_shown(spelling.value, entry.earlier[at], home) is none
+    :invalid_home => false
   }
 }
 
-spec fn is_reading_of(reading: Reading, entry: Entry) -> Bool {
+spec fn is_reading_of(reading: Reading, entry: Entry, home: Home?) -> Bool {
   values.parse(entry.kind, entry.value) is some(spelling)
     and reading.value == spelling.value
     and reading.layout == spelling.layout
     and every at: Int {
-      reading.seen.has(at) == has_shown(entry, reading.value, at)
-        and reading.surely_seen.has(at) == has_surely_shown(entry, reading.value, at)
+      reading.seen.has(at) == has_shown(entry, reading.value, at, home)
+        and reading.surely_seen.has(at) == has_surely_shown(entry, reading.value, at, home)
     }
 }
 

@@ -268,3 +268,42 @@ test "a number isn't told from itself by a (0) after its country code" {
   expect masked.ties == [Tie { first: 0, second: 1 }]
   expect not masked.labels.any(label => label.is_overexposed)
 }
+
+const britain = Home { country_code: "44", trunk_prefix: "0", exit_code: "00" }
+const america = Home { country_code: "1", trunk_prefix: "1", exit_code: "011" }
+
+test "a home needs one whole country code, an exit code, and nothing but digits" {
+  home = each(
+    Home { ..britain, country_code: each("4", "447", "+44", "", "35", "12", "044", "4 ", "٤٤") },
+    Home { ..britain, trunk_prefix: "(0)" },
+    Home { ..britain, exit_code: each("", "+") },
+  )
+  expect mask([], common_policies, home: home) fails :invalid_home
+  expect "{Problem.invalid_home}"
+    == "a home needs one whole country code and an exit code, and only digits"
+
+  country_code = each("1", "7", "39", "353")
+  expect mask([], common_policies, home: Home {
+    ..britain,
+    country_code,
+    trunk_prefix: "",
+  }).is_optimal
+}
+
+test "a mask may have the home's own prefixes, if there is one" {
+  shown_before = each("011 44 77** ***123", "1 77** ***123")
+  var entries = entries_of(:phone, ["+44 7700 900123", "+44 7700 901123"])
+  entries[0].earlier = [shown_before]
+  expect mask(entries, common_policies, home: america).is_tied(0)
+  expect mask(
+    entries,
+    common_policies,
+    home: each(none, some(britain)),
+  ) fails :invalid_earlier_mask(0, 0)
+}
+
+test "a trunk prefix that's also the country code surely shows that code" {
+  entry = Entry { kind: :phone, value: "+1 415 555 0134", earlier: ["1 415 555 0134"] }
+  expect mask([entry], common_policies, home: america).labels
+    == [Label { text: "+1 ••• ••• ••34", is_overexposed: true }]
+}

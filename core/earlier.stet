@@ -1,5 +1,6 @@
 // Works out which of a value's positions an earlier mask showed.
 
+import ./dialing { Home }
 import ./values { Value, bullet }
 
 // A character of an earlier mask, or none where it hid something.
@@ -7,39 +8,39 @@ type Mark = Text?
 
 // Returns every position that the mask may have shown. It's none if this isn't a mask of the value,
 // or doesn't say which positions it showed. A guess could count too few of them.
-pub fn positions_shown(value: Value, mask: Str) -> List<Int>? {
-  claim (result is not none) == is_mask_of(value, values.tidy(mask))
+pub fn positions_shown(value: Value, mask: Str, home: Home? = none) -> List<Int>? {
+  claim (result is not none) == is_mask_of(value, values.tidy(mask), home)
   claim if result is some(found) {
     every at: Int {
-      found.has(at) == may_have_shown(value, values.tidy(mask), at)
+      found.has(at) == may_have_shown(value, values.tidy(mask), home, at)
     }
   }
 
   text = values.tidy(mask)
   match value.kind {
     :card => align(try number_marks(text), value.characters, 0)
-    :phone => read_phone(value, text)
+    :phone => read_phone(value, text, home)
     :email => read_email(value, text)
   }
 }
 
 // Counting too many positions only costs room. But one that's shown again because it was seen has
 // to be one that the mask showed, however it was written.
-pub fn positions_surely_shown(value: Value, mask: Str) -> List<Int> {
+pub fn positions_surely_shown(value: Value, mask: Str, home: Home? = none) -> List<Int> {
   claim every at in result {
-    positions_shown(value, mask) is some(found) and found.has(at)
+    positions_shown(value, mask, home) is some(found) and found.has(at)
   }
 
-  found = positions_shown(value, mask) else return []
+  found = positions_shown(value, mask, home) else return []
   match value.kind {
     :card => found
-    :phone => sure_digits(value, values.tidy(mask), found)
+    :phone => sure_digits(value, values.tidy(mask), home, found)
     :email => found.filter(at => value.characters[at] != "*")  // That star may have been hiding it.
   }
 }
 
 // Returns those of a phone's digits that aren't in doubt.
-fn sure_digits(value: Value, mask: Str, found: [Int]) -> List<Int> {
+fn sure_digits(value: Value, mask: Str, home: Home?, found: [Int]) -> List<Int> {
   claim every at in result { found.has(at) }
 
   marks = number_marks(mask) else panic("the mask has been read")
@@ -51,8 +52,11 @@ fn sure_digits(value: Value, mask: Str, found: [Int]) -> List<Int> {
   closing = value.size() - marks[last_hidden + 1..].size
   first = if value.head_size > 0 and mask.contains("+") { 0 } else { closing }
 
-  // A digit that's the number's in one form may be a prefix or a (0) in another.
-  readings = forms(mask).filter_map(form => Set.of(try align_in(marks, value, form)))
+  // A digit that's the number's in one form may be a prefix or a (0) in another. But a trunk prefix
+  // that's the same as the code, as America's is, shows the code.
+  readings = forms(mask, home)
+    .filter(form => form.has_code or form.prefix != value.part(:head))
+    .filter_map(form => Set.of(try align_in(marks, value, form)))
   found.filter(at => at >= first and readings.all(shown => shown.has(at)))
 }
 
@@ -83,16 +87,16 @@ fn number_marks(mask: Str) -> List<Mark>? {
   marks
 }
 
-fn read_phone(value: Value, mask: Str) -> List<Int>? {
+fn read_phone(value: Value, mask: Str, home: Home?) -> List<Int>? {
   proved require value.kind is :phone
 
-  claim (result is not none) == is_mask_of(value, mask)
+  claim (result is not none) == is_mask_of(value, mask, home)
   claim if result is some(found) {
-    every at: Int { found.has(at) == may_have_shown(value, mask, at) }
+    every at: Int { found.has(at) == may_have_shown(value, mask, home, at) }
   }
 
   marks = try number_marks(mask)
-  if value.head_size > 0 { return align_in_each(marks, value, forms(mask)) }
+  if value.head_size > 0 { return align_in_each(marks, value, forms(mask, home)) }
 
   // A number with no plus only might have a prefix, which is no reason to accept a mask that
   // doesn't fit it.
@@ -107,15 +111,22 @@ fn read_phone(value: Value, mask: Str) -> List<Int>? {
 // no part of the number, then with the code or without it, and then perhaps with a (0).
 data Form { prefix: List<Text> = [], has_code: Bool, has_zero: Bool = false }
 
-fn forms(mask: Str) -> List<Form> {
-  claim every form: Form { result.has(form) == may_have_form(mask, form) }
+fn forms(mask: Str, home: Home?) -> List<Form> {
+  claim every form: Form { result.has(form) == may_have_form(mask, home, form) }
 
   if mask.contains("+") { return with_code([]) }
 
-  with_code([])
-    + with_code(["0", "0"])
-    + [without_code([]), without_code(["0"]), without_code(["8"])]
+  var found = with_code([]) + with_code(["0", "0"])
+  found += [without_code([]), without_code(["0"]), without_code(["8"])]
+  if home is some(local) {
+    found += with_code(characters_of(local.exit_code))
+    found.push(without_code(characters_of(local.trunk_prefix)))
+  }
+
+  found
 }
+
+fn characters_of(text: Str) -> List<Text> { text.char_list().map(c => "{c}") }
 
 fn with_code(prefix: [Text]) -> List<Form> {
   [Form { prefix, has_code: true }, Form { prefix, has_code: true, has_zero: true }]
@@ -256,7 +267,7 @@ fn resize(marks: [Mark], size: Size) -> List<Mark>? {
 }
 
 // Whether a tidied text is a mask of the value, written in any of the ways below.
-spec fn is_mask_of(value: Value, mask: Str) -> Bool {
+spec fn is_mask_of(value: Value, mask: Str, home: Home?) -> Bool {
   head = value.characters[..value.head_size]
   tail = value.characters[value.head_size..]
   if value.kind is :email {
@@ -267,11 +278,11 @@ spec fn is_mask_of(value: Value, mask: Str) -> Bool {
   marks = number_marks(mask) else return false
   if value.kind is :card or value.head_size == 0 { return fits(marks, value.characters) }
   any form: Form {
-    may_have_form(mask, form) and fits(marks, form.digits(value))
+    may_have_form(mask, home, form) and fits(marks, form.digits(value))
   }
 }
 
-spec fn may_have_shown(value: Value, mask: Str, at: Int) -> Bool {
+spec fn may_have_shown(value: Value, mask: Str, home: Home?, at: Int) -> Bool {
   head = value.characters[..value.head_size]
   tail = value.characters[value.head_size..]
   if value.kind is :email {
@@ -282,7 +293,9 @@ spec fn may_have_shown(value: Value, mask: Str, at: Int) -> Bool {
 
   marks = number_marks(mask) else return false
   if value.kind is :phone and value.head_size > 0 {
-    return any form: Form { may_have_form(mask, form) and form.reveals(marks, value, at) }
+    return any form: Form {
+      may_have_form(mask, home, form) and form.reveals(marks, value, at)
+    }
   }
 
   reveals(marks, value.characters, at)
@@ -292,10 +305,19 @@ spec fn may_have_shown(value: Value, mask: Str, at: Int) -> Bool {
 }
 
 // A mask with no plus may have an exit code in its place, or a trunk prefix in the code's.
-spec fn may_have_form(mask: Str, form: Form) -> Bool {
+spec fn may_have_form(mask: Str, home: Home?, form: Form) -> Bool {
   if mask.contains("+") { return form.has_code and form.prefix == [] }
-  if form.has_code { return form.prefix == [] or form.prefix == ["0", "0"] }
-  not form.has_zero and (form.prefix == [] or form.prefix == ["0"] or form.prefix == ["8"])
+  if form.has_code {
+    return form.prefix == []
+      or form.prefix == ["0", "0"]
+      or (home is some(local) and form.prefix == characters_of(local.exit_code))
+  }
+
+  not form.has_zero
+    and (form.prefix == []
+      or form.prefix == ["0"]
+      or form.prefix == ["8"]
+      or (home is some(local) and form.prefix == characters_of(local.trunk_prefix)))
 }
 
 spec fn Form.digits(self, value: Value) -> [Text] {

@@ -1,7 +1,7 @@
 // Writes one phone number, and its masks, in each of the ways that people do. The writer knows
 // which of the number's digits each mark stands for, and calls none of the package's code.
 
-import partialmask { Entry, Masked, PhonePolicy, Policies, Rule, common_policies }
+import partialmask { Entry, Home, Masked, PhonePolicy, Policies, Rule, common_policies }
 import random { Rng }
 import /core/earlier
 import /core/values
@@ -9,14 +9,18 @@ import /core/values
 const case_count = 200
 
 // Digits are drawn from the two that each country's prefixes make easiest to misread.
-table Country | code: Str | digits: Str {
-  america     | "1"       | "14"
-  russia      | "7"       | "78"
-  hungary     | "36"      | "36"
-  italy       | "39"      | "03"
-  britain     | "44"      | "47"
-  australia   | "61"      | "16"
-  slovakia    | "421"     | "04"
+table Country | code: Str | trunk: Str | exit: Str | digits: Str {
+  america     | "1"       | "1"        | "011"     | "14"
+  russia      | "7"       | "8"        | "810"     | "78"
+  hungary     | "36"      | "06"       | "00"      | "36"
+  italy       | "39"      | ""         | "00"      | "03"
+  britain     | "44"      | "0"        | "00"      | "47"
+  australia   | "61"      | "0"        | "0011"    | "16"
+  slovakia    | "421"     | "0"        | "00"      | "04"
+}
+
+fn Country.home(self) -> Home {
+  Home { country_code: @code, trunk_prefix: @trunk, exit_code: @exit }
 }
 
 // A position counts the digits of the code, and then those of the rest.
@@ -30,6 +34,12 @@ fn draw_number(edit rng: Rng, country: Country) -> Number {
 // What comes before the rest of a number, with a C for its country code.
 const plus_prefixes: List<Text> = ["+C ", "+C", "+C (0)", "+C(0) ", "(+C) (0)-"]
 const mask_prefixes: List<Text> = ["+C ", "+C (0)", "C ", "C (0)", "", "0", "8 ", "00C ", "00C (0)"]
+
+fn mask_prefixes_at(home: Home?) -> List<Text> {
+  local = home else return mask_prefixes
+  trunk = if local.trunk_prefix == local.country_code { "C " } else { local.trunk_prefix }
+  mask_prefixes + [trunk, "{local.exit_code} C ", "{local.exit_code} C (0)"]
+}
 
 fn pick(edit rng: Rng, choices: [Text]) -> Text { choices[rng.below(choices.size)] }
 
@@ -79,13 +89,16 @@ fn draw_mask(edit rng: Rng, number: Number, prefix: Str) -> EarlierMask {
 
 test "a mask in any form is accepted, counts all that it showed, and is sure of no more" {
   var rng = random.new(each(0..case_count))
-  number = draw_number(edit rng, each(Country.all))
-  mask = draw_mask(edit rng, number, mask_prefixes[each(0..mask_prefixes.size)])
+  country = each(Country.all)
+  home = each(none, some(country.home()))
+  number = draw_number(edit rng, country)
+  prefixes = mask_prefixes_at(home)
+  mask = draw_mask(edit rng, number, prefixes[each(0..prefixes.size)])
 
   spelling = values.parse(:phone, number.write("+C ")) else panic("a drawn number is valid")
-  expect earlier.positions_shown(spelling.value, mask.text) is some(counted)
+  expect earlier.positions_shown(spelling.value, mask.text, home) is some(counted)
     and Set.of(counted).has_all(mask.shown)
-  expect mask.shown.has_all(Set.of(earlier.positions_surely_shown(spelling.value, mask.text)))
+  expect mask.shown.has_all(Set.of(earlier.positions_surely_shown(spelling.value, mask.text, home)))
 }
 
 // An entry, and the positions that its earlier masks showed.
