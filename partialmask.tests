@@ -307,3 +307,54 @@ test "a trunk prefix that's also the country code surely shows that code" {
   expect mask([entry], common_policies, home: america).labels
     == [Label { text: "+1 ••• ••• ••34", is_overexposed: true }]
 }
+
+fn Masked.pairs(self) -> List<(Int, Int)> { @ties.map(tie => (Int(tie.first), Int(tie.second))) }
+
+// No label here is overexposed.
+fn mask_at(home: Home, entries: [Entry]) -> Masked {
+  masked = mask(entries, common_policies, home: home)
+  expect not masked.labels.any(label => label.is_overexposed)
+  masked
+}
+
+test "with a home, a number that's listed with and without its code has one history" {
+  var entries = entries_of(:phone, ["+1 415 555 0134", "(415) 555-0134", "(415) 555-0234"])
+  entries[0].earlier = ["+1 415 ••• ••34"]
+  masked = mask_at(america, entries)
+  expect masked.texts() == ["+1 ••• ••• ••34", "+1 (•••) •••-••34", "+1 (•••) •••-••34"]
+  expect masked.pairs() == [(0, 1), (0, 2), (1, 2)]
+}
+
+test "with a home, a trunk prefix and an exit code give the + form" {
+  numbers = ["+44 7700 900123", "07700 900123", "0044 7700 900123", "07700 900223"]
+  masked = mask_at(britain, entries_of(:phone, numbers))
+  expect masked.texts()
+    == ["+44 •••• •••123", "+44 •••• •••123", "+44 •••• •••123", "+44 •••• •••223"]
+  expect masked.pairs() == [(0, 1), (0, 2), (1, 2)]
+  expect mask_at(america, entries_of(:phone, ["011 44 7700 900123"])).texts() == ["+44 •••• ••••23"]
+}
+
+test "labels from before a home was given still count" {
+  var entries = entries_of(:phone, ["07700 900123", "07700 901123"])
+  entries[0].earlier = ["•77•• ••••23", "••••• •••123"]
+  masked = mask_at(britain, entries)
+  expect masked.texts() == ["+44 •••• ••••23", "+44 •••• ••••23"] and masked.pairs() == [(0, 1)]
+
+  entry = Entry { kind: :phone, value: "0044 7700 900123", earlier: ["••4• •••• ••••23"] }
+  expect mask_at(britain, [entry]).texts() == ["+44 •••• ••••23"]
+}
+
+test "a home with no trunk prefix keeps a number's first 0" {
+  italy = Home { country_code: "39", trunk_prefix: "", exit_code: "00" }
+  masked = mask_at(italy, entries_of(:phone, ["06 1234 5678", "+39 06 1234 5678"]))
+  expect masked.texts() == ["+39 •• •••• ••78", "+39 •• •••• ••78"] and masked.pairs() == [(0, 1)]
+}
+
+test "a number that begins with the home's country code is read as with no home" {
+  expect mask_at(britain, entries_of(:phone, ["447700900123"])).texts() == ["••••••••••23"]
+}
+
+test "with a home, a number needs a digit after its country code" {
+  entries = entries_of(:phone, [each("0", "00", "0044", "0044 (0)", "", "()")])
+  expect mask(entries, common_policies, home: britain) fails :invalid_value(0)
+}
