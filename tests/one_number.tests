@@ -8,10 +8,10 @@ import /core/values
 
 const case_count = 200
 
-// Digits are drawn from the two that each country's prefixes make easiest to misread.
+// Digits are drawn from the few that each country's prefixes make easiest to misread.
 table Country | code: Str | trunk: Str | exit: Str | digits: Str {
   america     | "1"       | "1"        | "011"     | "14"
-  russia      | "7"       | "8"        | "810"     | "78"
+  russia      | "7"       | "8"        | "810"     | "789"
   hungary     | "36"      | "06"       | "00"      | "36"
   italy       | "39"      | ""         | "00"      | "03"
   britain     | "44"      | "0"        | "00"      | "47"
@@ -27,7 +27,8 @@ fn Country.home(self) -> Home {
 data Number { code: Text, rest: Text }
 
 fn draw_number(edit rng: Rng, country: Country) -> Number {
-  rest = List.filled_by(4 + rng.below(7), _ => "{Char(country.digits[rng.below(2)])}")
+  rest =
+    List.filled_by(4 + rng.below(7), _ => "{Char(country.digits[rng.below(country.digits.size)])}")
   Number { code: country.code, rest: rest.join("") }
 }
 
@@ -37,8 +38,40 @@ const mask_prefixes: List<Text> = ["+C ", "+C (0)", "C ", "C (0)", "", "0", "8 "
 
 fn mask_prefixes_at(home: Home?) -> List<Text> {
   local = home else return mask_prefixes
-  trunk = if local.trunk_prefix == local.country_code { "C " } else { local.trunk_prefix }
-  mask_prefixes + [trunk, "{local.exit_code} C ", "{local.exit_code} C (0)"]
+  mask_prefixes + [trunk_of(local), "{local.exit_code} C ", "{local.exit_code} C (0)"]
+}
+
+// To show America's trunk prefix is to show its code.
+fn trunk_of(home: Home) -> Text {
+  if home.trunk_prefix == home.country_code { "C " } else { home.trunk_prefix }
+}
+
+// The ways to save a number that leave no doubt which number it is.
+fn Number.prefixes_at(self, home: Home?) -> List<Text> {
+  local = home else return plus_prefixes
+  var prefixes = plus_prefixes + ["{local.exit_code}C", "({local.exit_code} C) (0)"]
+  if local.country_code != @code { return prefixes }
+
+  if not local.trunk_prefix.is_empty() {
+    trunk = trunk_of(local)
+    if not "{local.trunk_prefix}{@rest}".starts_with(local.exit_code) { prefixes.push(trunk) }
+    if not "{local.trunk_prefix}0{@rest}".starts_with(local.exit_code) {
+      prefixes.push("{trunk}(0)")
+    }
+  }
+
+  others = [local.exit_code, local.trunk_prefix, local.country_code]
+  if not others.any(other => not other.is_empty() and @rest.starts_with(other)) {
+    prefixes.push("")
+  }
+
+  prefixes
+}
+
+// Half of the homes are in the number's own country.
+fn each_home(edit rng: Rng, country: Country) -> Home? {
+  other = Country.all[rng.below(Country.all.size)]
+  each(none, some((if rng.below(2) == 0 { country } else { other }).home()))
 }
 
 fn pick(edit rng: Rng, choices: [Text]) -> Text { choices[rng.below(choices.size)] }
@@ -68,7 +101,7 @@ data EarlierMask { text: Text = "", shown: Set<Int> = Set() }
 fn draw_mask(edit rng: Rng, number: Number, prefix: Str) -> EarlierMask {
   spelled = number.spell(prefix)
   has_one_run = rng.below(2) == 0
-  run_start = rng.below(spelled.size) + if prefix.starts_with("+") { 1 } else { 0 }
+  run_start = rng.below(spelled.size) + (prefix.find('+') else -1) + 1
   run_end = max(run_start, spelled.size - rng.below(5))
 
   var mask = EarlierMask {}
@@ -90,12 +123,15 @@ fn draw_mask(edit rng: Rng, number: Number, prefix: Str) -> EarlierMask {
 test "a mask in any form is accepted, counts all that it showed, and is sure of no more" {
   var rng = random.new(each(0..case_count))
   country = each(Country.all)
-  home = each(none, some(country.home()))
+  home = each_home(edit rng, country)
   number = draw_number(edit rng, country)
-  prefixes = mask_prefixes_at(home)
+
+  // A label from before there was a home is written as its entry is.
+  saved = pick(edit rng, number.prefixes_at(home))
+  prefixes = mask_prefixes_at(home) + [copy saved]
   mask = draw_mask(edit rng, number, prefixes[each(0..prefixes.size)])
 
-  spelling = values.parse(:phone, number.write("+C ")) else panic("a drawn number is valid")
+  spelling = values.parse(:phone, number.write(saved)) else panic("a drawn number is valid")
   expect earlier.positions_shown(spelling.value, mask.text, home) is some(counted)
     and Set.of(counted).has_all(mask.shown)
   expect mask.shown.has_all(Set.of(earlier.positions_surely_shown(spelling.value, mask.text, home)))
@@ -104,24 +140,26 @@ test "a mask in any form is accepted, counts all that it showed, and is sure of 
 // An entry, and the positions that its earlier masks showed.
 data Listing { number: Number, entry: Entry, seen: Set<Int> }
 
-// One number that's listed three times, and two others that each differ from it in a digit.
-fn draw_page(edit rng: Rng, country: Country) -> List<Listing> {
-  number = draw_number(edit rng, country)
-  var numbers = List.filled(5, number)
-  for edit other in numbers[3..] {
-    at = rng.below(other.rest.size)
-    other.rest = "{other.rest[..at]}9{other.rest[at + 1..]}"
-  }
-
-  numbers.map(listed => {
-    masks = List.filled_by(rng.below(4) / 3, _ => {
-      draw_mask(edit rng, listed, pick(edit rng, mask_prefixes))
-    })
-
-    value = listed.write(pick(edit rng, plus_prefixes))
-    entry = Entry { kind: :phone, value, earlier: masks.map(mask => mask.text) }
-    Listing { number: listed, entry, seen: Set.of(masks.flat_map(mask => mask.shown.keys())) }
+fn draw_listing(edit rng: Rng, number: Number, home: Home?) -> Listing {
+  masks = List.filled_by(rng.below(4) / 3, _ => {
+    draw_mask(edit rng, number, pick(edit rng, mask_prefixes_at(home)))
   })
+
+  value = number.write(pick(edit rng, number.prefixes_at(home)))
+  entry = Entry { kind: :phone, value, earlier: masks.map(mask => mask.text) }
+  Listing { number, entry, seen: Set.of(masks.flat_map(mask => mask.shown.keys())) }
+}
+
+fn draw_look_alike(edit rng: Rng, number: Number) -> Number {
+  at = rng.below(number.rest.size)
+  Number { ..number, rest: "{number.rest[..at]}5{number.rest[at + 1..]}" }
+}
+
+// One number that's listed three times, and two others that each differ from it in a digit.
+fn draw_page(edit rng: Rng, country: Country, home: Home?) -> List<Listing> {
+  number = draw_number(edit rng, country)
+  numbers = List.filled(3, number) + List.filled_by(2, _ => draw_look_alike(edit rng, number))
+  numbers.map(listed => draw_listing(edit rng, listed, home))
 }
 
 fn each_policy() -> Policies {
@@ -138,12 +176,51 @@ fn Masked.marks(self) -> List<(List<Char>, Bool)> {
 
 test "how numbers are written changes nothing but their labels' punctuation" {
   var rng = random.new(each(0..case_count / 4))
-  page = draw_page(edit rng, each(Country.all))
+  country = each(Country.all)
+  home = each_home(edit rng, country)
+  page = draw_page(edit rng, country, home)
   policies = each_policy()
 
-  masked = partialmask.mask(page.map(listing => listing.entry), policies)
+  masked = partialmask.mask(page.map(listing => listing.entry), policies, home: home)
   plain = page.map(listing => Entry { ..listing.entry, value: listing.number.write("+C ") })
-  expected = partialmask.mask(plain, policies)
+  expected = partialmask.mask(plain, policies, home: home)
   expect masked.marks() == expected.marks() and masked.ties == expected.ties
   expect masked.ties.count(tie => tie.second < 3) == 3
+}
+
+// The positions that a label shows. Whatever it begins with, it ends where its number does.
+fn Number.shown_by(self, label: Str) -> Set<Int> {
+  size = @code.size + @rest.size
+  marks = marks_of(label)
+  Set.of(
+    List<Int>
+      .filled_by(size, at => at)
+      .filter(at => (marks.get(marks.size - size + at) else '•') != '•')
+  )
+}
+
+test "page after page, all that's shown of one number leaves five digits hidden" {
+  var rng = random.new(each(0..case_count / 4))
+  country = each(Country.all)
+  var page = draw_page(edit rng, country, country.home())
+  number = copy page[0].number
+  before = Set.of(page[..3].flat_map(listing => listing.seen.keys()))
+
+  var seen = copy before
+  for _ in 0..4 {
+    masked =
+      partialmask.mask(page.map(listing => listing.entry), common_policies, home: country.home())
+    for at in 0..3 {
+      page[at].entry.earlier.push(masked.labels[at].text)
+      seen.add_all(number.shown_by(masked.labels[at].text))
+    }
+
+    // New look-alikes try to draw out other digits.
+    for edit listing in page[3..] {
+      listing = draw_listing(edit rng, draw_look_alike(edit rng, number), country.home())
+    }
+  }
+
+  shown_in_rest = seen.count(at => at >= number.code.size)
+  expect seen == before or shown_in_rest <= max(number.rest.size - 5, 0)
 }
