@@ -19,7 +19,7 @@ pub type Home = dialing.Home
 // The issuer is the first six digits. In each policy, `min_hidden` counts both parts together.
 pub data CardPolicy { issuer: Rule, account: Rule, min_hidden: Size }
 
-// Only a number that's written with a + has a country code.
+// A number has a country code only if it's written with a +, or the call's home gives it one.
 pub data PhonePolicy { country_code: Rule, number: Rule, min_hidden: Size }
 
 // The parts are on each side of the last @.
@@ -98,7 +98,8 @@ Problem is Shown {
 pub const default_max_steps = 100_000
 
 // Returns a label for each of one person's entries. `max_steps` bounds the search for the best
-// labels, for each group of entries that collide. The policies are kept whatever it is.
+// labels, for each group of entries that collide. The policies are kept whatever it is. With a
+// `home`, a phone number with no + is read as it would be dialed there.
 pub fn mask(
   entries: [Entry],
   policies: Policies,
@@ -119,7 +120,7 @@ pub fn mask(
       and every at, entry in entries {
         belongs_to(chosen[at].subject, entry, entries, policies, home)
           and masking.is_safe(chosen[at].subject, chosen[at].shown)
-          and values.parse(entry.kind, entry.value) is some(spelling)
+          and values.parse(entry.kind, entry.value, home) is some(spelling)
           and is_label_of(result.labels[at], spelling.layout, chosen[at])
       }
   }
@@ -166,7 +167,7 @@ fn read_entry(entry: Entry, index: Size, home: Home?) -> Reading fails Problem {
   claim if fails problem { is_problem_with(problem, entry, index, home) }
   claim if succeeds { is_reading_of(result, entry, home) }
 
-  spelling = values.parse(entry.kind, entry.value) else fail :invalid_value(index)
+  spelling = values.parse(entry.kind, entry.value, home) else fail :invalid_value(index)
 
   var seen = List<Int>(), surely_seen = List<Int>()
   for at, text in entry.earlier {
@@ -223,23 +224,23 @@ spec fn belongs_to(
   policies: Policies,
   home: Home?,
 ) -> Bool {
-  has_value(entry, subject.value)
+  has_value(entry, subject.value, home)
     and subject.value.kind == entry.kind
     and has_own_policy(subject, policies)
     and every at: Int {
       subject.seen.has(at) == any other in entries {
-        has_value(other, subject.value) and has_shown(other, subject.value, at, home)
+        has_value(other, subject.value, home) and has_shown(other, subject.value, at, home)
       }
     }
     and every at: Int {
       subject.surely_seen.has(at) == any other in entries {
-        has_value(other, subject.value) and has_surely_shown(other, subject.value, at, home)
+        has_value(other, subject.value, home) and has_surely_shown(other, subject.value, at, home)
       }
     }
 }
 
-spec fn has_value(entry: Entry, value: Value) -> Bool {
-  values.parse(entry.kind, entry.value) is some(spelling) and spelling.value == value
+spec fn has_value(entry: Entry, value: Value, home: Home?) -> Bool {
+  values.parse(entry.kind, entry.value, home) is some(spelling) and spelling.value == value
 }
 
 spec fn has_shown(entry: Entry, value: Value, at: Int, home: Home?) -> Bool {
@@ -284,7 +285,7 @@ spec fn has_one_mask_per_value(masks: [Mask]) -> Bool {
 spec fn is_usable(home: Home?) -> Bool { home?.is_valid() else true }
 
 spec fn is_readable(entry: Entry, home: Home?) -> Bool {
-  values.parse(entry.kind, entry.value) is some(spelling) and every text in entry.earlier {
+  values.parse(entry.kind, entry.value, home) is some(spelling) and every text in entry.earlier {
     earlier.positions_shown(spelling.value, text, home) is not none
   }
 }
@@ -295,17 +296,17 @@ spec fn is_to_blame(problem: Problem, entries: [Entry], home: Home?) -> Bool {
 
 spec fn is_problem_with(problem: Problem, entry: Entry, index: Int, home: Home?) -> Bool {
   match problem {
-    :invalid_value(named) => named == index and values.parse(entry.kind, entry.value) is none
+    :invalid_value(named) => named == index and values.parse(entry.kind, entry.value, home) is none
     :invalid_earlier_mask(named, at) => named == index
       and at < entry.earlier.size
-      and values.parse(entry.kind, entry.value) is some(spelling)
+      and values.parse(entry.kind, entry.value, home) is some(spelling)
       and earlier.positions_shown(spelling.value, entry.earlier[at], home) is none
     :invalid_home => false
   }
 }
 
 spec fn is_reading_of(reading: Reading, entry: Entry, home: Home?) -> Bool {
-  values.parse(entry.kind, entry.value) is some(spelling)
+  values.parse(entry.kind, entry.value, home) is some(spelling)
     and reading.value == spelling.value
     and reading.layout == spelling.layout
     and every at: Int {

@@ -120,7 +120,11 @@ fn forms(mask: Str, home: Home?) -> List<Form> {
   found += [without_code([]), without_code(["0"]), without_code(["8"])]
   if home is some(local) {
     found += with_code(characters_of(local.exit_code))
-    found.push(without_code(characters_of(local.trunk_prefix)))
+    trunk = without_code(characters_of(local.trunk_prefix))
+    found.push(trunk)
+
+    // The home reads 8 (0)916 as +7 (0)916, so that may have a label from before there was a home.
+    if local.may_have_zero_after_trunk() { found.push(Form { ..trunk, has_zero: true }) }
   }
 
   found
@@ -313,11 +317,11 @@ spec fn may_have_form(mask: Str, home: Home?, form: Form) -> Bool {
       or (home is some(local) and form.prefix == characters_of(local.exit_code))
   }
 
-  not form.has_zero
-    and (form.prefix == []
-      or form.prefix == ["0"]
-      or form.prefix == ["8"]
-      or (home is some(local) and form.prefix == characters_of(local.trunk_prefix)))
+  if home is some(local) and form.prefix == characters_of(local.trunk_prefix) {
+    return not form.has_zero or local.may_have_zero_after_trunk()
+  }
+
+  not form.has_zero and (form.prefix == [] or form.prefix == ["0"] or form.prefix == ["8"])
 }
 
 spec fn Form.digits(self, value: Value) -> [Text] {

@@ -2,7 +2,7 @@
 // and the punctuation around them.
 
 import unicode
-import ./dialing
+import ./dialing { Home }
 
 // What a label has in place of a hidden character.
 pub const bullet = "•"
@@ -80,7 +80,7 @@ pub data Spelling { value: Value, layout: Layout }
 
 // Returns none for text that isn't of this kind, since a policy's positions would mean nothing
 // there.
-pub fn parse(kind: Kind, text: Str) -> Spelling? {
+pub fn parse(kind: Kind, text: Str, home: Home? = none) -> Spelling? {
   claim if result is some(read) {
     read.value.kind == kind and is_only_punctuation(read.layout, read.value)
   }
@@ -91,7 +91,7 @@ pub fn parse(kind: Kind, text: Str) -> Spelling? {
 
   claim if kind is :phone and result is some(read) {
     read.value.characters.map(digit => utf8_chars(digit))
-      == digits_in(dialing.without_bracketed_zero(tidy(text)))
+      == digits_in(dialing.normalized(tidy(text), home))
   }
 
   claim if kind is :card and result is some(read) { read.value.head_size == 6 }
@@ -99,7 +99,7 @@ pub fn parse(kind: Kind, text: Str) -> Spelling? {
   trimmed = tidy(text)
   match kind {
     :card => parse_card(trimmed)
-    :phone => parse_phone(dialing.without_bracketed_zero(trimmed))
+    :phone => parse_phone(dialing.normalized(trimmed, home))
     :email => parse_email(trimmed)
   }
 }

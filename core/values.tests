@@ -87,8 +87,8 @@ test tail_starts_of {
   :phone, "44"                 => [0, 2]
 }
 
-fn rewritten(text: Str) -> Text? {
-  spelling = try parse(:phone, text)
+fn rewritten(text: Str, home: Home? = none) -> Text? {
+  spelling = try parse(:phone, text, home)
   spelling.layout.fill(spelling.value.characters)
 }
 
@@ -102,4 +102,34 @@ test "a (0) straight after the country code is left out" {
 test "any other 0 is one of the number's digits" {
   text = each("+44 07700", "+44 (020) 7946", "+44 7(0)700", "(0)7700", "44 (0)7700")
   expect rewritten(text) == text
+}
+
+fn rewritten_at(country_code: Str, trunk_prefix: Str, exit_code: Str, text: Str) -> Text {
+  rewritten(text, Home { country_code, trunk_prefix, exit_code }) else "refused"
+}
+
+test rewritten_at {
+  "44", "0", "00", "(020) 7946-0958"  => "+44 (20) 7946-0958"
+  "44", "0", "00", "(0)20 7946"       => "+44 20 7946"
+  "44", "0", "00", "(0 20) 7946"      => "+44 (20) 7946"
+  "44", "0", "00", "20.7946"          => "+44 20.7946"
+  "44", "0", "00", "(0033) 1 23"      => "(+33) 1 23"
+  "44", "0", "00", "(00) 33 (0)1 23"  => "+33 1 23"
+  "44", "0", "00", "+33 1 23"         => "+33 1 23"
+  "44", "0", "00", "4 4 7700"         => "4 4 7700"
+  "44", "0", "00", "0 x 7700"         => "refused"
+  "44", "0", "00", "0+7700"           => "refused"
+  "1", "1", "011", "1-415-555"        => "+1-415-555"
+  "1", "1", "011", "1\u{a0}(415) 555" => "+1\u{a0}(415) 555"
+  "1", "1", "011", "011 (44) 20"      => "+(44) 20"
+  "7", "8", "810", "8 (916) 555"      => "+7 (916) 555"
+  "7", "8", "810", "8-10-44-20"       => "+44-20"
+  "7", "8", "810", "8 (10) 44 20"     => "+44 20"
+  "36", "06", "00", "0 (6 1) 234"     => "+36 (1) 234"
+}
+
+test "a home has no bearing on a card or an address" (text: Text) {
+  home = Home { country_code: "44", trunk_prefix: "0", exit_code: "00" }
+  (kind, value) = each((Kind.card, "0044 (0)7700 9001"), (Kind.email, "00(0)@x{text}"))
+  expect parse(kind, value, home) == parse(kind, value)
 }

@@ -131,7 +131,7 @@ test "a mask in any form is accepted, counts all that it showed, and is sure of 
   prefixes = mask_prefixes_at(home) + [copy saved]
   mask = draw_mask(edit rng, number, prefixes[each(0..prefixes.size)])
 
-  spelling = values.parse(:phone, number.write(saved)) else panic("a drawn number is valid")
+  spelling = values.parse(:phone, number.write(saved), home) else panic("a drawn number is valid")
   expect earlier.positions_shown(spelling.value, mask.text, home) is some(counted)
     and Set.of(counted).has_all(mask.shown)
   expect mask.shown.has_all(Set.of(earlier.positions_surely_shown(spelling.value, mask.text, home)))
