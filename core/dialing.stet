@@ -13,7 +13,7 @@ pub fn Home.is_valid(self) -> Bool {
     and not @exit_code.is_empty()
 }
 
-// In Britain, those two would be the exit code.
+// A number can't begin with the trunk prefix and a (0) where those would dial the exit code.
 pub fn Home.may_have_zero_after_trunk(self) -> Bool {
   not "{@trunk_prefix}0".starts_with(@exit_code)
 }

@@ -1,6 +1,6 @@
 // Runs far more entries, and far longer ones, than any person has.
 
-import partialmask { Entry, common_policies }
+import partialmask { Entry, Home, common_policies }
 
 data WrongAnswer { input: Text }
 
@@ -20,5 +20,18 @@ fn main() {
   long = partialmask.mask(addresses, common_policies)
   if not (long.ties.is_empty() and long.labels[0].text == "a{"•".repeat(99_999)}1@{name}") {
     fail WrongAnswer { input: "long addresses" }
+  }
+
+  // Each spelling is also an earlier mask of itself, which is tried in every form.
+  digits = "7".repeat(100_000)
+  numbers = ["+44 (0)", "0", "0044 ", ""].map(prefix => {
+    Entry { kind: :phone, value: "{prefix}{digits}", earlier: ["{prefix}{digits}"] }
+  })
+
+  britain = Home { country_code: "44", trunk_prefix: "0", exit_code: "00" }
+  same = partialmask.mask(numbers, common_policies, home: britain)
+  if not (same.ties.size == 6
+      and same.labels.all(label => label.text == "+44 {"•".repeat(99_998)}77")) {
+    fail WrongAnswer { input: "long numbers" }
   }
 }

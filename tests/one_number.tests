@@ -224,3 +224,22 @@ test "page after page, all that's shown of one number leaves five digits hidden"
   shown_in_rest = seen.count(at => at >= number.code.size)
   expect seen == before or shown_in_rest <= max(number.rest.size - 5, 0)
 }
+
+// A label used to have a mark for each digit of its entry's text, however odd that was.
+test "an old label of any number that's still valid is accepted, and its last digits count" {
+  var rng = random.new(each(0..case_count * 10))
+  home = each_home(edit rng, Country.all[rng.below(Country.all.size)])
+  pieces: List<Text> = [
+    "0", "00", "1", "011", "44", "8", "10", "6", "7", "(0)", "(0)", "(", ")", " ", "-",
+  ]
+  text = each("", "+") + List.filled_by(1 + rng.below(8), _ => pick(edit rng, pieces)).join("")
+  value = (values.parse(:phone, text, home) else return).value
+  label =
+    text.char_list().map(c => if c.is_digit() and rng.below(2) == 0 { "•" } else { "{c}" }).join("")
+
+  counted = earlier.positions_shown(value, label, home) else panic("{label} is refused for {text}")
+  tail = marks_of(label).last_items(value.part(:tail).size).map(mark => mark != '•')
+  for at, is_shown in tail {
+    expect counted.has(value.size() - tail.size + at) or not is_shown
+  }
+}
