@@ -1,6 +1,16 @@
 # Notes
 
 ## Open questions about the spec
+- **Does a number that stays without a + have a country code to go by?** That's any with no + if
+  there's no home, and one that begins with the home's code. Taken as no, since its first digits may
+  be either thing. So `44 (0)7700 900123` keeps its 0, and can be told from +44 7700 900123, and
+  `07*** ***123` is refused for 447700900123. The alternative is to take a (0) or a mask as evidence.
+- **What of a 0 after the country code that's written both ways?** A (0) is always dropped, and a
+  bare 0 never is, since Italy's belongs to the number. So `+39 (0)6 1234 5678` and
+  `+39 06 1234 5678` are two values, and together may show more than one could. So are
+  `+44 07700 900123` and `+44 (0)7700 900123`. Joining them takes each country's dialing rules.
+
+## Questions that the owner has settled
 - **What if the earlier masks alone break the policy,** say after it was tightened? No label can
   undo that. The value gets only those characters of its standard mask that were surely seen, and
   its label says `is_overexposed`. The call doesn't fail, so the rest of the page still shows.
@@ -9,8 +19,8 @@
   that one label shows and the other hides.
 - **Does a tied entry "stay masked" if a third entry can be told from it?** It shows what tells it
   from the third, and nothing for the sake of the tie.
-- **Is a value's length a secret?** Taken as no: a label has one bullet for each hidden character.
-- **Does "reveal" cover what a reader can infer?** Taken as no: it counts characters shown. A card's
+- **Is a value's length a secret?** No: a label has one bullet for each hidden character.
+- **Does "reveal" cover what a reader can infer?** No: it counts characters shown. A card's
   check digit, or a tie with a value that the reader knows, can still give hints.
 - **What if another system's mask only lines up by chance?** It's taken at its word, and the
   wrong positions could count as seen. Refusing all that might would refuse most honest masks. It
@@ -20,13 +30,12 @@
     for 919876543210, which is also one of our labels
   - leaving out more than a prefix, as `5**-**34` leaves out the area code of +1 510 555 0134
   - hiding part of an address with a character that it really has there, such as an x
-- **Is a number with and without its prefix one value?** Taken as no, since one with no + may be in
-  any country. So if +1 415 555 0134 and 415 555 0134 are both listed, each keeps the policy with
-  its own history, but the two together may show more. And numbers of one length are compared place
-  by place, so 7 916 555 0134 is told from 8 916 555 0134. Saving every number with its + avoids
-  both. The alternative is to ask the caller for a country, and carry each one's dialing rules.
+- **Is a number with and without its prefix one value?** Only with a home, and README.md has the
+  limits. Numbers of one length that stay without a + are compared place by place, so with no home
+  7 916 555 0134 is told from 8 916 555 0134.
 - **Who says where a part ends?** The package does. A policy gives a rule for each part. All of a
-  number with no + comes under the `number` rule, even digits that are really its country code.
+  number that stays without a + comes under the `number` rule, even digits that are really its
+  country code.
 
 ## Rules that must always hold
 1. A position that my policy forbids is never shown.
@@ -36,6 +45,10 @@
 4. Any two of my entries can be told apart by their labels, or else they're reported as a tie.
 5. Nothing beyond the standard mask is shown unless hiding it would make two entries collide.
 6. I'm not left with a tie that showing more, within the policy, would break.
+7. With a home, a number's labels and earlier masks together show no more than the policy allows,
+   however each was written, unless the number was saved with the home's code and no +.
+8. A label that I was given by an older version, or before I gave a home, is still accepted for its
+   entry, and counts as at least what it showed.
 
 ## Other rules
 - Entries of different kinds never tie.
@@ -44,9 +57,9 @@
   code tells nothing. From the front, a number with no + has to differ both as it's written and
   after each prefix that it may have.
 - Entries are one value if they differ only in a number's punctuation, an address's case or Unicode
-  normal form, or invisible characters. They share one history and one mask, always tie, and count
-  once in the search. A + counts as more than punctuation, and two aliases of one mailbox are two
-  values.
+  normal form, or invisible characters, once a number is in its + form and has lost its (0). They
+  share one history and one mask, always tie, and count once in the search. A + counts as more than
+  punctuation, and two aliases of one mailbox are two values.
 - Letters that only look alike, such as a Latin and a Cyrillic a, count as different. So do ß and
   ss, and a Turkish ı and I. A Greek ς is shown as σ.
 - When the standard mask doesn't fit, it keeps what was seen before. The room that's left goes to
@@ -62,6 +75,13 @@
 - An address is shown in lower case, and a letter with its accents is one character. Its dots are
   characters too. If a part has a `*` of its own, only `•` hides in that part's earlier masks.
 - A country code is set off by a space if nothing else follows it.
-- A number that's saved with no + may still begin with a prefix: a trunk 0 or 8, or a country code
+- When a prefix or a (0) is dropped, the gaps inside it go too, as do brackets around it alone and a
+  second gap beside it. So in Britain `(020) 7946` is `+44 (20) 7946`, and `(0)20 7946` is
+  `+44 20 7946`.
+- A mask's (0) needs no brackets, since a mask's punctuation is ignored. It may also follow the
+  home's trunk prefix, unless the two make its exit code.
+- A home's country code has the length that its first two digits give it, and doesn't begin with 0.
+  It needn't be in use. A bad home fails the call before any entry is read.
+- A number that stays without a + may still begin with a prefix: a trunk 0 or 8, or a country code
   with or without 00. Its earlier masks have to fit all of it, but one that also fits without a
   prefix counts both ways, unless it looks like our labels, with a digit or a bullet for each digit.

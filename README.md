@@ -59,13 +59,55 @@ Positions are `:all`, `:first(n)`, `:last(n)`, and the single ones `:from_start(
 |-|-|-|-|-|-|
 | card | `issuer`, the first six digits | | all | | 6 |
 | | `account` | last 4 | | | |
-| phone | `country_code`, if there's a + | all | | | 5 |
+| phone | `country_code`, if there's a + or a home gives one | all | | | 5 |
 | | `number` | last 2 | last 4, first 3 | 5 | |
 | email | `name` | first 1 | first 3, last 2 | 2 | 1 |
 | | `domain` | all | | | |
 
 A label always shows each part's length, a number's punctuation and an address's @. The (0) of
 `+44 (0)7700 900123` is no part of the number, and its label leaves it out.
+
+## A home for phone numbers
+A number's text can't say which country it's in, so give a `home`: a country code, a trunk prefix
+(`""` if there's none) and an exit code. America's are 1, 1 and 011.
+
+```stet
+import local/partialmask { Entry, Home, common_policies }
+
+fn main() {
+  britain = Home { country_code: "44", trunk_prefix: "0", exit_code: "00" }
+  numbers = ["+44 7700 900123", "07700 900123", "07700 900223"]
+  entries = numbers.map(value => Entry { kind: :phone, value })
+  masked = partialmask.mask(entries, common_policies, home: britain)
+  for at, label in masked.labels {
+    Console.print(if masked.is_tied(at) { "{label.text} (tied)" } else { label.text })
+  }
+}
+```
+```text
++44 •••• •••123 (tied)
++44 •••• •••123 (tied)
++44 •••• •••223
+```
+A number with no + is read by the first of these that applies:
+
+| It begins with | How it's read | In Britain | Is |
+|-|-|-|-|
+| the exit code | That stands for the + | `0033 1 23 45 67 89` | `+33 1 23 45 67 89` |
+| the trunk prefix | The home's code takes its place | `07700 900123` | `+44 7700 900123` |
+| the home's country code | As with no home | `447700900123` | `447700900123` |
+| anything else | The home's code goes in front | `7700 900123` | `+44 7700 900123` |
+
+Except in the third case, it's then the same value as its + form, and its label is in that form.
+Labels from before you gave a home still count. Keep giving the same one, since without it a label
+in the + form may no longer fit its entry.
+
+There are two limits, and saving every number with its + avoids both:
+- **With no home,** a number with and without its prefix is two values. If `+1 415 555 0134` and
+  `415 555 0134` are both listed, each keeps the policy with its own history, but together they may
+  show more than it allows.
+- **A number that begins with the home's country code** may or may not include that code. So even in
+  Britain, `447700900123` and `+44 7700 900123` are two values, with the same risk.
 
 ## Earlier masks
 Pass this package's labels, or another system's masks. They hide with `•` or `*`, or in a number
@@ -87,12 +129,15 @@ count.
   search may stop at `max_steps`, an optional third argument. Everything else here still holds.
 
 `mask` fails with `:invalid_value` or `:invalid_earlier_mask`, which hold indexes and never a value.
+It fails with `:invalid_home` if a home's country code isn't one whole code, its exit code is empty,
+or any of it isn't digits.
+
 Five cards with the same last four take about 1 ms, ten take 0.3 s and a thousand take 2 s. If a
 policy lets a whole name show, the time can grow with the square of its length, so limit that where
 people type it.
 
 ## What's proved
-These are claims on `mask` itself, for any entries, policies and `max_steps`:
+These are claims on `mask` itself, for any entries, policies, `max_steps` and home:
 - Each label is its own entry's value, with a bullet for each hidden character. All else in it is a
   number's punctuation or an address's @. A position that its kind's policy forbids is a bullet.
 - A label hides as many characters as the policy asks, in each part and in all, or every character
@@ -104,23 +149,28 @@ These are claims on `mask` itself, for any entries, policies and `max_steps`:
 - The ties are exactly the pairs of one kind that a reader can't tell apart, by the rule in
   NOTES.md. They include any two with the same part lengths that agree wherever both show a
   character.
-- The call fails exactly when a value or an earlier mask can't be read, and it names one that can't.
+- The call fails exactly when the home is refused, or a value or an earlier mask can't be read, and
+  it names the one at fault.
 
 And of the reading that comes first:
-- A number's characters are the digits of its text, in order. A card's issuer is the first six.
+- A number's characters are the digits of its text, in order. A card's issuer is the first six. A
+  phone number's text may be rewritten first, but only if it has a (0), or has a home and no +.
 - An earlier mask is accepted exactly when it fits its value in a way that's described above and in
   NOTES.md. The positions that count as seen are those of every way that fits, and those that count
   as surely seen are among them.
 
 So a label never breaks the policy by itself, or with its history as that was read. That it shows
 enough, and no more than it needs to, is only tested: a label of nothing but bullets would pass the
-proofs. They start after text has been tidied and an address split into characters, and take a phone
-number's country code and possible prefixes as given. They don't rule out a panic, or a search that
-never ends. Nor can they say that another system wrote its mask in one of those ways, and NOTES.md
-has the cases that could be misread.
+proofs. They start after text has been tidied, a phone number rewritten and an address split into
+characters, and take a phone number's country code and possible prefixes as given. They don't rule
+out a panic, or a search that never ends. Nor can they say that another system wrote its mask in one
+of those ways, and NOTES.md has the cases that could be misread.
 
 ## What's only tested
-- Which values are accepted, and that a label has the punctuation that its value had.
+- Which values and homes are accepted, and that a label has the punctuation that its value had.
+- Putting a phone number in its + form and dropping its (0), and so that its spellings are one value
+  and keep the policy together.
+- That a label from before there was a home, or with a (0), is accepted and counts what it showed.
 - Dropping invisible characters, and an address's parts, case and accents. Those decide which
   entries have the same value.
 - Which numbers have a country code, its length, and the prefixes that one with no + may have.
