@@ -161,10 +161,18 @@ fn align_in(marks: [Mark], value: Value, form: Form) -> List<Int>? {
 
   var shown = List<Int>()
   for at in 0..code.size {
+    invariant every position: Int {
+      shown.has(position) == (position < at and form.reveals(marks, value, position))
+    }
+
     if offsets.has(form.prefix.size + at) { shown.push(at) }
   }
 
   for at in value.head_size..value.size() {
+    invariant every position: Int {
+      shown.has(position) == (position < at and form.reveals(marks, value, position))
+    }
+
     if offsets.has(digits.size - value.size() + at) { shown.push(at) }
   }
 
