@@ -1,14 +1,7 @@
 # Notes
 
 ## Open questions about the spec
-- **Does a number that stays without a + have a country code to go by?** That's any with no + if
-  there's no home, and one that begins with the home's code. Taken as no, since its first digits may
-  be either thing. So `44 (0)7700 900123` keeps its 0, and can be told from +44 7700 900123, and
-  `07*** ***123` is refused for 447700900123. The alternative is to take a (0) or a mask as evidence.
-- **What of a 0 after the country code that's written both ways?** A (0) is always dropped, and a
-  bare 0 never is, since Italy's belongs to the number. So `+39 (0)6 1234 5678` and
-  `+39 06 1234 5678` are two values, and together may show more than one could. So are
-  `+44 07700 900123` and `+44 (0)7700 900123`. Joining them takes each country's dialing rules.
+None.
 
 ## Questions that the owner has settled
 - **What if the earlier masks alone break the policy,** say after it was tightened? No label can
@@ -36,6 +29,14 @@
 - **Who says where a part ends?** The package does. A policy gives a rule for each part. All of a
   number that stays without a + comes under the `number` rule, even digits that are really its
   country code.
+- **Does a number that stays without a + have a country code to go by?** That's any with no + if
+  there's no home, and one that begins with the home's code. No, since its first digits may be
+  either thing. So `44 (0)7700 900123` keeps its 0, and can be told from +44 7700 900123, and
+  `07*** ***123` is refused for 447700900123.
+- **What of a 0 after the country code that's written both ways?** A (0) is always dropped, and a
+  bare 0 never is, since Italy's belongs to the number. So `+39 (0)6 1234 5678` and
+  `+39 06 1234 5678` are two values, and together may show more than one could. So are
+  `+44 07700 900123` and `+44 (0)7700 900123`.
 
 ## Rules that must always hold
 1. A position that my policy forbids is never shown.
@@ -46,7 +47,8 @@
 5. Nothing beyond the standard mask is shown unless hiding it would make two entries collide.
 6. I'm not left with a tie that showing more, within the policy, would break.
 7. With a home, a number's labels and earlier masks together show no more than the policy allows,
-   however each was written, unless the number was saved with the home's code and no +.
+   however each was written, unless the number was saved with the home's code and no +, or both with
+   and without a bare 0 after its country code.
 8. A label that I was given by an older version, or before I gave a home, is still accepted for its
    entry, and counts as at least what it showed.
 

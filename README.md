@@ -102,12 +102,15 @@ Except in the third case, it's then the same value as its + form, and its label 
 Labels from before you gave a home still count. Keep giving the same one, since without it a label
 in the + form may no longer fit its entry.
 
-There are two limits, and saving every number with its + avoids both:
+There are three limits, and saving every number with its + avoids the first two:
 - **With no home,** a number with and without its prefix is two values. If `+1 415 555 0134` and
   `415 555 0134` are both listed, each keeps the policy with its own history, but together they may
   show more than it allows.
 - **A number that begins with the home's country code** may or may not include that code. So even in
   Britain, `447700900123` and `+44 7700 900123` are two values, with the same risk.
+- **A bare 0 after the country code** is kept, since in Italy it belongs to the number, while a (0)
+  is always dropped. So `+44 07700 900123` and `+44 7700 900123` are two values, with the same risk,
+  and so are `+39 06 1234 5678` and `+39 (0)6 1234 5678`.
 
 ## Earlier masks
 Pass this package's labels, or another system's masks. They hide with `•` or `*`, or in a number
