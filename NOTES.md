@@ -1,15 +1,26 @@
 # Notes
 
 ## Open questions about the spec
-None.
+- **May someone who sets a nickname learn from its being withheld?** Taken as yes, since the ticket
+  asks for the report, and "reveal" doesn't cover what a reader can infer. But for a card that ends
+  in 1234, trying `0123` to `9123` finds the digit before those, and so on back through the whole
+  number. Only the caller can limit the tries, and README.md says so.
+- **Do a value's characters count twice if it's listed with two sets of details?** Taken as yes,
+  since the ticket only counts entries as one when their usable details are the same too. The
+  alternative is to count them once, as they're only revealed once.
+- **Is a name with punctuation ever one of a detail's words?** Taken as no, since a word is only
+  letters and digits. So for `j.d@x.com`, the nicknames `j.d` and `JD` both show. A name with four
+  letters or digits is still caught as a run.
+- **Do two details of one name fail the call if one is empty, or the name isn't listed?** Taken as
+  yes, so that whether an entry is valid doesn't depend on the policy.
 
 ## Questions that the owner has settled
 - **What if the earlier masks alone break the policy,** say after it was tightened? No label can
   undo that. The value gets only those characters of its standard mask that were surely seen, and
   its label says `is_overexposed`. The call doesn't fail, so the rest of the page still shows.
-- **When are two entries told apart?** Only when both labels show a character in the same place and
-  the two differ. A different number of bullets doesn't count, nor does punctuation, nor a character
-  that one label shows and the other hides.
+- **When are two entries told apart?** Only when both labels show a character in the same place, or
+  a detail of the same name, and the two differ. A different number of bullets doesn't count, nor
+  does punctuation, nor a character or a detail that only one label shows.
 - **Does a tied entry "stay masked" if a third entry can be told from it?** It shows what tells it
   from the third, and nothing for the sake of the tie.
 - **Is a value's length a secret?** No: a label has one bullet for each hidden character.
@@ -43,14 +54,17 @@ None.
 2. A label leaves hidden as many characters as my policy asks, in each part and in the whole value.
 3. Someone who has my earlier labels and the new one sees no more than the policy allows, even if
    the value is listed twice. If the earlier ones already showed too much, they see nothing new.
-4. Any two of my entries can be told apart by their labels, or else they're reported as a tie.
-5. Nothing beyond the standard mask is shown unless hiding it would make two entries collide.
-6. I'm not left with a tie that showing more, within the policy, would break.
+4. Any two of my entries can be told apart by characters or details, or they're reported as a tie.
+5. No extra character or extra detail is shown unless hiding it would make a tie.
+6. I'm not left with a tie that showing more characters or details, within the policy, would break.
 7. With a home, a number's labels and earlier masks together show no more than the policy allows,
    however each was written, unless the number was saved with the home's code and no +, or both with
    and without a bare 0 after its country code.
 8. A label that I was given by an older version, or before I gave a home, is still accepted for its
    entry, and counts as at least what it showed.
+9. A detail that my policy doesn't list is never shown. Nor is one that has four letters or digits
+   in a row of any value in the call, or an address's whole name as a word, if that value's label
+   would hide one of them when it had no extra characters.
 
 ## Other rules
 - Entries of different kinds never tie.
@@ -60,8 +74,8 @@ None.
   after each prefix that it may have.
 - Entries are one value if they differ only in a number's punctuation, an address's case or Unicode
   normal form, or invisible characters, once a number is in its + form and has lost its (0). They
-  share one history and one mask, always tie, and count once in the search. A + counts as more than
-  punctuation, and two aliases of one mailbox are two values.
+  share one history and one mask, and tie unless their details tell them apart. A + counts as more
+  than punctuation, and two aliases of one mailbox are two values.
 - Letters that only look alike, such as a Latin and a Cyrillic a, count as different. So do ß and
   ss, and a Turkish ı and I. A Greek ς is shown as σ.
 - When the standard mask doesn't fit, it keeps what was seen before. The room that's left goes to
@@ -70,7 +84,20 @@ None.
   overexposed label doesn't repeat it. That's an address's own `*`, and all but the closing digits
   of a phone's mask, unless both it and the number have a + or it looks like one of our labels.
   Nor is a digit sure if it might be the mask's prefix or its (0).
-- The best labels have the fewest ties, then the fewest characters that are new, then the fewest in all.
+- The best labels have the fewest ties, then the fewest characters that are new, then the fewest in
+  all, then the fewest extra details, then the lowest sum of those details' places in the policy's
+  list. Entries count as one if they have the same value and the same usable details, which are
+  those that are listed, not empty and not withheld, ignoring case and normal form.
+- A search that runs short of steps spends them on ties and characters before details.
+- A detail's case is ignored as an address's is, but it's shown as it was given. The spaces inside
+  it count when it's compared.
+- A name that a policy lists twice has its first place, and one that's in both lists is standard.
+- A label names every listed detail that's withheld, in the policy's order, even an extra one that
+  it had no need of.
+- A run of four may cross an address's @ or the end of a country code, and a phone number's digits
+  are those of its label. A letter with an accent isn't the plain letter, but a digit with a mark on
+  it is still that digit.
+- For two details of one name, the problem gives the first detail whose name came before.
 - A card has seven or more digits, and its check digit isn't tested. A phone number has a digit after
   its country code, and no letters or extension. An address has something on each side of its last
   @, and no spaces, bullets or unprintable characters. One bad value or mask fails the whole call.
