@@ -4,6 +4,7 @@
 pub module
 
 import ./core/collisions
+import ./core/details
 import ./core/dialing
 import ./core/earlier
 import ./core/masking { Mask, Subject }
@@ -15,6 +16,7 @@ pub type Kind = values.Kind
 pub type Span = rules.Span
 pub type Rule = rules.Rule
 pub type Home = dialing.Home
+pub type Detail = details.Detail
 
 // The issuer is the first six digits. In each policy, `min_hidden` counts both parts together.
 pub data CardPolicy { issuer: Rule, account: Rule, min_hidden: Size }
@@ -59,7 +61,7 @@ fn Policies.of_kind(self, kind: Kind) -> Policy {
 }
 
 // `earlier` has the masks that have already been shown for this value, here or anywhere else.
-pub data Entry { kind: Kind, value: Text, earlier: List<Text> = [] }
+pub data Entry { kind: Kind, value: Text, earlier: List<Text> = [], details: List<Detail> = [] }
 
 // `is_overexposed` means that the earlier masks break the policy by themselves, counting all that
 // they may have shown. The label then shows nothing that they didn't.
@@ -83,6 +85,7 @@ pub type Problem =
   | invalid_value(entry: Size)
   | invalid_earlier_mask(entry: Size, mask: Size)
   | invalid_home
+  | repeated_detail(entry: Size, detail: Size)
 
 Problem is Shown {
   fn text(self) -> Text {
@@ -91,6 +94,7 @@ Problem is Shown {
       :invalid_earlier_mask(entry, at) =>
         "earlier mask {at} of entry {entry} doesn't line up with its value"
       :invalid_home => "a home needs one whole country code and an exit code, and only digits"
+      :repeated_detail(entry, at) => "detail {at} of entry {entry} has the name of an earlier one"
     }
   }
 }
@@ -176,6 +180,7 @@ fn read_entry(entry: Entry, index: Size, home: Home?) -> Reading fails Problem {
     surely_seen += earlier.positions_surely_shown(spelling.value, text, home)
   }
 
+  if details.first_repeat(entry.details) is some(at) { fail :repeated_detail(index, at) }
   Reading { value: spelling.value, layout: spelling.layout, seen, surely_seen }
 }
 
@@ -285,9 +290,11 @@ spec fn has_one_mask_per_value(masks: [Mask]) -> Bool {
 spec fn is_usable(home: Home?) -> Bool { home?.is_valid() else true }
 
 spec fn is_readable(entry: Entry, home: Home?) -> Bool {
-  values.parse(entry.kind, entry.value, home) is some(spelling) and every text in entry.earlier {
-    earlier.positions_shown(spelling.value, text, home) is not none
-  }
+  details.has_distinct_names(entry.details)
+    and values.parse(entry.kind, entry.value, home) is some(spelling)
+    and every text in entry.earlier {
+      earlier.positions_shown(spelling.value, text, home) is not none
+    }
 }
 
 spec fn is_to_blame(problem: Problem, entries: [Entry], home: Home?) -> Bool {
@@ -302,6 +309,7 @@ spec fn is_problem_with(problem: Problem, entry: Entry, index: Int, home: Home?)
       and values.parse(entry.kind, entry.value, home) is some(spelling)
       and earlier.positions_shown(spelling.value, entry.earlier[at], home) is none
     :invalid_home => false
+    :repeated_detail(named, at) => named == index and details.is_repeat(entry.details, at)
   }
 }
 
