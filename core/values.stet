@@ -234,7 +234,7 @@ pub fn split_address(text: Str) -> (List<Text>, List<Text>)? {
 
 // A letter and its accents are one character, so that they're shown or hidden together. Folding
 // joins the letters that share a capital, such as σ and ς, but leaves a few in upper case.
-fn lowercase_characters(text: Str) -> List<Text> {
+pub fn lowercase_characters(text: Str) -> List<Text> {
   normal = unicode.nfc(unicode.lower_simple(unicode.fold_simple(unicode.nfc(text))))
   unicode.graphemes(normal).map(grapheme => "{grapheme}")
 }

@@ -1,0 +1,75 @@
+// Says whether a text spells out something that a mask hides.
+
+import unicode
+import ./masking { Mask }
+import ./values
+
+// A text may have fewer of a value's characters in a row than this.
+const run_size = 4
+
+// The runs and the addresses' names that have a hidden character. They're gathered once, so that
+// the time to check a text doesn't depend on the number of values.
+pub type Secrets { runs: Set<List<Text>>, names: Set<List<Text>> }
+
+pub fn Secrets.of(masks: [Mask]) -> Secrets {
+  Secrets {
+    runs: Set.of(masks.flat_map(hidden_runs)),
+    names: Set.of(masks.filter_map(hidden_name)),
+  }
+}
+
+pub fn Secrets.are_in(self, text: Str) -> Bool {
+  runs_in(text).any(run => @runs.has(run)) or words_in(text).any(word => @names.has(word))
+}
+
+fn hidden_runs(mask: Mask) -> List<List<Text>> {
+  characters = mask.subject.value.characters
+  run_positions(characters)
+    .filter(run => run.any(at => not mask.shown.has(at)))
+    .map(run => run.map(at => unmarked(characters[at])))
+}
+
+fn hidden_name(mask: Mask) -> List<Text>? {
+  value = mask.subject.value
+  if value.kind is not :email { return none }
+  for at in 0..value.head_size {
+    if not mask.shown.has(at) {
+      return value.part(:head).map(character => unmarked(character))
+    }
+  }
+
+  none
+}
+
+fn runs_in(text: Str) -> List<List<Text>> {
+  characters = values.lowercase_characters(text)
+  run_positions(characters).map(run => run.map(at => unmarked(characters[at])))
+}
+
+fn words_in(text: Str) -> List<List<Text>> {
+  values.lowercase_characters(text)
+    .split_where(character => not is_letter_or_digit(character))
+    .map(word => word.map(character => unmarked(character)))
+}
+
+// The positions of each run of letters and digits, skipping whatever is between them.
+fn run_positions(characters: [Text]) -> List<List<Int>> {
+  var counted = List<Int>(), runs = List<List<Int>>()
+  for at, character in characters {
+    if not is_letter_or_digit(character) { continue }
+    counted.push(at)
+    if counted.size >= run_size { runs.push(copy counted.last_items(run_size)) }
+  }
+
+  runs
+}
+
+fn is_letter_or_digit(character: Str) -> Bool {
+  character.chars.any(c => unicode.is_letter(c) or unicode.is_digit(c))
+}
+
+// An accent makes a different letter, but a digit that's underlined or on a keycap reads the same.
+fn unmarked(character: Str) -> Text {
+  digit = character.chars.first_where(c => unicode.is_digit(c)) else return character
+  "{digit}"
+}
