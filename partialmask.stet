@@ -4,12 +4,13 @@
 pub module
 
 import ./core/collisions
-import ./core/details
+import ./core/details { Screened }
 import ./core/dialing
 import ./core/earlier
 import ./core/masking { Mask, Subject }
 import ./core/policies as rules { Policy }
 import ./core/search
+import ./core/secrets { Secrets }
 import ./core/values { Layout, Value }
 
 pub type Kind = values.Kind
@@ -18,14 +19,32 @@ pub type Rule = rules.Rule
 pub type Home = dialing.Home
 pub type Detail = details.Detail
 
-// The issuer is the first six digits. In each policy, `min_hidden` counts both parts together.
-pub data CardPolicy { issuer: Rule, account: Rule, min_hidden: Size }
+// In each policy, `min_hidden` counts both parts together, and `standard_details` names the details
+// that always show. Any other detail is ignored.
+//
+// The issuer is the first six digits.
+pub data CardPolicy {
+  issuer: Rule,
+  account: Rule,
+  min_hidden: Size,
+  standard_details: List<Text> = [],
+}
 
 // A number has a country code only if it's written with a +, or the call's home gives it one.
-pub data PhonePolicy { country_code: Rule, number: Rule, min_hidden: Size }
+pub data PhonePolicy {
+  country_code: Rule,
+  number: Rule,
+  min_hidden: Size,
+  standard_details: List<Text> = [],
+}
 
 // The parts are on each side of the last @.
-pub data EmailPolicy { name: Rule, domain: Rule, min_hidden: Size }
+pub data EmailPolicy {
+  name: Rule,
+  domain: Rule,
+  min_hidden: Size,
+  standard_details: List<Text> = [],
+}
 
 pub data Policies { card: CardPolicy, phone: PhonePolicy, email: EmailPolicy }
 
@@ -35,16 +54,19 @@ pub const common_policies: Policies = Policies {
     issuer: Rule { extra: [:all] },
     account: Rule { standard: [:last(4)] },
     min_hidden: 6,
+    standard_details: ["nickname"],
   },
   phone: PhonePolicy {
     country_code: Rule { standard: [:all] },
     number: Rule { standard: [:last(2)], extra: [:last(4), :first(3)], min_hidden: 5 },
     min_hidden: 5,
+    standard_details: ["nickname"],
   },
   email: EmailPolicy {
     name: Rule { standard: [:first(1)], extra: [:first(3), :last(2)], min_hidden: 2 },
     domain: Rule { standard: [:all] },
     min_hidden: 1,
+    standard_details: ["nickname"],
   },
 }
 
@@ -60,12 +82,25 @@ fn Policies.of_kind(self, kind: Kind) -> Policy {
   }
 }
 
+fn Policies.for_details(self, kind: Kind) -> details.Policy {
+  match kind {
+    :card => details.Policy { standard: @card.standard_details }
+    :phone => details.Policy { standard: @phone.standard_details }
+    :email => details.Policy { standard: @email.standard_details }
+  }
+}
+
 // `earlier` has the masks that have already been shown for this value, here or anywhere else.
 pub data Entry { kind: Kind, value: Text, earlier: List<Text> = [], details: List<Detail> = [] }
 
 // `is_overexposed` means that the earlier masks break the policy by themselves, counting all that
-// they may have shown. The label then shows nothing that they didn't.
-pub data Label { text: Text, is_overexposed: Bool }
+// they may have shown. The text then shows nothing that they didn't.
+pub data Label {
+  text: Text,  // Just the masked value, to save and pass back as an earlier mask.
+  is_overexposed: Bool,
+  details: List<Detail> = [],  // To show beside the text, in the policy's order.
+  withheld: List<Text> = [],  // The names of listed details that spell out something that's hidden.
+}
 
 // The indexes of two entries whose labels don't tell them apart. `first` is less than `second`.
 pub type Tie = collisions.Pair
@@ -145,13 +180,19 @@ fn label_readings(readings: [Reading], policies: Policies, max_steps: Size) -> M
   claim every at, reading in readings { is_label_of(result.labels[at], reading.layout, chosen[at]) }
   claim every tie: Tie { result.ties.has(tie) == collisions.is_tie(chosen, tie) }
 
-  (masks, is_optimal) = choose_masks(readings, policies, max_steps)
-  labels = List.filled_by(masks.size, at => label(readings[at].layout, masks[at]))
+  (masks, screened, is_optimal) = choose_masks(readings, policies, max_steps)
+  labels = List.filled_by(masks.size, at => label(readings[at].layout, masks[at], screened[at]))
   Masked { labels, ties: collisions.among(masks), is_optimal }
 }
 
 // An entry's value, and the positions that its own earlier masks may have shown, or surely did.
-data Reading { value: Value, layout: Layout, seen: List<Int>, surely_seen: List<Int> }
+data Reading {
+  value: Value,
+  layout: Layout,
+  seen: List<Int>,
+  surely_seen: List<Int>,
+  details: List<Detail>,
+}
 
 fn read_entries(entries: [Entry], home: Home?) -> List<Reading> fails Problem {
   claim succeeds == every entry in entries { is_readable(entry, home) }
@@ -181,12 +222,22 @@ fn read_entry(entry: Entry, index: Size, home: Home?) -> Reading fails Problem {
   }
 
   if details.first_repeat(entry.details) is some(at) { fail :repeated_detail(index, at) }
-  Reading { value: spelling.value, layout: spelling.layout, seen, surely_seen }
+  Reading {
+    value: spelling.value,
+    layout: spelling.layout,
+    seen,
+    surely_seen,
+    details: entry.details,
+  }
 }
 
-// Returns a mask for each reading, and whether they're optimal. A value that's listed twice has one
-// history and gets one mask, since two masks could together show too much.
-fn choose_masks(readings: [Reading], policies: Policies, max_steps: Size) -> (List<Mask>, Bool) {
+// Returns a mask and the details for each reading, and whether they're optimal. A value that's
+// listed twice has one history and gets one mask, since two masks could together show too much.
+fn choose_masks(
+  readings: [Reading],
+  policies: Policies,
+  max_steps: Size,
+) -> (List<Mask>, List<Screened>, Bool) {
   claim result.0.size == readings.size
   claim every at, chosen in result.0 {
     chosen.subject.value == readings[at].value and is_faithful(chosen.subject, readings, policies)
@@ -196,9 +247,22 @@ fn choose_masks(readings: [Reading], policies: Policies, max_steps: Size) -> (Li
 
   distinct = Set.of(readings.map(reading => reading.value)).keys()
   var masks = distinct.map(value => Mask.standard(subject_of(value, readings, policies)))
+  screened = screen_details(readings, policies, masks)
   is_optimal = search.tell_apart(edit masks, max_steps)
   chosen = readings.map(reading => masks[distinct.find(reading.value) else panic("it's listed")])
-  (chosen, is_optimal)
+  (chosen, screened, is_optimal)
+}
+
+fn screen_details(readings: [Reading], policies: Policies, standard: [Mask]) -> List<Screened> {
+  // Gathering the secrets reads every value, so a call with no details doesn't wait for that.
+  if readings.all(reading => reading.details.is_empty()) {
+    return List.filled(readings.size, Screened { usable: [], withheld: [] })
+  }
+
+  secrets = Secrets.of(standard)
+  readings.map(reading => {
+    details.screen(reading.details, policies.for_details(reading.value.kind), secrets)
+  })
 }
 
 fn subject_of(value: Value, readings: [Reading], policies: Policies) -> Subject {
@@ -214,10 +278,15 @@ fn subject_of(value: Value, readings: [Reading], policies: Policies) -> Subject 
   Subject { value, policy: policies.of_kind(value.kind), seen, surely_seen }
 }
 
-fn label(layout: Layout, chosen: Mask) -> Label {
+fn label(layout: Layout, chosen: Mask, screened: Screened) -> Label {
   claim is_label_of(result, layout, chosen)
 
-  Label { text: layout.fill(chosen.characters()), is_overexposed: chosen.subject.is_overexposed() }
+  Label {
+    text: layout.fill(chosen.characters()),
+    is_overexposed: chosen.subject.is_overexposed(),
+    details: screened.usable,
+    withheld: screened.withheld,
+  }
 }
 
 // The subject is the entry's value, with its kind's policy and the history of every entry that has

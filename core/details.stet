@@ -1,6 +1,36 @@
 // The details that an entry has beside its value, such as an expiry or a nickname.
 
+import ./secrets { Secrets }
+import ./values
+
 pub data Detail { name: Text, text: Text }
+
+// The names of the details that always show.
+pub data Policy { standard: List<Text> }
+
+// An entry's listed details, in the policy's order: those that may show, and the names of the rest.
+pub data Screened { usable: List<Detail>, withheld: List<Text> }
+
+pub fn screen(given: [Detail], policy: Policy, secrets: Secrets) -> Screened {
+  var screened = Screened { usable: [], withheld: [] }
+  for detail in listed(given, policy) {
+    if secrets.are_in(detail.text) {
+      screened.withheld.push(detail.name)
+    } else {
+      screened.usable.push(detail)
+    }
+  }
+
+  screened
+}
+
+// Returns the details that the policy lists and that aren't missing, tidied and in its order.
+fn listed(given: [Detail], policy: Policy) -> List<Detail> {
+  Set.of(policy.standard).keys().filter_map(name => {
+    text = values.tidy((try given.first_where(detail => detail.name == name)).text)
+    if text.is_empty() { none } else { Detail { name, text } }
+  })
+}
 
 // Returns the index of the first detail that has an earlier one's name.
 pub fn first_repeat(given: [Detail]) -> Size? {

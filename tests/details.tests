@@ -1,6 +1,6 @@
 // Examples of what details do to labels and ties, as a caller sees them.
 
-import partialmask { Detail, Entry, Kind, Masked, Problem, common_policies }
+import partialmask { Detail, Entry, Home, Kind, Label, Masked, Problem, common_policies }
 
 const visa = "4111 1111 1111 1234"
 
@@ -20,6 +20,14 @@ fn card(value: Str, details: [Str]) -> Entry { entry(:card, value, details) }
 
 fn mask(entries: [Entry]) -> Masked { partialmask.mask(entries, common_policies) }
 
+// A label's text, the details that it shows, and the names of those that it withholds.
+fn written(label: Label) -> Text {
+  shown = label.details.map(detail => "{detail.name}={detail.text}")
+  ([label.text] + shown + label.withheld.map(name => "{name} withheld")).join(", ")
+}
+
+fn Masked.lines(self) -> List<Text> { @labels.map(written) }
+
 test "two details of one name are refused, by their indexes" {
   twice = card(visa, ["expiry=04/27", "nickname=Work", "expiry=09/30"])
   expect mask([card(visa, ["expiry=04/27"]), twice]) fails :repeated_detail(1, 2)
@@ -30,4 +38,76 @@ test "a name can't be repeated even if it's not listed, or its text is empty" {
   expect mask([card(visa, ["bank=A", "bank=A", "bank=B"])]) fails :repeated_detail(0, 1)
   expect mask([card(visa, ["nickname=", "nickname=Work"])]) fails :repeated_detail(0, 1)
   expect mask([card(visa, ["bank=A", "Bank=B", "bank =C"])]).labels.size == 1
+}
+
+fn alone(kind: Kind, value: Str, nickname: Str) -> Text {
+  mask([entry(kind, value, ["nickname={nickname}"])]).lines()[0]
+}
+
+test alone {
+  :email, "john@example.com", "John's mail"            => "j•••@example.com, nickname withheld"
+  :email, "john@example.com", "Example"                => "j•••@example.com, nickname=Example"
+  :email, "ann@x.com", "Ann at work"                   => "a••@x.com, nickname withheld"
+  :email, "ann@x.com", "Planning"                      => "a••@x.com, nickname=Planning"
+  :email, "ann@x.com", "A\u{200b}nn"                   => "a••@x.com, nickname withheld"
+  :email, "ann@x.com", "\u{feff} My\u{ad}  Mail\u{a0}" => "a••@x.com, nickname=My  Mail"
+  :email, "ann@x.com", " \u{200b} "                    => "a••@x.com"
+  :card, visa, "Visa 1234"                             => "•••• •••• •••• 1234, nickname=Visa 1234"
+  :card, visa, "Visa 41-11"                            => "•••• •••• •••• 1234, nickname withheld"
+  :card, visa, "Call 555 0134"                         => "•••• •••• •••• 1234, nickname=Call 555 0134"
+  :phone, "+1 415 555 0134", "Ends in 134"             => "+1 ••• ••• ••34, nickname=Ends in 134"
+  :phone, "+1 415 555 0134", "+1 415"                  => "+1 ••• ••• ••34, nickname withheld"
+}
+
+test "a detail is withheld for any value in the call" {
+  entries = [card(visa, ["nickname=Call 555 0134"]), entry(:phone, "+1 415 555 0134", [])]
+  masked = mask(entries)
+  expect masked.lines() == ["•••• •••• •••• 1234, nickname withheld", "+1 ••• ••• ••34"]
+  expect masked.ties.is_empty()
+  expect mask(entries.reversed()).lines() == masked.lines().reversed()
+}
+
+test "a phone number's digits are those of its + form" {
+  britain = Home { country_code: "44", trunk_prefix: "0", exit_code: "00" }
+  entries = [entry(:phone, "07700 900123", ["nickname=+44 77"])]
+  expect partialmask.mask(entries, common_policies, home: britain).labels[0].withheld
+    == ["nickname"]
+}
+
+test "a detail is withheld when earlier masks leave no room for the standard digits that it has" {
+  overexposed = Entry {
+    ..card("4111222233331234", ["nickname=Visa 1234"]),
+    earlier: ["41112222*34"],
+  }
+
+  expect mask([overexposed]).lines() == ["••••••••••••••34, nickname withheld"]
+}
+
+test "a detail is withheld even if an extra character shows what it has" {
+  entries = [card("4000 0011 2345", ["nickname=1 1234"]), card("4000 0021 2345", [])]
+  var policies = common_policies
+  policies.card.account.extra = [:all]
+  policies.card.account.standard = [:last(5)]
+  expect partialmask.mask(entries, policies).lines()
+    == ["•••• ••11 2345, nickname withheld", "•••• ••21 2345"]
+}
+
+test "details show in the policy's order, once each, and only by their exact names" {
+  var policies = common_policies
+  policies.card.standard_details = ["bank", "nickname", "bank"]
+  entries = [card(visa, ["nickname=Work", "Bank=4111", "color=Red", "bank=Alpha"])]
+  expect partialmask.mask(entries, policies).lines()
+    == ["•••• •••• •••• 1234, bank=Alpha, nickname=Work"]
+}
+
+test "a policy lists no details unless it says so" {
+  card_policy = partialmask.CardPolicy {
+    issuer: common_policies.card.issuer,
+    account: common_policies.card.account,
+    min_hidden: 6,
+  }
+
+  policies = partialmask.Policies { ..common_policies, card: card_policy }
+  expect partialmask.mask([card(visa, ["nickname=Work"])], policies).labels
+    == [Label { text: "•••• •••• •••• 1234", is_overexposed: false }]
 }
