@@ -3,6 +3,7 @@
 
 pub module
 
+import ./core/captions { Caption }
 import ./core/collisions
 import ./core/details { Screened }
 import ./core/dialing
@@ -166,7 +167,7 @@ pub fn mask(
 
   claim if succeeds { has_one_mask_per_value(chosen) }
   claim if succeeds {
-    every tie: Tie { result.ties.has(tie) == collisions.is_tie(chosen, tie) }
+    every tie: Tie { result.ties.has(tie) == is_tie(chosen, result.labels, tie) }
   }
 
   if home is some(given) and not given.is_valid() { fail :invalid_home }
@@ -178,11 +179,22 @@ fn label_readings(readings: [Reading], policies: Policies, max_steps: Size) -> M
 
   claim result.labels.size == readings.size
   claim every at, reading in readings { is_label_of(result.labels[at], reading.layout, chosen[at]) }
-  claim every tie: Tie { result.ties.has(tie) == collisions.is_tie(chosen, tie) }
+  claim every tie: Tie { result.ties.has(tie) == is_tie(chosen, result.labels, tie) }
 
   (masks, screened, is_optimal) = choose_masks(readings, policies, max_steps)
   labels = List.filled_by(masks.size, at => label(readings[at].layout, masks[at], screened[at]))
-  Masked { labels, ties: collisions.among(masks), is_optimal }
+  Masked { labels, ties: ties_among(masks, labels), is_optimal }
+}
+
+fn ties_among(masks: [Mask], labels: [Label]) -> List<Tie> {
+  require labels.size == masks.size
+
+  claim every tie: Tie { result.has(tie) == is_tie(masks, labels, tie) }
+
+  shown = labels.map(label => details.folded(label.details))
+  var ties = collisions.among(masks)
+  ties.retain(tie => not details.differ(shown[tie.first], shown[tie.second]))
+  ties
 }
 
 // An entry's value, and the positions that its own earlier masks may have shown, or surely did.
@@ -248,9 +260,10 @@ fn choose_masks(
   distinct = Set.of(readings.map(reading => reading.value)).keys()
   var masks = distinct.map(value => Mask.standard(subject_of(value, readings, policies)))
   screened = screen_details(readings, policies, masks)
-  is_optimal = search.tell_apart(edit masks, max_steps)
-  chosen = readings.map(reading => masks[distinct.find(reading.value) else panic("it's listed")])
-  (chosen, screened, is_optimal)
+  owners = readings.map(reading => distinct.find(reading.value) else panic("it's listed"))
+  each_caption = List.filled_by(readings.size, at => Caption.new(owners[at], screened[at].usable))
+  is_optimal = search.tell_apart(edit masks, Set.of(each_caption).keys(), max_steps)
+  (owners.map(owner => masks[owner]), screened, is_optimal)
 }
 
 fn screen_details(readings: [Reading], policies: Policies, standard: [Mask]) -> List<Screened> {
@@ -345,6 +358,13 @@ spec fn is_label_of(label: Label, layout: Layout, chosen: Mask) -> Bool {
     .map(at => if chosen.shown.has(at) { subject.value.characters[at] } else { "•" })
   label.text.bytes == values.interleaved(layout.before, characters) + layout.after.bytes
     and label.is_overexposed == not rules.obeys(subject.policy, subject.value, subject.seen)
+}
+
+// Neither their characters nor their details tell two labels apart.
+spec fn is_tie(masks: [Mask], labels: [Label], tie: Tie) -> Bool {
+  collisions.is_tie(masks, tie)
+    and tie.second < labels.size
+    and not details.tell_apart(labels[tie.first].details, labels[tie.second].details)
 }
 
 // Two different masks of one value could each be safe, and together show too much.

@@ -32,6 +32,25 @@ fn listed(given: [Detail], policy: Policy) -> List<Detail> {
   })
 }
 
+// Returns the details in the form that they're compared in.
+pub fn folded(shown: [Detail]) -> List<Detail> {
+  shown.map(detail => Detail { name: detail.name, text: values.lowercase(detail.text) })
+}
+
+// Whether two labels' folded details tell them apart.
+pub fn differ(a: [Detail], b: [Detail]) -> Bool {
+  a.any(one => b.any(other => one.name == other.name and one.text != other.text))
+}
+
+// The rule for telling labels apart by the details that they show.
+pub spec fn tell_apart(a: [Detail], b: [Detail]) -> Bool {
+  any one in a {
+    any other in b {
+      one.name == other.name and values.lowercase(one.text) != values.lowercase(other.text)
+    }
+  }
+}
+
 // Returns the index of the first detail that has an earlier one's name.
 pub fn first_repeat(given: [Detail]) -> Size? {
   claim (result is none) == has_distinct_names(given)

@@ -5,20 +5,27 @@
 // time to find. So a greedy pass finds a good answer, and a bounded search looks for a better one.
 
 import graph { Graph }
+import ./captions { Caption }
 import ./collisions { Clue, Pair, collide }
 import ./masking { Mask }
 
-// Widens standard masks to tell them apart. Returns false if some group ran out of steps, and so
-// might have a better answer.
-pub fn tell_apart(edit masks: List<Mask>, max_steps: Size) -> Bool {
+// Widens standard masks to tell them apart. Each has a caption for each set of details that its
+// value is listed with. Returns false if some group ran out of steps, and so might have a better
+// answer.
+pub fn tell_apart(edit masks: List<Mask>, listed: [Caption], max_steps: Size) -> Bool {
   claim masks.size == old masks.size
   claim every at, mask in masks { identical(mask.subject, (old masks)[at].subject) }
 
   var is_optimal = true
-  for members in colliding_groups(masks) {
-    var group = Group.new(members.map(index => masks[index]))
+  for members in colliding_groups(masks, listed) {
+    owners = Set.of(members.map(index => listed[index].mask)).keys()
+    renumbered = members.map(index => {
+      Caption { ..listed[index], mask: owners.find(listed[index].mask) else panic("it's listed") }
+    })
+
+    var group = Group.new(owners.map(index => masks[index]), renumbered)
     if not group.solve(max_steps) { is_optimal = false }
-    for at, index in members {
+    for at, index in owners {
       if not masks[index].show(group.extras(at)) {
         panic("a mask has room for what its copy shows")
       }
@@ -28,24 +35,57 @@ pub fn tell_apart(edit masks: List<Mask>, max_steps: Size) -> Bool {
   is_optimal
 }
 
-// What one group shows has no bearing on another, so each is a smaller problem of its own.
-fn colliding_groups(masks: [Mask]) -> List<List<Int>> {
-  edges = collisions.among(masks).map(pair => (Int(pair.first), Int(pair.second)))
-  links = Graph.from_edges(masks.size, edges) else panic("a pair holds indexes of masks")
+// What one group of captions shows has no bearing on another, so each is a smaller problem of its
+// own. Captions that share a mask are in one group.
+fn colliding_groups(masks: [Mask], listed: [Caption]) -> List<List<Int>> {
+  edges = pairs_where(listed, (a, b) => a.mask == b.mask or look_alike(masks, a, b))
+    .map(pair => (Int(pair.first), Int(pair.second)))
+  links = Graph.from_edges(listed.size, edges) else panic("a pair holds indexes of captions")
   links.connected_components()
     .to_lists()
     .filter(members => members.size > 1)
     .map(members => members.sorted())
 }
 
-// `pairs` has the collisions between standard masks that the policy leaves room to break.
-type Group { masks: List<Mask>, standard: List<Set<Int>>, pairs: List<Pair> }
+fn pairs_where(listed: [Caption], is_wanted: fn(Caption, Caption) -> Bool) -> List<Pair> {
+  var pairs = List<Pair>()
+  for first in 0..listed.size {
+    for second in first + 1..listed.size {
+      if is_wanted(listed[first], listed[second]) { pairs.push(Pair { first, second }) }
+    }
+  }
 
-fn Group.new(take masks: List<Mask>) -> Group {
-  var pairs = collisions.among(masks)
-  pairs.retain(pair => not usable_clues(masks[pair.first], masks[pair.second]).is_empty())
+  pairs
+}
+
+fn look_alike(masks: [Mask], a: Caption, b: Caption) -> Bool {
+  collide(masks[a.mask], masks[b.mask]) and not captions.differ(a, b)
+}
+
+// `pairs` has the collisions between standard masks that leave a tie whatever details show, and
+// that the policy leaves room to break.
+type Group {
+  masks: List<Mask>,
+  standard: List<Set<Int>>,
+  caption_counts: List<Int>,  // For each mask, the number of times that its characters count.
+  pairs: List<Pair>,
+  tie_counts: List<Int>,  // For each of `pairs`, the number of ties that it stands for.
+}
+
+fn Group.new(take masks: List<Mask>, listed: [Caption]) -> Group {
+  var ties = Map<Pair, Int>()
+  for pair in pairs_where(listed, (a, b) => look_alike(masks, a, b)) {
+    (one, other) = (listed[pair.first].mask, listed[pair.second].mask)
+    if one != other {
+      ties.increment(Pair { first: min(one, other), second: max(one, other) })
+    }
+  }
+
+  ties.retain((pair, _) => not usable_clues(masks[pair.first], masks[pair.second]).is_empty())
   standard = masks.map(mask => mask.shown)
-  Group { masks, standard, pairs }
+  var caption_counts = List.filled(masks.size, 0)
+  for caption in listed { caption_counts[caption.mask] += 1 }
+  Group { masks, standard, caption_counts, pairs: ties.keys(), tie_counts: ties.values() }
 }
 
 // Returns whether the search finished.
@@ -82,7 +122,7 @@ fn Group.break_ties(edit self) -> Bool {
     pair = @pairs[at]
     if not @is_tied(pair) { continue }
 
-    choices = usable_clues(@masks[pair.first], @masks[pair.second])
+    choices = @choices(pair)
     @show(pair, choices.first() else continue)
     has_broken = true
   }
@@ -143,8 +183,8 @@ fn Search.explore(edit self, from: Size, spent: Cost) {
     pair = @group.pairs[at]
     if not @group.is_tied(pair) { continue }
 
-    for clue in usable_clues(@group.masks[pair.first], @group.masks[pair.second]) {
-      total = cost.plus(clue_cost(@group.masks[pair.first], @group.masks[pair.second], clue))
+    for clue in @group.choices(pair) {
+      total = cost.plus(@group.clue_cost(pair, clue))
       if total >= @best_cost { break }
 
       @group.show(pair, clue)
@@ -152,7 +192,8 @@ fn Search.explore(edit self, from: Size, spent: Cost) {
       @group.hide(pair, clue)
     }
 
-    cost.ties += 1  // Giving this pair up may leave room to break several others.
+    // Giving this pair up may leave room to break several others.
+    cost.ties += @group.tie_counts[at]
   }
 
   if cost < @best_cost {
@@ -171,11 +212,17 @@ fn Group.hide(edit self, pair: Pair, clue: Clue) {
   @masks[pair.second].hide(clue.second)
 }
 
-// Returns the clues that both masks have room for, cheapest first.
+// Returns the clues that both masks have room for.
 fn usable_clues(a: Mask, b: Mask) -> List<Clue> {
   var found = collisions.clues(a, b)
   found.retain(clue => a.has_room_for(clue.first) and b.has_room_for(clue.second))
-  found.sort_by(clue => clue_cost(a, b, clue))
+  found
+}
+
+// Returns the pair's usable clues, cheapest first.
+fn Group.choices(self, pair: Pair) -> List<Clue> {
+  var found = usable_clues(@masks[pair.first], @masks[pair.second])
+  found.sort_by(clue => @clue_cost(pair, clue))
   found
 }
 
@@ -194,15 +241,23 @@ fn Cost.plus(self, other: Cost) -> Cost {
 }
 
 fn Group.cost(self) -> Cost {
-  var total = Cost { ties: @pairs.count(pair => @is_tied(pair)) }
-  for index, mask in @masks { total = total.plus(cost_to_show(mask, @extras(index))) }
+  var total = Cost {}
+  for at, pair in @pairs {
+    if @is_tied(pair) { total.ties += @tie_counts[at] }
+  }
+
+  for index in 0..@masks.size { total = total.plus(@cost_to_show(index, @extras(index))) }
   total
 }
 
-fn clue_cost(a: Mask, b: Mask, clue: Clue) -> Cost {
-  cost_to_show(a, clue.first).plus(cost_to_show(b, clue.second))
+fn Group.clue_cost(self, pair: Pair, clue: Clue) -> Cost {
+  @cost_to_show(pair.first, clue.first).plus(@cost_to_show(pair.second, clue.second))
 }
 
-fn cost_to_show(mask: Mask, positions: [Int]) -> Cost {
-  Cost { newly_shown: positions.count(at => not mask.subject.seen.has(at)), shown: positions.size }
+fn Group.cost_to_show(self, index: Size, positions: [Int]) -> Cost {
+  new_count = positions.count(at => not @masks[index].subject.seen.has(at))
+  Cost {
+    newly_shown: new_count * @caption_counts[index],
+    shown: positions.size * @caption_counts[index],
+  }
 }

@@ -232,9 +232,14 @@ pub fn split_address(text: Str) -> (List<Text>, List<Text>)? {
   (lowercase_characters(name), lowercase_characters(try domain))
 }
 
-// A letter and its accents are one character, so that they're shown or hidden together. Folding
-// joins the letters that share a capital, such as σ and ς, but leaves a few in upper case.
+// A letter and its accents are one character, so that they're shown or hidden together.
 pub fn lowercase_characters(text: Str) -> List<Text> {
-  normal = unicode.nfc(unicode.lower_simple(unicode.fold_simple(unicode.nfc(text))))
+  normal = lowercase(text)
   unicode.graphemes(normal).map(grapheme => "{grapheme}")
+}
+
+// Texts that differ only in case or normal form come out equal. Folding joins the letters that
+// share a capital, such as σ and ς, but leaves a few in upper case.
+pub fn lowercase(text: Str) -> Text {
+  unicode.nfc(unicode.lower_simple(unicode.fold_simple(unicode.nfc(text))))
 }

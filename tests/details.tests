@@ -28,6 +28,8 @@ fn written(label: Label) -> Text {
 
 fn Masked.lines(self) -> List<Text> { @labels.map(written) }
 
+fn Masked.pairs(self) -> List<(Int, Int)> { @ties.map(tie => (Int(tie.first), Int(tie.second))) }
+
 test "two details of one name are refused, by their indexes" {
   twice = card(visa, ["expiry=04/27", "nickname=Work", "expiry=09/30"])
   expect mask([card(visa, ["expiry=04/27"]), twice]) fails :repeated_detail(1, 2)
@@ -110,4 +112,58 @@ test "a policy lists no details unless it says so" {
   policies = partialmask.Policies { ..common_policies, card: card_policy }
   expect partialmask.mask([card(visa, ["nickname=Work"])], policies).labels
     == [Label { text: "•••• •••• •••• 1234", is_overexposed: false }]
+}
+
+fn ann_and_amy(anns: Str, amys: Str) -> (List<Text>, Bool) {
+  masked = mask([
+    entry(:email, "ann@x.com", ["nickname={anns}"]),
+    entry(:email, "amy@x.com", ["nickname={amys}"]),
+  ])
+  (masked.lines(), masked.is_tied(0))
+}
+
+test "nicknames tell entries apart if both show one, and they differ in more than case or form" {
+  expect ann_and_amy("Work", "Home")
+    == (["a••@x.com, nickname=Work", "a••@x.com, nickname=Home"], false)
+  expect ann_and_amy("Work", " WORK ")
+    == (["a••@x.com, nickname=Work", "a••@x.com, nickname=WORK"], true)
+  expect ann_and_amy("Work", "") == (["a••@x.com, nickname=Work", "a••@x.com"], true)
+  expect ann_and_amy("Work", "Ann")
+    == (["a••@x.com, nickname=Work", "a••@x.com, nickname withheld"], true)
+  expect ann_and_amy("Café", "CAFE\u{301}").1 and not ann_and_amy("Café", "Cafe").1
+  expect mask([entry(:email, "ann@x.com", ["nickname=Work"]), entry(:email, "amy@x.com", [])])
+      .pairs()
+    == [(0, 1)]
+}
+
+test "nicknames that differ save showing a character" {
+  masked = mask([card(visa, ["nickname=Work"]), card("5500 0000 0000 1234", ["nickname=Home"])])
+  expect masked.lines()
+    == ["•••• •••• •••• 1234, nickname=Work", "•••• •••• •••• 1234, nickname=Home"]
+  expect masked.ties.is_empty() and masked.is_optimal
+}
+
+test "entries with one value show the same characters, but needn't tie" {
+  masked = mask([
+    card(visa, ["nickname=Work"]),
+    card(visa, ["nickname=Home"]),
+    card("5500 0000 0000 1234", ["nickname=home"]),
+    card(visa, ["nickname=WORK"]),
+  ])
+  expect masked.labels.map(label => label.text.first_bytes(1)) == ["4", "4", "5", "4"]
+  expect masked.pairs() == [(0, 3)]
+}
+
+// The first card has room for one more digit, which can tell it from either of the others.
+fn ties_with_little_room(nicknames: [Str]) -> List<(Int, Int)> {
+  var policies = common_policies
+  policies.card.min_hidden = 11
+  entries = [card("4100000000001234", []), card("5100000000001234", ["nickname=Z"])]
+    + nicknames.map(nickname => card("4200000000001234", ["nickname={nickname}"]))
+  partialmask.mask(entries, policies).pairs()
+}
+
+test "a value's ties count once for each different set of details that it's listed with" {
+  expect ties_with_little_room(["A", "B"]) == [(0, 1)]
+  expect ties_with_little_room(["A", "a"]) == [(0, 2), (0, 3), (2, 3)]
 }
