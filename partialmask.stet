@@ -21,7 +21,8 @@ pub type Home = dialing.Home
 pub type Detail = details.Detail
 
 // In each policy, `min_hidden` counts both parts together, and `standard_details` names the details
-// that always show. Any other detail is ignored.
+// that always show. `extra_details` names those that show only to tell entries apart, best first.
+// Any other detail is ignored.
 //
 // The issuer is the first six digits.
 pub data CardPolicy {
@@ -29,6 +30,7 @@ pub data CardPolicy {
   account: Rule,
   min_hidden: Size,
   standard_details: List<Text> = [],
+  extra_details: List<Text> = [],
 }
 
 // A number has a country code only if it's written with a +, or the call's home gives it one.
@@ -37,6 +39,7 @@ pub data PhonePolicy {
   number: Rule,
   min_hidden: Size,
   standard_details: List<Text> = [],
+  extra_details: List<Text> = [],
 }
 
 // The parts are on each side of the last @.
@@ -45,6 +48,7 @@ pub data EmailPolicy {
   domain: Rule,
   min_hidden: Size,
   standard_details: List<Text> = [],
+  extra_details: List<Text> = [],
 }
 
 pub data Policies { card: CardPolicy, phone: PhonePolicy, email: EmailPolicy }
@@ -56,6 +60,7 @@ pub const common_policies: Policies = Policies {
     account: Rule { standard: [:last(4)] },
     min_hidden: 6,
     standard_details: ["nickname"],
+    extra_details: ["expiry", "holder"],
   },
   phone: PhonePolicy {
     country_code: Rule { standard: [:all] },
@@ -85,9 +90,9 @@ fn Policies.of_kind(self, kind: Kind) -> Policy {
 
 fn Policies.for_details(self, kind: Kind) -> details.Policy {
   match kind {
-    :card => details.Policy { standard: @card.standard_details }
-    :phone => details.Policy { standard: @phone.standard_details }
-    :email => details.Policy { standard: @email.standard_details }
+    :card => details.Policy { standard: @card.standard_details, extra: @card.extra_details }
+    :phone => details.Policy { standard: @phone.standard_details, extra: @phone.extra_details }
+    :email => details.Policy { standard: @email.standard_details, extra: @email.extra_details }
   }
 }
 
@@ -261,9 +266,19 @@ fn choose_masks(
   var masks = distinct.map(value => Mask.standard(subject_of(value, readings, policies)))
   screened = screen_details(readings, policies, masks)
   owners = readings.map(reading => distinct.find(reading.value) else panic("it's listed"))
-  each_caption = List.filled_by(readings.size, at => Caption.new(owners[at], screened[at].usable))
-  is_optimal = search.tell_apart(edit masks, Set.of(each_caption).keys(), max_steps)
-  (owners.map(owner => masks[owner]), screened, is_optimal)
+  listings = readings.map(reading => policies.for_details(reading.value.kind))
+  offered =
+    List.filled_by(readings.size, at => Caption.new(owners[at], screened[at].usable, listings[at]))
+  distinct_captions = Set.of(offered).keys()
+
+  var chosen_captions = copy distinct_captions
+  is_optimal = search.tell_apart(edit masks, edit chosen_captions, max_steps)
+  shown = List.filled_by(readings.size, at => {
+    caption = chosen_captions[distinct_captions.find(offered[at]) else panic("it's listed")]
+    screened[at].narrowed(listings[at], caption.shown)
+  })
+
+  (owners.map(owner => masks[owner]), shown, is_optimal)
 }
 
 fn screen_details(readings: [Reading], policies: Policies, standard: [Mask]) -> List<Screened> {

@@ -5,8 +5,13 @@ import ./values
 
 pub data Detail { name: Text, text: Text }
 
-// The names of the details that always show.
-pub data Policy { standard: List<Text> }
+// The names of the details that always show, and of those that may, best first.
+pub data Policy { standard: List<Text>, extra: List<Text> }
+
+// A name that's in both lists is standard.
+pub fn Policy.extra_place(self, name: Text) -> Size? {
+  if @standard.has(name) { none } else { @extra.find(name) }
+}
 
 // An entry's listed details, in the policy's order: those that may show, and the names of the rest.
 pub data Screened { usable: List<Detail>, withheld: List<Text> }
@@ -24,9 +29,19 @@ pub fn screen(given: [Detail], policy: Policy, secrets: Secrets) -> Screened {
   screened
 }
 
+// Leaves out the extra details that don't have one of these places.
+pub fn Screened.narrowed(self, policy: Policy, places: [Int]) -> Screened {
+  usable = @usable.filter(detail => {
+    place = policy.extra_place(detail.name) else return true
+    places.has(place)
+  })
+
+  Screened { usable, withheld: @withheld }
+}
+
 // Returns the details that the policy lists and that aren't missing, tidied and in its order.
 fn listed(given: [Detail], policy: Policy) -> List<Detail> {
-  Set.of(policy.standard).keys().filter_map(name => {
+  Set.of(policy.standard + policy.extra).keys().filter_map(name => {
     text = values.tidy((try given.first_where(detail => detail.name == name)).text)
     if text.is_empty() { none } else { Detail { name, text } }
   })

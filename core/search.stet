@@ -3,16 +3,18 @@
 //
 // Breaking one tie can use up the room that another needs, and the best choice can take exponential
 // time to find. So a greedy pass finds a good answer, and a bounded search looks for a better one.
+//
+// Details use no room, so characters are only shown for the ties that no detail can break.
 
 import graph { Graph }
 import ./captions { Caption }
 import ./collisions { Clue, Pair, collide }
 import ./masking { Mask }
 
-// Widens standard masks to tell them apart. Each has a caption for each set of details that its
-// value is listed with. Returns false if some group ran out of steps, and so might have a better
-// answer.
-pub fn tell_apart(edit masks: List<Mask>, listed: [Caption], max_steps: Size) -> Bool {
+// Widens standard masks and their captions to tell them apart. A mask has a caption for each set of
+// details that its value is listed with. Returns false if some group ran out of steps, and so might
+// have a better answer.
+pub fn tell_apart(edit masks: List<Mask>, edit listed: List<Caption>, max_steps: Size) -> Bool {
   claim masks.size == old masks.size
   claim every at, mask in masks { identical(mask.subject, (old masks)[at].subject) }
 
@@ -30,6 +32,8 @@ pub fn tell_apart(edit masks: List<Mask>, listed: [Caption], max_steps: Size) ->
         panic("a mask has room for what its copy shows")
       }
     }
+
+    for at, index in members { listed[index].show(group.captions[at].shown) }
   }
 
   is_optimal
@@ -70,14 +74,19 @@ type Group {
   caption_counts: List<Int>,  // For each mask, the number of times that its characters count.
   pairs: List<Pair>,
   tie_counts: List<Int>,  // For each of `pairs`, the number of ties that it stands for.
+  captions: List<Caption>,
+  detail_pairs: List<Pair>,  // The ties between captions that an extra detail can break.
 }
 
-fn Group.new(take masks: List<Mask>, listed: [Caption]) -> Group {
-  var ties = Map<Pair, Int>()
+fn Group.new(take masks: List<Mask>, take listed: List<Caption>) -> Group {
+  var ties = Map<Pair, Int>(), detail_pairs = List<Pair>()
   for pair in pairs_where(listed, (a, b) => look_alike(masks, a, b)) {
-    (one, other) = (listed[pair.first].mask, listed[pair.second].mask)
-    if one != other {
-      ties.increment(Pair { first: min(one, other), second: max(one, other) })
+    a = listed[pair.first]
+    b = listed[pair.second]
+    if not captions.clues(a, b).is_empty() {
+      detail_pairs.push(pair)
+    } else if a.mask != b.mask {
+      ties.increment(Pair { first: min(a.mask, b.mask), second: max(a.mask, b.mask) })
     }
   }
 
@@ -85,7 +94,15 @@ fn Group.new(take masks: List<Mask>, listed: [Caption]) -> Group {
   standard = masks.map(mask => mask.shown)
   var caption_counts = List.filled(masks.size, 0)
   for caption in listed { caption_counts[caption.mask] += 1 }
-  Group { masks, standard, caption_counts, pairs: ties.keys(), tie_counts: ties.values() }
+  Group {
+    masks,
+    standard,
+    caption_counts,
+    pairs: ties.keys(),
+    tie_counts: ties.values(),
+    captions: listed,
+    detail_pairs,
+  }
 }
 
 // Returns whether the search finished.
@@ -98,7 +115,9 @@ fn Group.solve(edit self, max_steps: Size) -> Bool {
   search.explore(0, Cost {})
   @masks = search.best
   if search.was_cut_short { @settle() }
-  not search.was_cut_short
+
+  @show_details()
+  not search.was_cut_short and @captions.all(caption => caption.shown.is_empty())
 }
 
 // Starting from here means that a second call, given the first one's labels, has nothing to add.
@@ -148,6 +167,46 @@ fn Group.hide_unneeded(edit self) {
       }
     }
   }
+}
+
+// Breaks the ties that the characters have left to details, with none that it could do without.
+fn Group.show_details(edit self) {
+  for at in 0..@detail_pairs.size {
+    pair = @detail_pairs[at]
+    if @needs_detail(pair) { @show_detail(pair, @detail_choices(pair)[0]) }
+  }
+
+  @hide_unneeded_details()
+}
+
+fn Group.hide_unneeded_details(edit self) {
+  var told_by = List.filled(@captions.size, List<Pair>())
+  for pair in @detail_pairs {
+    told_by[pair.first].push(pair)
+    told_by[pair.second].push(pair)
+  }
+
+  for index, pairs in told_by {
+    for place in reverse @captions[index].shown.sorted() {
+      @captions[index].hide([place])
+      if pairs.any(pair => @needs_detail(pair)) { @captions[index].show([place]) }
+    }
+  }
+}
+
+fn Group.needs_detail(self, pair: Pair) -> Bool {
+  look_alike(@masks, @captions[pair.first], @captions[pair.second])
+}
+
+fn Group.show_detail(edit self, pair: Pair, clue: Clue) {
+  @captions[pair.first].show(clue.first)
+  @captions[pair.second].show(clue.second)
+}
+
+// Returns the clues for one of `detail_pairs`, cheapest first. There's at least one.
+fn Group.detail_choices(self, pair: Pair) -> List<Clue> {
+  captions.clues(@captions[pair.first], @captions[pair.second])
+    .sorted_by(clue => cost_of_details(clue.first + clue.second))
 }
 
 // What a mask shows beyond its standard one.
@@ -228,7 +287,7 @@ fn Group.choices(self, pair: Pair) -> List<Clue> {
 
 // Costs compare by these fields in order. A character that's shown for the first time can never be
 // taken back, so it matters more than one that's shown again.
-data Cost { ties: Int = 0, newly_shown: Int = 0, shown: Int = 0 }
+data Cost { ties: Int = 0, newly_shown: Int = 0, shown: Int = 0, details: Int = 0, places: Int = 0 }
 
 Cost is Ordered
 
@@ -237,6 +296,8 @@ fn Cost.plus(self, other: Cost) -> Cost {
     ties: @ties + other.ties,
     newly_shown: @newly_shown + other.newly_shown,
     shown: @shown + other.shown,
+    details: @details + other.details,
+    places: @places + other.places,
   }
 }
 
@@ -261,3 +322,5 @@ fn Group.cost_to_show(self, index: Size, positions: [Int]) -> Cost {
     shown: positions.size * @caption_counts[index],
   }
 }
+
+fn cost_of_details(places: [Int]) -> Cost { Cost { details: places.size, places: places.sum() } }

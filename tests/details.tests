@@ -167,3 +167,83 @@ test "a value's ties count once for each different set of details that it's list
   expect ties_with_little_room(["A", "B"]) == [(0, 1)]
   expect ties_with_little_room(["A", "a"]) == [(0, 2), (0, 3), (2, 3)]
 }
+
+const mastercard = "5500 0000 0000 1234"
+
+test "a reissued card is told from the old one by its expiry" {
+  masked = mask([
+    card(visa, ["expiry=04/27"]),
+    card(visa, ["expiry=09/30"]),
+    card("5500 0000 0000 0004", ["expiry=01/28"]),
+  ])
+  expect masked.lines() == [
+    "•••• •••• •••• 1234, expiry=04/27",
+    "•••• •••• •••• 1234, expiry=09/30",
+    "•••• •••• •••• 0004",
+  ]
+  expect masked.ties.is_empty()
+}
+
+test "an expiry comes before an extra character, even for an overexposed card" {
+  is_overexposed = each(false, true)
+  var entries = [card(visa, ["expiry=04/27"]), card(mastercard, ["expiry=09/30"])]
+  if is_overexposed { entries[0].earlier = ["41111111****1234"] }
+  masked = mask(entries)
+  expect masked.lines()
+    == ["•••• •••• •••• 1234, expiry=04/27", "•••• •••• •••• 1234, expiry=09/30"]
+  expect masked.labels.map(label => label.is_overexposed) == [is_overexposed, false]
+  expect masked.ties.is_empty()
+}
+
+test "an expiry that tells nothing isn't shown" {
+  second = if each(true, false) { card(mastercard, ["expiry=04/27"]) } else { card(mastercard, []) }
+  masked = mask([card(visa, ["expiry=04/27"]), second])
+  expect masked.lines() == ["4••• •••• •••• 1234", "5••• •••• •••• 1234"] and masked.ties.is_empty()
+}
+
+fn three_cards(third_holder: Str) -> List<Entry> {
+  [
+    card(visa, ["expiry=04/27", "holder=Ann Lee"]),
+    card("4111 1122 2222 1234", ["expiry=04/27", "holder=Bob Lee"]),
+    card("4111 1133 3333 1234", ["expiry=09/30", "holder={third_holder}"]),
+  ]
+}
+
+test "cards show as few extra details as they can, and the best of those" {
+  masked = mask(three_cards("Ann Lee"))
+  expect masked.ties.is_empty()
+  expect masked.lines() == [
+    "•••• •••• •••• 1234, expiry=04/27, holder=Ann Lee",
+    "•••• •••• •••• 1234, expiry=04/27, holder=Bob Lee",
+    "•••• •••• •••• 1234, expiry=09/30",
+  ]
+
+  by_holder = mask(three_cards("Cy Lee"))
+  expect by_holder.ties.is_empty()
+  expect by_holder.lines()
+    == ["Ann", "Bob", "Cy"].map(name => "•••• •••• •••• 1234, holder={name} Lee")
+}
+
+test "a detail is ignored unless the policy lists it" {
+  entries = [card(visa, ["bank=Alpha"]), card(visa, ["bank=Beta"])]
+  expect mask(entries).lines() == ["•••• •••• •••• 1234", "•••• •••• •••• 1234"]
+  expect mask(entries).pairs() == [(0, 1)]
+
+  var policies = common_policies
+  policies.card.extra_details.push("bank")
+  masked = partialmask.mask(entries, policies)
+  expect masked.lines() == ["•••• •••• •••• 1234, bank=Alpha", "•••• •••• •••• 1234, bank=Beta"]
+  expect masked.ties.is_empty()
+}
+
+test "a withheld extra detail is named even if it isn't needed, and tells nothing" {
+  first = card(visa, ["holder=Ann", "expiry=41/11", "nickname=1111"])
+  expect mask([first]).lines() == ["•••• •••• •••• 1234, nickname withheld, expiry withheld"]
+  expect mask([first, card(visa, ["expiry=09/30"])]).pairs() == [(0, 1)]
+}
+
+test "in the common policies, only cards have extra details" {
+  (kind, value) = each((Kind.phone, "+1 415 555 0134"), (Kind.email, "ann@x.com"))
+  entries = ["A", "B"].map(text => entry(kind, value, ["expiry={text}", "holder={text}"]))
+  expect mask(entries).pairs() == [(0, 1)]
+}
