@@ -111,13 +111,36 @@ fn Group.solve(edit self, max_steps: Size) -> Bool {
   @show_what_was_seen()
   @settle()
 
-  var search = Search { group: start, best: @masks, best_cost: @cost(), steps_left: max_steps }
+  var search = Search {
+    group: start,
+    best: @masks,
+    best_captions: @captions,
+    best_cost: @cost(),
+    steps_left: max_steps,
+  }
+
   search.explore(0, Cost {})
   @masks = search.best
   if search.was_cut_short { @settle() }
 
+  // Characters have had the first use of the steps, since they can't be taken back. Another choice
+  // of them that's as good may need fewer details, so those are searched again along with the
+  // details.
   @show_details()
-  not search.was_cut_short and @captions.all(caption => caption.shown.is_empty())
+  if @cost().details > 0 { @improve_details(edit search) }
+  not search.was_cut_short
+}
+
+fn Group.improve_details(edit self, edit search: Search) {
+  search.best = @masks
+  search.best_captions = @captions
+  search.best_cost = @cost()
+  search.is_choosing_details = true
+  search.explore(0, Cost {})
+
+  @masks = search.best
+  @captions = search.best_captions
+  if search.was_cut_short { @hide_unneeded_details() }
 }
 
 // Starting from here means that a second call, given the first one's labels, has nothing to add.
@@ -226,8 +249,10 @@ fn Group.show(edit self, pair: Pair, clue: Clue) {
 type Search {
   group: Group,
   best: List<Mask>,
+  best_captions: List<Caption>,
   best_cost: Cost,
   steps_left: Size,
+  is_choosing_details: Bool = false,
   was_cut_short: Bool = false,
 }
 
@@ -255,10 +280,38 @@ fn Search.explore(edit self, from: Size, spent: Cost) {
     cost.ties += @group.tie_counts[at]
   }
 
-  if cost < @best_cost {
-    @best = @group.masks
-    @best_cost = cost
+  if cost >= @best_cost { return }
+  if @is_choosing_details { @explore_details(0, cost) } else { @keep(cost) }
+}
+
+// The same for `detail_pairs`, once the characters are chosen. None of these is worth giving up.
+// allow(may-not-terminate): each level starts at a later pair, and uses up a step.
+fn Search.explore_details(edit self, from: Size, spent: Cost) {
+  for at in from..@group.detail_pairs.size {
+    if not @take_step() { return }
+
+    pair = @group.detail_pairs[at]
+    if not @group.needs_detail(pair) { continue }
+
+    for clue in @group.detail_choices(pair) {
+      total = spent.plus(cost_of_details(clue.first + clue.second))
+      if total >= @best_cost { break }
+
+      @group.show_detail(pair, clue)
+      @explore_details(at + 1, total)
+      @group.hide_detail(pair, clue)
+    }
+
+    return
   }
+
+  @keep(spent)
+}
+
+fn Search.keep(edit self, cost: Cost) {
+  @best = @group.masks
+  @best_captions = @group.captions
+  @best_cost = cost
 }
 
 fn Search.take_step(edit self) -> Bool {
@@ -269,6 +322,11 @@ fn Search.take_step(edit self) -> Bool {
 fn Group.hide(edit self, pair: Pair, clue: Clue) {
   @masks[pair.first].hide(clue.first)
   @masks[pair.second].hide(clue.second)
+}
+
+fn Group.hide_detail(edit self, pair: Pair, clue: Clue) {
+  @captions[pair.first].hide(clue.first)
+  @captions[pair.second].hide(clue.second)
 }
 
 // Returns the clues that both masks have room for.
@@ -308,6 +366,7 @@ fn Group.cost(self) -> Cost {
   }
 
   for index in 0..@masks.size { total = total.plus(@cost_to_show(index, @extras(index))) }
+  for caption in @captions { total = total.plus(cost_of_details(caption.shown)) }
   total
 }
 

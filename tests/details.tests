@@ -247,3 +247,35 @@ test "in the common policies, only cards have extra details" {
   entries = ["A", "B"].map(text => entry(kind, value, ["expiry={text}", "holder={text}"]))
   expect mask(entries).pairs() == [(0, 1)]
 }
+
+test "the step limit and the report of optimal labels cover details" {
+  hurried = partialmask.mask(three_cards("Cy Lee"), common_policies, 0)
+  expect hurried.ties.is_empty() and not hurried.is_optimal
+  expect mask(three_cards("Cy Lee")).is_optimal
+}
+
+// The card with no expiry has to be told from both others by a digit, and any of the first two
+// would do. Only the second also tells those from each other.
+test "of two choices of characters that are as good, the one that needs fewer details is made" {
+  masked = mask([
+    card("4100 0000 0000 1234", []),
+    card("5200 0000 0000 1234", ["expiry=04/27"]),
+    card("5300 0000 0000 1234", ["expiry=09/30"]),
+  ])
+  expect masked.lines() == ["1", "2", "3"].map(digit => "•{digit}•• •••• •••• 1234")
+  expect masked.ties.is_empty() and masked.is_optimal
+}
+
+test "the default number of steps is enough for six cards that all collide, some with details" {
+  issuers = ["411111", "424242", "510510", "555555", "601111", "400005"]
+  with_details = each(0..=6)
+  cards = List.filled_by(6, at => {
+    details = ["expiry=0{at % 4 + 1}/28", "holder={["Ann", "Bob", "Cy"][at % 3]}"]
+    card(
+      "{issuers[at]}0000001234",
+      if at < with_details { details.map(text => text[..]) } else { [] },
+    )
+  })
+
+  expect mask(cards).is_optimal
+}
