@@ -279,3 +279,30 @@ test "the default number of steps is enough for six cards that all collide, some
 
   expect mask(cards).is_optimal
 }
+
+// The middle card needs both digits. One of the others needs both too, and either would do.
+test "a value's characters count once for each different set of details that it's listed with" {
+  (twice, expected) = each((0, ["5•", "41", "42"]), (2, ["51", "41", "•2"]))
+  were_seen = each(false, true)
+  var entries = ["51", "41", "42"].map(start => {
+    Entry {
+      ..card("{start}00000000001234", []),
+      earlier: if were_seen { ["{start}**1234"] } else { [] },
+    }
+  })
+
+  entries.push(card(entries[twice].value, ["nickname=Work"]))
+  expect mask(entries).lines()[..3] == expected.map(start => "{start}••••••••••1234")
+}
+
+test "a value has one amount of room, even if each of its entries collides with a different card" {
+  var policies = common_policies
+  policies.card.min_hidden = 11
+  entries = [("41", "Work"), ("52", "Work"), ("41", "Home"), ("42", "Home")].map(
+    ((start, nickname)) => card("{start}00000000001234", ["nickname={nickname}"])
+  )
+  masked = partialmask.mask(entries, policies)
+  expect masked.labels.map(label => label.text)
+    == ["1", "2", "1", "2"].map(digit => "•{digit}••••••••••1234")
+  expect masked.ties.is_empty()
+}

@@ -4,9 +4,15 @@
 // Here a value or a label of any kind is its two parts around an @, with a star for each bullet. So
 // the phone number "+44 •••-34" is "44@***34".
 
-import partialmask { Entry, Kind, Rule, Span }
+import partialmask { Detail, Entry, Kind, Rule, Span }
 
-pub data Policy { head: Rule, tail: Rule, min_hidden: Size }
+pub data Policy {
+  head: Rule,
+  tail: Rule,
+  min_hidden: Size,
+  standard_details: List<Text> = [],
+  extra_details: List<Text> = [],
+}
 
 // Reads a label into the model's form.
 pub fn plain(kind: Kind, label: Str) -> Text {
@@ -170,3 +176,42 @@ pub fn ties(entries: [Entry], labels: [Text]) -> List<(Int, Int)> {
 
   pairs
 }
+
+// The same, for labels that each show some details.
+pub fn ties_with(entries: [Entry], labels: [Text], shown: [List<Detail>]) -> List<(Int, Int)> {
+  ties(entries, labels).filter(((first, second)) => {
+    not shown[first].any(a => {
+      shown[second].any(b => a.name == b.name and a.text.lower_ascii() != b.text.lower_ascii())
+    })
+  })
+}
+
+// An entry's details that are listed and not empty, trimmed and in the policy's order.
+pub fn listed(policy: Policy, entry: Entry) -> List<Detail> {
+  var found = List<Detail>()
+  for name in policy.standard_details + policy.extra_details {
+    for detail in entry.details {
+      if detail.name != name or detail.text.is_blank() { continue }
+      found.push_unique(Detail { name, text: detail.text.trim() })
+    }
+  }
+
+  found
+}
+
+// Whether a text has to be withheld for a value whose standard mask is `label`.
+pub fn gives_away(text: Str, kind: Kind, value: Str, label: Str) -> Bool {
+  lower = text.lower_ascii()
+  words = lower.split_in(punctuation).list()
+  characters = value.replace("@", "")
+  for start in 0..=characters.size - 4 {
+    run = characters[start..start + 4]
+    if words.join("").contains(run) and label.replace("@", "")[start..start + 4].has('*') {
+      return true
+    }
+  }
+
+  kind is :email and words.has(value.cut('@').0) and label.cut('@').0.has('*')
+}
+
+const punctuation = ascii_set(" -@")

@@ -1,7 +1,7 @@
 // Checks each rule in NOTES.md against the model, on small lists that collide often.
 
 import partialmask {
-  CardPolicy, EmailPolicy, Entry, Kind, Masked, PhonePolicy, Policies, Rule, Span,
+  CardPolicy, Detail, EmailPolicy, Entry, Kind, Masked, PhonePolicy, Policies, Rule, Span,
 }
 import random { Rng }
 import ./model { Policy }
@@ -9,7 +9,7 @@ import ./model { Policy }
 const case_count = 1500
 
 // The entries are in the model's form, and there's a policy for each kind.
-data Case { policies: List<Policy>, entries: List<Entry>, max_steps: Size }
+data Case { policies: List<Policy>, entries: List<Entry>, max_steps: Size, seed: Int = 0 }
 
 // Tries many cases of each kind alone, and of all the kinds on one page.
 fn each_case(count: Size, max_entries: Size) -> Case {
@@ -41,7 +41,12 @@ fn draw_case(seed: Int, kinds: [Kind], max_entries: Size) -> Case {
     entries.push(Entry { kind, value, earlier })
   }
 
-  Case { policies, entries, max_steps: if rng.below(2) == 0 { rng.below(30) } else { 100_000 } }
+  Case {
+    policies,
+    entries,
+    max_steps: if rng.below(2) == 0 { rng.below(30) } else { 100_000 },
+    seed,
+  }
 }
 
 // Many addresses that all collide and have little room, with no steps for the search. The greedy
@@ -55,7 +60,7 @@ fn draw_crowd(seed: Int) -> Case {
     Entry { kind: :email, value, earlier: [draw_mask(edit rng, value)] }
   })
 
-  Case { policies: List.filled(3, policy), entries, max_steps: 0 }
+  Case { policies: List.filled(3, policy), entries, max_steps: 0, seed }
 }
 
 fn draw_rule(edit rng: Rng) -> Rule {
@@ -122,19 +127,33 @@ fn Case.run(self) -> Masked {
   phone = @policy(:phone)
   email = @policy(:email)
   policies = Policies {
-    card: CardPolicy { issuer: card.head, account: card.tail, min_hidden: card.min_hidden },
+    card: CardPolicy {
+      issuer: card.head,
+      account: card.tail,
+      min_hidden: card.min_hidden,
+      standard_details: card.standard_details,
+      extra_details: card.extra_details,
+    },
     phone: PhonePolicy {
       country_code: phone.head,
       number: phone.tail,
       min_hidden: phone.min_hidden,
+      standard_details: phone.standard_details,
+      extra_details: phone.extra_details,
     },
-    email: EmailPolicy { name: email.head, domain: email.tail, min_hidden: email.min_hidden },
+    email: EmailPolicy {
+      name: email.head,
+      domain: email.tail,
+      min_hidden: email.min_hidden,
+      standard_details: email.standard_details,
+      extra_details: email.extra_details,
+    },
   }
 
   var spelled = List<Entry>()
   for at, entry in @entries {
     earlier = entry.earlier.map(label => spell(entry.kind, label, at + 1))
-    spelled.push(Entry { kind: entry.kind, value: spell(entry.kind, entry.value, at), earlier })
+    spelled.push(Entry { ..entry, value: spell(entry.kind, entry.value, at), earlier })
   }
 
   partialmask.mask(spelled, policies, @max_steps)
@@ -307,4 +326,248 @@ test "adding look-alikes one at a time can't draw a value out" {
   }
 
   expect model.history([target], :email, target.value) == "sec****@x.org"
+}
+
+fn each_case_with_details() -> Case {
+  if each(true, false) { return with_details(each_case_or_crowd()) }
+  Case { ..draw_namesakes(each(0..case_count / 5), each(4, 8)), max_steps: each(0, 10, 30, 1000) }
+}
+
+// Addresses that all collide, with few values and few texts among them. There are then many ways to
+// tell them apart.
+fn draw_namesakes(seed: Int, size: Size) -> Case {
+  var rng = random.new(seed)
+  policy = Policy {
+    head: Rule { extra: [:all], min_hidden: 1 },
+    tail: Rule { standard: [:all] },
+    min_hidden: 0,
+    extra_details: ["p", "q", "r"],
+  }
+
+  var entries = List<Entry>()
+  for at in 0..size {
+    value = if at > 0 and rng.below(3) == 0 {
+      entries[at - 1].value
+    } else {
+      "{draw_word(edit rng, "abc", 3)}@x"
+    }
+
+    details =
+      policy.extra_details.map(name => Detail { name, text: ["", "", "x", "y", "z"][rng.below(5)] })
+    entries.push(Entry { kind: :email, value, earlier: [draw_mask(edit rng, value)], details })
+  }
+
+  Case { policies: List.filled(3, policy), entries, max_steps: 100_000 }
+}
+
+// Gives a case details, and lists some of its values again with details of their own.
+fn with_details(take case: Case) -> Case {
+  var rng = random.new(case.seed + 1_000_000)
+  var names: List<Text> = ["p", "q", "r", "P"]
+  for edit policy in case.policies {
+    policy.standard_details = List.filled_by(rng.below(3) / 2 * 2, _ => names[rng.below(4)])
+    policy.extra_details = List.filled_by(rng.below(5), _ => names[rng.below(4)])
+  }
+
+  for at in 0..case.entries.size {
+    if rng.below(4) == 0 {
+      case.entries[at] = case.entries[rng.below(case.entries.size)]
+    }
+
+    case.entries[at].details.clear()
+    rng.shuffle(edit names)
+    for name in names.first_items(1 + rng.below(4)) {
+      text = draw_text(edit rng, case.entries[rng.below(case.entries.size)].value)
+      case.entries[at].details.push(Detail { name, text })
+    }
+  }
+
+  case
+}
+
+// One text in eight has a piece of the value.
+fn draw_text(edit rng: Rng, value: Str) -> Text {
+  texts = ["x", "X", " x ", "y", "y", "z", " "]
+  if rng.below(8) > 0 { return texts[rng.below(texts.size)] }
+
+  piece = value[rng.below(2) * rng.below(value.size)..].first_bytes(3 + rng.below(3))
+  "x{["", "-"][rng.below(2)]}{piece.upper_ascii()}"
+}
+
+fn Case.is_withheld(self, detail: Detail) -> Bool {
+  for at, entry in @entries {
+    standard = model.standard(@policy_of(at), @seen(at), entry.value)
+    if model.gives_away(detail.text, entry.kind, entry.value, standard) { return true }
+  }
+
+  false
+}
+
+// All that each entry could show.
+fn Case.usable(self) -> List<List<Detail>> {
+  @entries.map(entry => {
+    model.listed(@policy(entry.kind), entry).filter(detail => not @is_withheld(detail))
+  })
+}
+
+fn Case.is_extra(self, entry: Int, detail: Detail) -> Bool {
+  not @policy_of(entry).standard_details.has(detail.name)
+}
+
+fn shown_details(masked: Masked) -> List<List<Detail>> { masked.labels.map(label => label.details) }
+
+test "with details, labels are safe, show and withhold the right ones, and the ties are exact" {
+  case = each_case_with_details()
+  masked = case.run()
+  labels = case.labels(masked)
+  expect masked.ties.map(tie => (Int(tie.first), Int(tie.second)))
+    == model.ties_with(case.entries, labels, shown_details(masked))
+  for at, usable in case.usable() {
+    label = masked.labels[at]
+    expect case.choices(at).has(labels[at])
+    expect label.details
+      == usable.filter(detail => not case.is_extra(at, detail) or label.details.has(detail))
+    expect label.withheld
+      == model.listed(case.policy_of(at), case.entries[at])
+        .filter(detail => not usable.has(detail))
+        .map(detail => detail.name)
+  }
+}
+
+test "hiding any extra detail would make a tie, and no detail could stand in for a character" {
+  case = each_case_with_details()
+  masked = case.run()
+  labels = case.labels(masked)
+  usable = case.usable()
+  for index, entry in case.entries {
+    for detail in masked.labels[index].details.filter(detail => case.is_extra(index, detail)) {
+      var fewer = shown_details(masked)
+      fewer[index].retain(other => other != detail)
+      expect model.ties_with(case.entries, labels, fewer).size > masked.ties.size
+    }
+
+    standard = model.standard(case.policy_of(index), case.seen(index), entry.value)
+    for at, byte in labels[index].bytes {
+      if byte == standard[at] { continue }
+      less = List.filled_by(labels.size, other => {
+        if case.is_same_value(index, other) {
+          model.with_byte(labels[other], at, '*')
+        } else {
+          labels[other]
+        }
+      })
+
+      expect model.ties_with(case.entries, less, usable).size > masked.ties.size
+    }
+  }
+}
+
+fn Case.is_same_value(self, a: Int, b: Int) -> Bool {
+  @entries[a].kind == @entries[b].kind and @entries[a].value == @entries[b].value
+}
+
+test "showing more details or characters can't break a tie that's reported" {
+  case = each_case_with_details()
+  masked = case.run()
+  labels = case.labels(masked)
+  ties = model.ties_with(case.entries, labels, shown_details(masked))
+  expect model.ties_with(case.entries, labels, case.usable()) == ties
+
+  wider = List.filled_by(labels.size, at => {
+    case.choices(at).filter(choice => model.newly_shown(choice, labels[at]) == 0)
+  })
+
+  for (first, second) in ties {
+    expect not wider[first].any(a => wider[second].any(b => model.are_apart(a, b)))
+  }
+}
+
+test "with details, asking again with the last labels reveals no new character" {
+  expect_nothing_new_the_second_time(each_case_with_details())
+}
+
+// The ticket's five counts, over the entries that don't repeat an earlier one's value and details.
+fn Case.full_cost(
+  self,
+  counted: [Int],
+  labels: [Text],
+  shown: [List<Detail>],
+) -> (Int, Int, Int, Int, Int) {
+  places = counted.flat_map(at => {
+    shown[at]
+      .filter(detail => @is_extra(at, detail))
+      .map(detail => @policy_of(at).extra_details.find(detail.name) else panic("it's listed"))
+  })
+
+  (
+    model.ties_with(@entries, labels, shown).count(((a, b)) => counted.has(a) and counted.has(b)),
+    counted.sum(at => model.newly_shown(@seen(at), labels[at])),
+    counted.sum(at => labels[at].size - labels[at].count("*")),
+    places.size,
+    places.sum(),
+  )
+}
+
+fn Case.counted_entries(self) -> List<Int> {
+  keys = @usable().map(usable => usable.map(detail => (detail.name, detail.text.lower_ascii())))
+  var counted = List<Int>()
+  for at in 0..@entries.size {
+    if not counted.any(other => @is_same_value(at, other) and keys[at] == keys[other]) {
+      counted.push(at)
+    }
+  }
+
+  counted
+}
+
+// Every choice of labels in which entries with one value show the same characters.
+fn Case.ways_to_mask(self) -> List<List<Text>> {
+  var ways: List<List<Text>> = [[]]
+  for at in 0..@entries.size {
+    ways = @choices(at).flat_map(label => ways.map(way => way + [label]))
+    for other in 0..at {
+      if @is_same_value(at, other) { ways.retain(way => way[at] == way[other]) }
+    }
+  }
+
+  ways
+}
+
+fn Case.ways_to_show_details(self) -> List<List<List<Detail>>> {
+  var ways: List<List<List<Detail>>> = [[]]
+  for at, usable in @usable() {
+    var choices: List<List<Detail>> = [usable.filter(detail => not @is_extra(at, detail))]
+    for detail in usable {
+      if @is_extra(at, detail) { choices += choices.map(choice => choice + [detail]) }
+    }
+
+    ways = choices.flat_map(choice => ways.map(way => way + [choice]))
+  }
+
+  ways
+}
+
+test "no choice of characters and details beats an optimal one" {
+  var case = if each(true, false) {
+    with_details(each_case(case_count / 3, 4))
+  } else {
+    draw_namesakes(each(0..case_count / 5), 4)
+  }
+
+  case.policies[Int(Kind.card)].head.min_hidden += 4
+  masked = case.run()
+  if case.max_steps == 100_000 { expect masked.is_optimal }
+  if not masked.is_optimal { return }
+
+  // Showing every detail leaves the fewest ties, so only the masks that are best with all of them
+  // are tried with fewer.
+  counted = case.counted_entries()
+  usable = case.usable()
+  ways = case.ways_to_mask().map(way => (case.full_cost(counted, way, usable), way))
+  least = ways.map(way => way.0).min()
+  detail_ways = case.ways_to_show_details()
+  costs = ways
+    .filter(way => way.0 == least)
+    .flat_map(way => detail_ways.map(shown => case.full_cost(counted, way.1, shown)))
+  expect costs.min() == case.full_cost(counted, case.labels(masked), shown_details(masked))
 }
