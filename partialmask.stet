@@ -153,6 +153,7 @@ pub fn mask(
 ) -> Masked fails Problem {
   // Which positions each label shows. The claims below hold these to the caller's own arguments.
   spec chosen = choose_masks(read_entries(entries, home), policies, max_steps).0
+  spec standard = standard_masks(read_entries(entries, home), policies)
 
   claim succeeds == (is_usable(home) and every entry in entries { is_readable(entry, home) })
   claim if fails problem {
@@ -170,7 +171,16 @@ pub fn mask(
       }
   }
 
-  claim if succeeds { has_one_mask_per_value(chosen) }
+  claim if succeeds {
+    has_one_mask_per_value(chosen) and are_widened_from(chosen, standard)
+  }
+
+  claim if succeeds {
+    every at, entry in entries {
+      has_right_details(result.labels[at], entry.kind, entry.details, policies, standard)
+    }
+  }
+
   claim if succeeds {
     every tie: Tie { result.ties.has(tie) == is_tie(chosen, result.labels, tie) }
   }
@@ -181,10 +191,14 @@ pub fn mask(
 
 fn label_readings(readings: [Reading], policies: Policies, max_steps: Size) -> Masked {
   spec chosen = choose_masks(readings, policies, max_steps).0
+  spec standard = standard_masks(readings, policies)
 
   claim result.labels.size == readings.size
   claim every at, reading in readings { is_label_of(result.labels[at], reading.layout, chosen[at]) }
   claim every tie: Tie { result.ties.has(tie) == is_tie(chosen, result.labels, tie) }
+  claim every at, reading in readings {
+    has_right_details(result.labels[at], reading.value.kind, reading.details, policies, standard)
+  }
 
   (masks, screened, is_optimal) = choose_masks(readings, policies, max_steps)
   labels = List.filled_by(masks.size, at => label(readings[at].layout, masks[at], screened[at]))
@@ -248,6 +262,15 @@ fn read_entry(entry: Entry, index: Size, home: Home?) -> Reading fails Problem {
   }
 }
 
+// Returns one mask for each different value, with no extra characters.
+fn standard_masks(readings: [Reading], policies: Policies) -> List<Mask> {
+  claim every standard in result { is_faithful(standard.subject, readings, policies) }
+
+  Set.of(readings.map(reading => reading.value))
+    .keys()
+    .map(value => Mask.standard(subject_of(value, readings, policies)))
+}
+
 // Returns a mask and the details for each reading, and whether they're optimal. A value that's
 // listed twice has one history and gets one mask, since two masks could together show too much.
 fn choose_masks(
@@ -255,42 +278,72 @@ fn choose_masks(
   policies: Policies,
   max_steps: Size,
 ) -> (List<Mask>, List<Screened>, Bool) {
-  claim result.0.size == readings.size
+  spec standard = standard_masks(readings, policies)
+
+  claim result.0.size == readings.size and result.1.size == readings.size
   claim every at, chosen in result.0 {
     chosen.subject.value == readings[at].value and is_faithful(chosen.subject, readings, policies)
   }
 
-  claim has_one_mask_per_value(result.0)
+  claim has_one_mask_per_value(result.0) and are_widened_from(result.0, standard)
+  claim every at, reading in readings {
+    details.are_right(
+      result.1[at].usable,
+      result.1[at].withheld,
+      reading.details,
+      policies.for_details(reading.value.kind),
+      standard,
+    )
+  }
 
-  distinct = Set.of(readings.map(reading => reading.value)).keys()
-  var masks = distinct.map(value => Mask.standard(subject_of(value, readings, policies)))
-  screened = screen_details(readings, policies, masks)
-  owners = readings.map(reading => distinct.find(reading.value) else panic("it's listed"))
-  listings = readings.map(reading => policies.for_details(reading.value.kind))
-  offered =
-    List.filled_by(readings.size, at => Caption.new(owners[at], screened[at].usable, listings[at]))
-  distinct_captions = Set.of(offered).keys()
-
-  var chosen_captions = copy distinct_captions
-  is_optimal = search.tell_apart(edit masks, edit chosen_captions, max_steps)
-  shown = List.filled_by(readings.size, at => {
-    caption = chosen_captions[distinct_captions.find(offered[at]) else panic("it's listed")]
-    screened[at].narrowed(listings[at], caption.shown)
+  var masks = standard_masks(readings, policies)
+  owners: List<Size> = readings.map(reading => {
+    masks.find_where(own => own.subject.value == reading.value) else panic("it's listed")
   })
 
+  screened = screen_details(readings, policies, masks)
+  (places, is_optimal) = tell_apart(edit masks, owners, screened, max_steps)
+  shown = List.filled_by(readings.size, at => screened[at].narrowed(places[at]))
   (owners.map(owner => masks[owner]), shown, is_optimal)
 }
 
 fn screen_details(readings: [Reading], policies: Policies, standard: [Mask]) -> List<Screened> {
-  // Gathering the secrets reads every value, so a call with no details doesn't wait for that.
-  if readings.all(reading => reading.details.is_empty()) {
-    return List.filled(readings.size, Screened { usable: [], withheld: [] })
+  claim result.size == readings.size
+  claim every at, reading in readings {
+    result[at].policy == policies.for_details(reading.value.kind)
+      and details.are_right(
+        result[at].usable,
+        result[at].withheld,
+        reading.details,
+        result[at].policy,
+        standard,
+      )
   }
 
-  secrets = Secrets.of(standard)
+  // Gathering the secrets reads every value, so a call with no details doesn't wait for that.
+  hidden =
+    Secrets.of(if readings.all(reading => reading.details.is_empty()) { [] } else { standard })
   readings.map(reading => {
-    details.screen(reading.details, policies.for_details(reading.value.kind), secrets)
+    details.screen(reading.details, policies.for_details(reading.value.kind), hidden)
   })
+}
+
+// Widens the masks. Returns the places of the extra details that each entry shows, and whether
+// that's all optimal. Entries with one mask and the same usable details are searched as one.
+fn tell_apart(
+  edit masks: List<Mask>,
+  owners: [Size],
+  screened: [Screened],
+  max_steps: Size,
+) -> (List<List<Int>>, Bool) {
+  claim masks.size == old masks.size
+  claim every at, widened in masks { widened.is_widened_from((old masks)[at]) }
+
+  own = List.filled_by(owners.size, at => Caption.new(owners[at], screened[at]))
+  distinct = Set.of(own).keys()
+  var chosen = copy distinct
+  is_optimal = search.tell_apart(edit masks, edit chosen, max_steps)
+  (own.map(caption => chosen[distinct.find(caption) else panic("it's listed")].shown), is_optimal)
 }
 
 fn subject_of(value: Value, readings: [Reading], policies: Policies) -> Subject {
@@ -375,6 +428,36 @@ spec fn is_label_of(label: Label, layout: Layout, chosen: Mask) -> Bool {
     and label.is_overexposed == not rules.obeys(subject.policy, subject.value, subject.seen)
 }
 
+// The label shows and withholds its entry's details as its own kind's policy asks.
+spec fn has_right_details(
+  label: Label,
+  kind: Kind,
+  given: [Detail],
+  policies: Policies,
+  standard: [Mask],
+) -> Bool {
+  (always, extra) = match kind {
+    :card => (policies.card.standard_details, policies.card.extra_details)
+    :phone => (policies.phone.standard_details, policies.phone.extra_details)
+    :email => (policies.email.standard_details, policies.email.extra_details)
+  }
+
+  details.are_right(
+    label.details,
+    label.withheld,
+    given,
+    details.Policy { standard: always, extra },
+    standard,
+  )
+}
+
+// Each chosen mask shows all that one of the standard ones does, of the same value.
+spec fn are_widened_from(chosen: [Mask], standard: [Mask]) -> Bool {
+  every wider in chosen {
+    any narrow in standard { wider.is_widened_from(narrow) }
+  }
+}
+
 // Neither their characters nor their details tell two labels apart.
 spec fn is_tie(masks: [Mask], labels: [Label], tie: Tie) -> Bool {
   collisions.is_tie(masks, tie)
@@ -421,6 +504,7 @@ spec fn is_reading_of(reading: Reading, entry: Entry, home: Home?) -> Bool {
   values.parse(entry.kind, entry.value, home) is some(spelling)
     and reading.value == spelling.value
     and reading.layout == spelling.layout
+    and reading.details == entry.details
     and every at: Int {
       reading.seen.has(at) == has_shown(entry, reading.value, at, home)
         and reading.surely_seen.has(at) == has_surely_shown(entry, reading.value, at, home)

@@ -1,7 +1,7 @@
 // A caption is the details beside a mask, as the search sees them.
 
 import ./collisions { Clue }
-import ./details { Detail, Policy }
+import ./details { Detail, Screened }
 
 // Its texts are folded, so entries that count as one have equal captions.
 pub data Caption {
@@ -11,9 +11,10 @@ pub data Caption {
   shown: List<Int> = [],  // The places of the extra details that it shows.
 }
 
-pub fn Caption.new(mask: Size, usable: [Detail], policy: Policy) -> Caption {
+pub fn Caption.new(mask: Size, screened: Screened) -> Caption {
+  policy = screened.policy
   var caption = Caption { mask, standard: [], extra: List.filled(policy.extra.size, none) }
-  for detail in details.folded(usable) {
+  for detail in details.folded(screened.usable) {
     if policy.extra_place(detail.name) is some(place) {
       caption.extra[place] = detail.text
     } else {

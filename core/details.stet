@@ -1,5 +1,6 @@
 // The details that an entry has beside its value, such as an expiry or a nickname.
 
+import ./masking { Mask }
 import ./secrets { Secrets }
 import ./values
 
@@ -14,37 +15,90 @@ pub fn Policy.extra_place(self, name: Text) -> Size? {
 }
 
 // An entry's listed details, in the policy's order: those that may show, and the names of the rest.
-pub data Screened { usable: List<Detail>, withheld: List<Text> }
+pub data Screened { policy: Policy, usable: List<Detail>, withheld: List<Text> }
 
-pub fn screen(given: [Detail], policy: Policy, secrets: Secrets) -> Screened {
-  var screened = Screened { usable: [], withheld: [] }
-  for detail in listed(given, policy) {
-    if secrets.are_in(detail.text) {
-      screened.withheld.push(detail.name)
-    } else {
-      screened.usable.push(detail)
+pub fn screen(given: [Detail], policy: Policy, hidden: Secrets) -> Screened {
+  claim result.policy == policy
+  claim every detail: Detail {
+    result.usable.has(detail)
+      == (is_offered(given, policy, detail) and not hidden.occur_in(detail.text))
+  }
+
+  claim every name: Text {
+    result.withheld.has(name) == any detail: Detail {
+      detail.name == name and is_offered(given, policy, detail) and hidden.occur_in(detail.text)
     }
   }
 
-  screened
+  offered = listed(given, policy)
+  Screened {
+    policy,
+    usable: offered.filter(detail => not hidden.are_in(detail.text)),
+    withheld: offered.filter(detail => hidden.are_in(detail.text)).map(detail => detail.name),
+  }
 }
 
 // Leaves out the extra details that don't have one of these places.
-pub fn Screened.narrowed(self, policy: Policy, places: [Int]) -> Screened {
+pub fn Screened.narrowed(self, places: [Int]) -> Screened {
+  claim result.policy == @policy and result.withheld == @withheld
+  claim every detail in result.usable { @usable.has(detail) }
+  claim every detail in @usable {
+    if @policy.standard.has(detail.name) { result.usable.has(detail) }
+  }
+
   usable = @usable.filter(detail => {
-    place = policy.extra_place(detail.name) else return true
+    place = @policy.extra_place(detail.name) else return true
     places.has(place)
   })
 
-  Screened { usable, withheld: @withheld }
+  Screened { ..self, usable }
 }
 
 // Returns the details that the policy lists and that aren't missing, tidied and in its order.
 fn listed(given: [Detail], policy: Policy) -> List<Detail> {
-  Set.of(policy.standard + policy.extra).keys().filter_map(name => {
-    text = values.tidy((try given.first_where(detail => detail.name == name)).text)
-    if text.is_empty() { none } else { Detail { name, text } }
+  claim every detail: Detail { result.has(detail) == is_offered(given, policy, detail) }
+
+  names = policy.standard + policy.extra
+  given
+    .filter(detail => names.has(detail.name))
+    .map(detail => Detail { name: detail.name, text: values.tidy(detail.text) })
+    .filter(detail => not detail.text.is_empty())
+    .sorted_by(detail => names.find(detail.name) else panic("it's listed"))
+}
+
+// The detail is one of those that were given, once it's tidied, and is neither missing nor ignored.
+pub spec fn is_offered(given: [Detail], policy: Policy, detail: Detail) -> Bool {
+  (policy.standard.has(detail.name) or policy.extra.has(detail.name))
+    and detail.text != ""
+    and any own in given {
+      own.name == detail.name and values.tidy(own.text) == detail.text
+    }
+}
+
+// Just the offered details that give something away are withheld. None of those is shown, and every
+// other standard one is. `masks` has the standard mask of each value in the call.
+pub spec fn are_right(
+  shown: [Detail],
+  withheld: [Text],
+  given: [Detail],
+  policy: Policy,
+  masks: [Mask],
+) -> Bool {
+  (every detail in shown {
+    is_offered(given, policy, detail) and not secrets.gives_away(detail.text, masks)
   })
+    and (every detail: Detail {
+      if is_offered(given, policy, detail) and policy.standard.has(detail.name) {
+        shown.has(detail) or secrets.gives_away(detail.text, masks)
+      }
+    })
+    and every name: Text {
+      withheld.has(name) == any detail: Detail {
+        detail.name == name
+          and is_offered(given, policy, detail)
+          and secrets.gives_away(detail.text, masks)
+      }
+    }
 }
 
 // Returns the details in the form that they're compared in.
@@ -73,6 +127,10 @@ pub fn first_repeat(given: [Detail]) -> Size? {
 
   var names = Set<Text>()
   for at, detail in given {
+    invariant every name: Text {
+      names.has(name) == any before in 0..at { given[before].name == name }
+    }
+
     if not names.add(detail.name) { return at }
   }
 

@@ -34,6 +34,10 @@ fn Subject.may_show(self, shown: Set<Int>) -> Bool {
 pub type Mask { pub readonly subject: Subject, pub readonly shown: Set<Int> }
   claim is_safe(@subject, @shown)
 
+pub spec fn Mask.is_widened_from(self, narrow: Mask) -> Bool {
+  identical(@subject, narrow.subject) and @shown.has_all(narrow.shown)
+}
+
 // Returns as much of the standard mask as the policy and the earlier masks leave room for.
 pub fn Mask.standard(take subject: Subject) -> Mask {
   claim identical(result.subject, old subject)
@@ -77,7 +81,7 @@ pub fn Mask.has_room_for(self, positions: [Int]) -> Bool {
 
 // Shows all of the positions, or returns false and shows none of them.
 pub fn Mask.show(edit self, positions: [Int]) -> Bool {
-  claim identical(@subject, old @subject)
+  claim @is_widened_from(old self)
 
   wider = @shown.union(Set.of(positions))
   if not @subject.may_show(wider) { return false }

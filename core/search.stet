@@ -16,7 +16,7 @@ import ./masking { Mask }
 // have a better answer.
 pub fn tell_apart(edit masks: List<Mask>, edit listed: List<Caption>, max_steps: Size) -> Bool {
   claim masks.size == old masks.size
-  claim every at, mask in masks { identical(mask.subject, (old masks)[at].subject) }
+  claim every at, mask in masks { mask.is_widened_from((old masks)[at]) }
 
   var is_optimal = true
   for members in colliding_groups(masks, listed) {

@@ -12,14 +12,48 @@ const run_size = 4
 pub type Secrets { runs: Set<List<Text>>, names: Set<List<Text>> }
 
 pub fn Secrets.of(masks: [Mask]) -> Secrets {
-  Secrets {
-    runs: Set.of(masks.flat_map(hidden_runs)),
-    names: Set.of(masks.filter_map(hidden_name)),
+  claim every text: Text { result.occur_in(text) == gives_away(text, masks) }
+
+  var hidden = Secrets { runs: Set(), names: Set() }
+  for at, mask in masks {
+    invariant hidden.are_of(masks[..at])
+
+    hidden.runs.extend(hidden_runs(mask))
+    if hidden_name(mask) is some(name) { hidden.names.add(name) }
   }
+
+  hidden
+}
+
+spec fn Secrets.are_of(self, masks: [Mask]) -> Bool {
+  (every run: List<Text> {
+    @runs.has(run) == any mask in masks { hidden_runs(mask).has(run) }
+  })
+    and every name: List<Text> {
+      @names.has(name) == any mask in masks { hidden_name(mask) is some(own) and own == name }
+    }
 }
 
 pub fn Secrets.are_in(self, text: Str) -> Bool {
+  claim result == @occur_in(text)
+
   runs_in(text).any(run => @runs.has(run)) or words_in(text).any(word => @names.has(word))
+}
+
+pub spec fn Secrets.occur_in(self, text: Str) -> Bool {
+  opaque
+  (any run in runs_in(text) { @runs.has(run) }) or (any word in words_in(text) { @names.has(word) })
+}
+
+// Whether a text has a run or a name of which one of the masks hides something.
+pub spec fn gives_away(text: Text, masks: [Mask]) -> Bool {
+  opaque
+  any mask in masks { spells_out(text, mask) }
+}
+
+spec fn spells_out(text: Text, mask: Mask) -> Bool {
+  (any run in runs_in(text) { hidden_runs(mask).has(run) })
+    or (hidden_name(mask) is some(name) and words_in(text).has(name))
 }
 
 fn hidden_runs(mask: Mask) -> List<List<Text>> {
@@ -54,6 +88,10 @@ fn words_in(text: Str) -> List<List<Text>> {
 
 // The positions of each run of letters and digits, skipping whatever is between them.
 fn run_positions(characters: [Text]) -> List<List<Int>> {
+  claim every run in result {
+    every at in run { 0 <= at < characters.size }
+  }
+
   var counted = List<Int>(), runs = List<List<Int>>()
   for at, character in characters {
     if not is_letter_or_digit(character) { continue }
