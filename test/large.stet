@@ -1,6 +1,6 @@
 // Runs far more entries, and far longer ones, than any person has.
 
-import partialmask { Entry, Home, common_policies }
+import partialmask { Detail, Entry, Home, common_policies }
 
 data WrongAnswer { input: Text }
 
@@ -33,5 +33,33 @@ fn main() {
   if not (same.ties.size == 6
       and same.labels.all(label => label.text == "+44 {"•".repeat(99_998)}77")) {
     fail WrongAnswer { input: "long numbers" }
+  }
+
+  // No two of these cards have both the same expiry and the same holder.
+  detailed = List.filled_by(500, at => {
+    details = [
+      Detail { name: "expiry", text: "e{at % 20}" },
+      Detail { name: "holder", text: "h{at / 20}" },
+    ]
+    Entry { ..cards[at], details }
+  })
+
+  by_details = partialmask.mask(detailed, common_policies)
+  if not (by_details.ties.is_empty()
+      and by_details.labels.all(
+        label => label.text == "••••••••••••1234" and label.details.size == 2
+      )) {
+    fail WrongAnswer { input: "many details" }
+  }
+
+  // Only the very end of the first nickname is part of an address.
+  nicknames =
+    ["aaa1", "aaa"].map(ending => Detail { name: "nickname", text: "b".repeat(100_000) + ending })
+  named = partialmask.mask(
+    List.filled_by(2, at => Entry { ..addresses[at], details: [nicknames[at]] }),
+    common_policies,
+  )
+  if not (named.labels[0].withheld == ["nickname"] and named.labels[1].details == [nicknames[1]]) {
+    fail WrongAnswer { input: "long details" }
   }
 }
