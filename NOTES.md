@@ -98,9 +98,10 @@
   are those of its label. A letter with an accent isn't the plain letter, but a digit with a mark on
   it is still that digit.
 - For two details of one name, the problem gives the first detail whose name came before.
-- A card has seven or more digits, and its check digit isn't tested. A phone number has a digit after
-  its country code, and no letters or extension. An address has something on each side of its last
-  @, and no spaces, bullets or unprintable characters. One bad value or mask fails the whole call.
+- A card has seven or more digits, and its check digit isn't tested. A phone number has a digit
+  after its country code, and no letters or extension. An address has something on each side of its
+  last @, and no spaces, bullets or unprintable characters. One bad value or mask fails the whole
+  call.
 - An address is shown in lower case, and a letter with its accents is one character. Its dots are
   characters too. If a part has a `*` of its own, only `•` hides in that part's earlier masks.
 - A country code is set off by a space if nothing else follows it.

@@ -1,7 +1,8 @@
 # partialmask
 A Stet package that masks a person's cards, phone numbers and email addresses for display. It starts
-from the standard mask, and where entries collide it reveals just enough permitted characters to
-tell them apart. If the policy leaves no way to, they stay masked and it reports a tie.
+from the standard mask, and where entries collide it shows just enough permitted details and
+characters to tell them apart. If the policy leaves no way to, they stay masked and it reports a
+tie.
 
 Add it with `stet add PATH/TO/THIS/FOLDER local/partialmask`. It uses no files, network or clock.
 
@@ -67,6 +68,61 @@ Positions are `:all`, `:first(n)`, `:last(n)`, and the single ones `:from_start(
 A label always shows each part's length, a number's punctuation and an address's @. The (0) of
 `+44 (0)7700 900123` is no part of the number, and its label leaves it out.
 
+## Details
+An entry may have details, such as an expiry or a nickname. Each kind's policy names its
+`standard_details`, which always show, and its `extra_details`, best first, which show only where
+they're needed. Any other detail is ignored, and a policy lists none unless it says so. In
+`common_policies`, `nickname` is standard for every kind, and cards have the extras `expiry`, then
+`holder`.
+
+```stet
+import local/partialmask { Detail, Entry, common_policies }
+
+fn card(value: Str, expiry: Str, nickname: Str) -> Entry {
+  details = [Detail { name: "expiry", text: expiry }, Detail { name: "nickname", text: nickname }]
+  Entry { kind: :card, value, details }
+}
+
+fn main() {
+  cards = [
+    card("4111 1111 1111 1234", "04/27", "Groceries"),
+    card("4111 1111 1111 1234", "09/30", ""),
+    card("5500 0000 0000 0004", "01/28", "My 5500"),
+  ]
+
+  for label in partialmask.mask(cards, common_policies).labels {
+    var line = copy label.text  // As before, this alone is what you save and pass back.
+    for detail in label.details { line.add(", {detail.name}: {detail.text}") }
+    for name in label.withheld { line.add(" (choose another {name})") }
+    Console.print(line)
+  }
+}
+```
+```text
+•••• •••• •••• 1234, nickname: Groceries, expiry: 04/27
+•••• •••• •••• 1234, expiry: 09/30
+•••• •••• •••• 0004 (choose another nickname)
+```
+Names are matched exactly. A text loses its invisible characters and the spaces at its ends, and if
+it's then empty it counts as missing. A character can't be taken back, so an extra detail is shown
+before an extra character is. Details use none of a value's room, so an overexposed entry shows them
+too.
+
+A detail is **withheld** if it has either of these from any value in the call, ignoring case and
+Unicode normal form:
+- four of the value's characters in a row, counting only the letters and digits of both
+- an address's whole name as one of its words, which are its runs of letters and digits
+
+A match only counts if that value's label, with no extra characters, would hide some of it. So for
+the first card above, `Visa 1234` shows and `Visa 41-11` is withheld. A withheld detail counts as
+missing, and the label gives just its name. This has limits:
+- **Shorter or disguised runs get through,** such as `411`, `4a1b1c1` or `four one one one`. So does
+  a short name with punctuation, such as `j.d` for j.d@x.com.
+- **Chance matches are withheld,** such as the expiry `04/27` if a card hides the digits 0427, or
+  the holder `Ann Lee` if ann@x.com is in the call.
+- **Withholding confirms a guess.** Someone who can try many nicknames, and see which are withheld,
+  can work out the hidden characters one at a time. Limit those tries as you would a password's.
+
 ## A home for phone numbers
 A number's text can't say which country it's in, so give a `home`: a country code, a trunk prefix
 (`""` if there's none) and an exit code. America's are 1, 1 and 011.
@@ -123,17 +179,22 @@ its place: 0, 8 or the home's. It may have 00 or the home's exit code for the +.
 count.
 
 ## What you get
-- `labels`, in the entries' order. One that `is_overexposed` has earlier masks that break the policy
-  by themselves, counting all that they may have shown. It shows nothing that they didn't.
+- `labels`, in the entries' order. Each has its `text`, the `details` to show, standard ones first
+  and in the policy's order, and the names of those that are `withheld`. One that `is_overexposed`
+  has earlier masks that break the policy by themselves, counting all that they may have shown. Its
+  text shows nothing that they didn't.
 - `ties`, the pairs of entries that still can't be told apart. Two are told apart when both labels
-  show a character in the same place, and those differ. The number of bullets doesn't count.
-- `is_optimal`, which says that no other choice of extra characters leaves fewer ties between
-  different values, or as few with less revealed. When about eight or more entries all collide, the
-  search may stop at `max_steps`, an optional third argument. Everything else here still holds.
+  show a character in the same place, or a detail of the same name, and those differ. The number of
+  bullets doesn't count, nor does a detail's case or normal form.
+- `is_optimal`, which says that no other choice is better. The best has the fewest ties, then the
+  fewest new characters, then the fewest in all, then the fewest extra details, then the lowest sum
+  of their places in the policy's list. Entries with the same value and usable details count as one.
+  When about eight or more entries all collide, the search may stop at `max_steps`, an optional
+  third argument. Everything else here still holds.
 
-`mask` fails with `:invalid_value` or `:invalid_earlier_mask`, which hold indexes and never a value.
-It fails with `:invalid_home` if a home's country code isn't one whole code, its exit code is empty,
-or any of it isn't digits.
+`mask` fails with `:invalid_value`, `:invalid_earlier_mask` or, if an entry has two details of one
+name, `:repeated_detail`. These hold indexes and never a text. It fails with `:invalid_home` if a
+home's country code isn't one whole code, its exit code is empty, or any of it isn't digits.
 
 Five cards with the same last four take about 1 ms, ten take 0.3 s and a thousand take 2 s. If a
 policy lets a whole name show, the time can grow with the square of its length, so limit that where
@@ -141,19 +202,23 @@ people type it.
 
 ## What's proved
 These are claims on `mask` itself, for any entries, policies, `max_steps` and home:
-- Each label is its own entry's value, with a bullet for each hidden character. All else in it is a
-  number's punctuation or an address's @. A position that its kind's policy forbids is a bullet.
+- A label's text is its own entry's value, with a bullet for each hidden character. All else in it
+  is a number's punctuation or an address's @. A position that its kind's policy forbids is a
+  bullet.
 - A label hides as many characters as the policy asks, in each part and in all, or every character
   where there are fewer.
 - A value's history is just the earlier masks of all the entries that have that value, and those
   entries all show the same positions.
 - A label and that history keep the policy together. `is_overexposed` is true exactly when the
-  history breaks it alone, and then the label shows only what counts as surely seen.
+  history breaks it alone, and then the text shows only what counts as surely seen.
+- Each detail that a label shows is its own entry's, is listed in its kind's policy and isn't empty.
+- A listed detail is withheld exactly when a match is found for it in any value of the call, and
+  then it isn't shown. Every other standard one that isn't empty is. Finding a match is only tested.
 - The ties are exactly the pairs of one kind that a reader can't tell apart, by the rule in
   NOTES.md. They include any two with the same part lengths that agree wherever both show a
-  character.
-- The call fails exactly when the home is refused, or a value or an earlier mask can't be read, and
-  it names the one at fault.
+  character or a detail.
+- The call fails exactly when the home is refused, a value or an earlier mask can't be read, or an
+  entry has two details of one name, and it names the one at fault.
 
 And of the reading that comes first:
 - A number's characters are the digits of its text, in order. A card's issuer is the first six. A
@@ -176,15 +241,18 @@ of those ways, and NOTES.md has the cases that could be misread.
 - That a label from before there was a home, or with a (0), is accepted and counts what it showed.
 - Dropping invisible characters, and an address's parts, case and accents. Those decide which
   entries have the same value.
+- Finding the runs and names that a detail has and a standard mask hides, tidying a detail's text
+  and ignoring its case, and the order of a label's details.
 - Which numbers have a country code, its length, and the prefixes that one with no + may have.
-- That `common_policies` is the table above, and that `is_tied` agrees with `ties`.
+- That `common_policies` is as it's described above, and that `is_tied` agrees with `ties`.
 - That masks written as other systems write them count as no less than they showed, and as surely
   showing no more. This package's labels read back as just what they show.
 - That a phone number's prefix doesn't tell it from a number of another length.
 - The choice of what to show. A plain model checks it on short cards, phone numbers and addresses,
-  alone and mixed:
-  - a label has as much of the standard mask as is safe, and nothing more that it could do without
+  alone and mixed, with and without details:
+  - a label has as much of the standard mask as is safe, and no extra character or detail that it
+    could do without
   - showing more can't break a reported tie, and trying every choice can't beat optimal labels
-  - asking again with the last labels as earlier masks reveals nothing new
-  - among different values, forbidden characters have no effect on the answer, apart from a country
-    code's, which set its length
+  - asking again with the last labels as earlier masks reveals no new character
+  - among different values with no details, forbidden characters have no effect on the answer, apart
+    from a country code's, which set its length

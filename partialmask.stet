@@ -1,5 +1,5 @@
-// Masks a person's cards, phone numbers and email addresses for display, and reveals just enough
-// permitted characters to tell them apart.
+// Masks a person's cards, phone numbers and email addresses for display, and shows just enough
+// permitted details and characters to tell them apart.
 
 pub module
 
@@ -151,7 +151,8 @@ pub fn mask(
   max_steps: Size = default_max_steps,
   home: Home? = none,
 ) -> Masked fails Problem {
-  // Which positions each label shows. The claims below hold these to the caller's own arguments.
+  // Which positions each label shows, and would show with no extras. The claims below hold these to
+  // the caller's own arguments.
   spec chosen = choose_masks(read_entries(entries, home), policies, max_steps).0
   spec standard = standard_masks(read_entries(entries, home), policies)
 
