@@ -145,9 +145,11 @@ pub proof fn less_obeys(
 
   claim if obey_together(policy, value, c, d) { obey_together(policy, value, a, b) }
 
-  // One step for each of the policy's three counts.
+  // One step for each part's count.
   less_hides_more(a, b, c, d, 0, value.head_size)
   less_hides_more(a, b, c, d, value.head_size, value.characters.size)
+
+  // And one for the whole value's.
   less_hides_more(a, b, c, d, 0, value.characters.size)
 }
 
