@@ -1,18 +1,7 @@
 # Notes
 
 ## Open questions about the spec
-- **May someone who sets a nickname learn from its being withheld?** Taken as yes, since the ticket
-  asks for the report, and "reveal" doesn't cover what a reader can infer. But for a card that ends
-  in 1234, trying `0123` to `9123` finds the digit before those, and so on back through the whole
-  number. Only the caller can limit the tries, and README.md says so.
-- **Do a value's characters count twice if it's listed with two sets of details?** Taken as yes,
-  since the ticket only counts entries as one when their usable details are the same too. The
-  alternative is to count them once, as they're only revealed once.
-- **Is a name with punctuation ever one of a detail's words?** Taken as no, since a word is only
-  letters and digits. So for `j.d@x.com`, the nicknames `j.d` and `JD` both show. A name with four
-  letters or digits is still caught as a run.
-- **Do two details of one name fail the call if one is empty, or the name isn't listed?** Taken as
-  yes, so that whether an entry is valid doesn't depend on the policy.
+None.
 
 ## Questions that the owner has settled
 - **What if the earlier masks alone break the policy,** say after it was tightened? No label can
@@ -48,6 +37,17 @@
   bare 0 never is, since Italy's belongs to the number. So `+39 (0)6 1234 5678` and
   `+39 06 1234 5678` are two values, and together may show more than one could. So are
   `+44 07700 900123` and `+44 (0)7700 900123`.
+- **May someone who sets a nickname learn from its being withheld?** Yes, since "reveal" doesn't
+  cover what a reader can infer. For a card that ends in 1234, trying `0123` to `9123` finds the
+  digit before those, and so on back through the whole number. Only the caller can limit the tries,
+  and README.md has to keep saying so.
+- **Do a value's characters count twice if it's listed with two sets of details?** Yes: entries only
+  count as one when their usable details are the same too.
+- **Is a name with punctuation ever one of a detail's words?** No, since a word is only letters and
+  digits. So for `j.d@x.com`, the nicknames `j.d` and `JD` both show. A name with four letters or
+  digits is still caught as a run.
+- **Do two details of one name fail the call if one is empty, or the name isn't listed?** Yes, so
+  that whether an entry is valid doesn't depend on the policy.
 
 ## Rules that must always hold
 1. A position that my policy forbids is never shown.
