@@ -1,7 +1,12 @@
 # Notes
 
 ## Open questions about the spec
-None.
+- **What did an earlier mask that can't be read show?** The ticket doesn't say. Taken as perhaps the
+  whole value, unless the mask is blank, since skipping it would break rule 3: `j***.s***@gmail.com`
+  did show a dot and an s. So the value is overexposed, and its label only repeats what masks that
+  can be read surely showed. The cost is that a card whose only mask is `ending in 1234` gets
+  `•••• •••• •••• ••••` until that record is mended, and ties with every card that no detail tells
+  it from. Showing its standard mask anyway would need an exception to rule 3 and to SPEC.md.
 
 ## Questions that the owner has settled
 - **What if the earlier masks alone break the policy,** say after it was tightened? No label can
@@ -32,7 +37,7 @@ None.
 - **Does a number that stays without a + have a country code to go by?** That's any with no + if
   there's no home, and one that begins with the home's code. No, since its first digits may be
   either thing. So `44 (0)7700 900123` keeps its 0, and can be told from +44 7700 900123, and
-  `07*** ***123` is refused for 447700900123.
+  `07*** ***123` can't be read for 447700900123.
 - **What of a 0 after the country code that's written both ways?** A (0) is always dropped, and a
   bare 0 never is, since Italy's belongs to the number. So `+39 (0)6 1234 5678` and
   `+39 06 1234 5678` are two values, and together may show more than one could. So are
@@ -53,18 +58,21 @@ None.
 1. A position that my policy forbids is never shown.
 2. A label leaves hidden as many characters as my policy asks, in each part and in the whole value.
 3. Someone who has my earlier labels and the new one sees no more than the policy allows, even if
-   the value is listed twice. If the earlier ones already showed too much, they see nothing new.
+   the value is listed twice, or an earlier one can't be read. If the earlier ones already showed
+   too much, they see nothing new.
 4. Any two of my entries can be told apart by characters or details, or they're reported as a tie.
 5. No extra character or extra detail is shown unless hiding it would make a tie.
 6. I'm not left with a tie that showing more characters or details, within the policy, would break.
 7. With a home, a number's labels and earlier masks together show no more than the policy allows,
    however each was written, unless the number was saved with the home's code and no +, or both with
    and without a bare 0 after its country code.
-8. A label that I was given by an older version, or before I gave a home, is still accepted for its
+8. A label that I was given by an older version, or before I gave a home, is still read for its
    entry, and counts as at least what it showed.
 9. A detail that my policy doesn't list is never shown. Nor is one that has four letters or digits
    in a row of any value in the call, or an address's whole name as a word, if that value's label
    would hide one of them when it had no extra characters.
+10. An earlier mask never fails the call, and each one that can't be read is listed on its own
+    entry's label, by its index alone.
 
 ## Other rules
 - Entries of different kinds never tie.
@@ -84,6 +92,9 @@ None.
   overexposed label doesn't repeat it. That's an address's own `*`, and all but the closing digits
   of a phone's mask, unless both it and the number have a + or it looks like one of our labels.
   Nor is a digit sure if it might be the mask's prefix or its (0).
+- A mask is blank if it has nothing but spaces and invisible characters. Any other that can't be
+  read may have shown anything, even `on file` or `**** 9999`: its words could stand for characters,
+  and going by which of the value's it has would let hidden characters change the label.
 - The best labels have the fewest ties, then the fewest characters that are new, then the fewest in
   all, then the fewest extra details, then the lowest sum of those details' places in the policy's
   list. Entries count as one if they have the same value and the same usable details, which are
@@ -100,8 +111,7 @@ None.
 - For two details of one name, the problem gives the first detail whose name came before.
 - A card has seven or more digits, and its check digit isn't tested. A phone number has a digit
   after its country code, and no letters or extension. An address has something on each side of its
-  last @, and no spaces, bullets or unprintable characters. One bad value or mask fails the whole
-  call.
+  last @, and no spaces, bullets or unprintable characters. One bad value fails the whole call.
 - An address is shown in lower case, and a letter with its accents is one character. Its dots are
   characters too. If a part has a `*` of its own, only `•` hides in that part's earlier masks.
 - A country code is set off by a space if nothing else follows it.
