@@ -100,12 +100,14 @@ fn Policies.for_details(self, kind: Kind) -> details.Policy {
 pub data Entry { kind: Kind, value: Text, earlier: List<Text> = [], details: List<Detail> = [] }
 
 // `is_overexposed` means that the earlier masks break the policy by themselves, counting all that
-// they may have shown. The text then shows nothing that they didn't.
+// they may have shown. The text then shows nothing that they didn't. One that can't be read may
+// have shown the whole value, unless it's blank.
 pub data Label {
   text: Text,  // Just the masked value, to save and pass back as an earlier mask.
   is_overexposed: Bool,
   details: List<Detail> = [],  // To show beside the text, in the policy's order.
   withheld: List<Text> = [],  // The names of listed details that spell out something that's hidden.
+  unreadable_masks: List<Size> = [],  // Indexes into its own entry's `earlier`, in rising order.
 }
 
 // The indexes of two entries whose labels don't tell them apart. `first` is less than `second`.
@@ -124,7 +126,6 @@ pub fn Masked.is_tied(self, entry: Size) -> Bool {
 // These hold indexes and no text, so that logging one can't leak a value.
 pub type Problem =
   | invalid_value(entry: Size)
-  | invalid_earlier_mask(entry: Size, mask: Size)
   | invalid_home
   | repeated_detail(entry: Size, detail: Size)
 
@@ -132,8 +133,6 @@ Problem is Shown {
   fn text(self) -> Text {
     match self {
       :invalid_value(entry) => "entry {entry} isn't a value of its kind"
-      :invalid_earlier_mask(entry, at) =>
-        "earlier mask {at} of entry {entry} doesn't line up with its value"
       :invalid_home => "a home needs one whole country code and an exit code, and only digits"
       :repeated_detail(entry, at) => "detail {at} of entry {entry} has the name of an earlier one"
     }
@@ -202,7 +201,7 @@ fn label_readings(readings: [Reading], policies: Policies, max_steps: Size) -> M
   }
 
   (masks, screened, is_optimal) = choose_masks(readings, policies, max_steps)
-  labels = List.filled_by(masks.size, at => label(readings[at].layout, masks[at], screened[at]))
+  labels = List.filled_by(masks.size, at => label(readings[at], masks[at], screened[at]))
   Masked { labels, ties: ties_among(masks, labels), is_optimal }
 }
 
@@ -223,6 +222,7 @@ data Reading {
   layout: Layout,
   seen: List<Int>,
   surely_seen: List<Int>,
+  unreadable_masks: List<Size>,
   details: List<Detail>,
 }
 
@@ -246,11 +246,19 @@ fn read_entry(entry: Entry, index: Size, home: Home?) -> Reading fails Problem {
 
   spelling = values.parse(entry.kind, entry.value, home) else fail :invalid_value(index)
 
-  var seen = List<Int>(), surely_seen = List<Int>()
+  var seen = List<Int>(), surely_seen = List<Int>(), unreadable_masks = List<Size>()
   for at, text in entry.earlier {
-    seen += earlier.positions_shown(spelling.value, text, home)
-      else fail :invalid_earlier_mask(index, at)
-    surely_seen += earlier.positions_surely_shown(spelling.value, text, home)
+    if earlier.positions_shown(spelling.value, text, home) is some(found) {
+      seen += found
+      surely_seen += earlier.positions_surely_shown(spelling.value, text, home)
+    } else {
+      unreadable_masks.push(at)
+    }
+  }
+
+  // Someone saw those masks, even if we can't read them, and any guess could count too little.
+  if unreadable_masks.any(at => not values.tidy(entry.earlier[at]).is_empty()) {
+    seen += List<Int>.filled_by(spelling.value.size(), at => at)
   }
 
   if details.first_repeat(entry.details) is some(at) { fail :repeated_detail(index, at) }
@@ -259,6 +267,7 @@ fn read_entry(entry: Entry, index: Size, home: Home?) -> Reading fails Problem {
     layout: spelling.layout,
     seen,
     surely_seen,
+    unreadable_masks,
     details: entry.details,
   }
 }
@@ -360,14 +369,15 @@ fn subject_of(value: Value, readings: [Reading], policies: Policies) -> Subject 
   Subject { value, policy: policies.of_kind(value.kind), seen, surely_seen }
 }
 
-fn label(layout: Layout, chosen: Mask, screened: Screened) -> Label {
-  claim is_label_of(result, layout, chosen)
+fn label(reading: Reading, chosen: Mask, screened: Screened) -> Label {
+  claim is_label_of(result, reading.layout, chosen)
 
   Label {
-    text: layout.fill(chosen.characters()),
+    text: reading.layout.fill(chosen.characters()),
     is_overexposed: chosen.subject.is_overexposed(),
     details: screened.usable,
     withheld: screened.withheld,
+    unreadable_masks: reading.unreadable_masks,
   }
 }
 
@@ -400,8 +410,15 @@ spec fn has_value(entry: Entry, value: Value, home: Home?) -> Bool {
 }
 
 spec fn has_shown(entry: Entry, value: Value, at: Int, home: Home?) -> Bool {
-  any text in entry.earlier {
+  (any text in entry.earlier {
     earlier.positions_shown(value, text, home) is some(found) and found.has(at)
+  }) or (may_have_shown_anything(entry, value, home) and 0 <= at < value.characters.size)
+}
+
+// The entry has an earlier mask that can't be read, and isn't blank.
+spec fn may_have_shown_anything(entry: Entry, value: Value, home: Home?) -> Bool {
+  any text in entry.earlier {
+    earlier.positions_shown(value, text, home) is none and values.tidy(text) != ""
   }
 }
 
@@ -479,10 +496,7 @@ spec fn is_usable(home: Home?) -> Bool { home?.is_valid() else true }
 
 spec fn is_readable(entry: Entry, home: Home?) -> Bool {
   details.has_distinct_names(entry.details)
-    and values.parse(entry.kind, entry.value, home) is some(spelling)
-    and every text in entry.earlier {
-      earlier.positions_shown(spelling.value, text, home) is not none
-    }
+    and values.parse(entry.kind, entry.value, home) is not none
 }
 
 spec fn is_to_blame(problem: Problem, entries: [Entry], home: Home?) -> Bool {
@@ -492,10 +506,6 @@ spec fn is_to_blame(problem: Problem, entries: [Entry], home: Home?) -> Bool {
 spec fn is_problem_with(problem: Problem, entry: Entry, index: Int, home: Home?) -> Bool {
   match problem {
     :invalid_value(named) => named == index and values.parse(entry.kind, entry.value, home) is none
-    :invalid_earlier_mask(named, at) => named == index
-      and at < entry.earlier.size
-      and values.parse(entry.kind, entry.value, home) is some(spelling)
-      and earlier.positions_shown(spelling.value, entry.earlier[at], home) is none
     :invalid_home => false
     :repeated_detail(named, at) => named == index and details.is_repeat(entry.details, at)
   }

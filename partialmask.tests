@@ -50,11 +50,10 @@ test "a value that was once shown whole is still masked" {
   expect mask([entry], common_policies).texts() == ["••@x.org"]
 }
 
-test "an earlier mask of another value is refused" {
+test "an earlier mask of another value can't be read" {
   entry = Entry { kind: :card, value: "4111222233331234", earlier: ["*1234", "*9999"] }
-  expect mask([entry], common_policies) fails :invalid_earlier_mask(0, 1)
-  expect "{Problem.invalid_earlier_mask(0, 1)}"
-    == "earlier mask 1 of entry 0 doesn't line up with its value"
+  expect mask([entry], common_policies).labels
+    == [Label { text: "••••••••••••1234", is_overexposed: true, unreadable_masks: [1] }]
 }
 
 test "cards that differ only in forbidden digits stay masked, and tie" {
@@ -294,12 +293,11 @@ test "a mask may have the home's own prefixes, if there is one" {
   shown_before = each("011 44 77** ***123", "1 77** ***123")
   var entries = entries_of(:phone, ["+44 7700 900123", "+44 7700 901123"])
   entries[0].earlier = [shown_before]
-  expect mask(entries, common_policies, home: america).is_tied(0)
-  expect mask(
-    entries,
-    common_policies,
-    home: each(none, some(britain)),
-  ) fails :invalid_earlier_mask(0, 0)
+  at_home = mask(entries, common_policies, home: america)
+  expect at_home.is_tied(0) and at_home.labels[0].unreadable_masks.is_empty()
+
+  elsewhere = mask(entries, common_policies, home: each(none, some(britain)))
+  expect elsewhere.labels[0].unreadable_masks == [0]
 }
 
 test "a trunk prefix that's also the country code surely shows that code" {

@@ -67,5 +67,6 @@ test standard_label {
 
 test "a hidden country code doesn't make up for a number that showed too much" {
   entry = Entry { kind: :phone, value: "+44 7700 900123", earlier: ["+•• 77•• ••0123"] }
-  expect partialmask.mask([entry], common_policies).labels[0].is_overexposed
+  masked = partialmask.mask([entry], common_policies)
+  expect masked.labels[0].is_overexposed and masked.labels[0].unreadable_masks.is_empty()
 }

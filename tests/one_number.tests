@@ -174,6 +174,10 @@ fn Masked.marks(self) -> List<(List<Char>, Bool)> {
   @labels.map(label => (marks_of(label.text), label.is_overexposed))
 }
 
+fn Masked.has_read_every_mask(self) -> Bool {
+  @labels.all(label => label.unreadable_masks.is_empty())
+}
+
 test "how numbers are written changes nothing but their labels' punctuation" {
   var rng = random.new(each(0..case_count / 4))
   country = each(Country.all)
@@ -186,6 +190,7 @@ test "how numbers are written changes nothing but their labels' punctuation" {
   expected = partialmask.mask(plain, policies, home: home)
   expect masked.marks() == expected.marks() and masked.ties == expected.ties
   expect masked.ties.count(tie => tie.second < 3) == 3
+  expect masked.has_read_every_mask() and expected.has_read_every_mask()
 }
 
 // The positions that a label shows. Whatever it begins with, it ends where its number does.
@@ -210,6 +215,7 @@ test "page after page, all that's shown of one number leaves five digits hidden"
   for _ in 0..4 {
     masked =
       partialmask.mask(page.map(listing => listing.entry), common_policies, home: country.home())
+    expect masked.has_read_every_mask()
     for at in 0..3 {
       page[at].entry.earlier.push(masked.labels[at].text)
       seen.add_all(number.shown_by(masked.labels[at].text))

@@ -156,7 +156,9 @@ fn Case.run(self) -> Masked {
     spelled.push(Entry { ..entry, value: spell(entry.kind, entry.value, at), earlier })
   }
 
-  partialmask.mask(spelled, policies, @max_steps)
+  masked = partialmask.mask(spelled, policies, @max_steps)
+  expect masked.labels.all(label => label.unreadable_masks.is_empty())
+  masked
 }
 
 fn Case.labels(self, masked: Masked) -> List<Text> {
