@@ -81,31 +81,49 @@ pub fn blank(value: Str) -> Text {
   value.split('@').map(part => "*".repeat(part.size)).join("@")
 }
 
-// All that the earlier masks have shown of a value.
-pub fn history(entries: [Entry], kind: Kind, value: Str) -> Text {
-  var seen = blank(value)
+// In this form, every mask that can be read has an @, and none of the others that are drawn does.
+pub fn can_be_read(label: Str) -> Bool { label.has('@') }
+
+pub fn unreadable_masks(entry: Entry) -> List<Size> {
+  List<Size>
+    .filled_by(entry.earlier.size, at => at)
+    .filter(at => not can_be_read(entry.earlier[at]))
+}
+
+// What the earlier masks surely showed of a value, and all that they may have.
+pub data History { sure: Text, possible: Text }
+
+pub fn history(entries: [Entry], kind: Kind, value: Str) -> History {
+  var sure = blank(value), is_in_doubt = false
   for entry in entries.filter(entry => entry.kind == kind and entry.value == value) {
-    for label in entry.earlier { seen = together(seen, label) }
+    for label in entry.earlier {
+      if can_be_read(label) {
+        sure = together(sure, label)
+      } else if not label.is_blank() {
+        is_in_doubt = true
+      }
+    }
   }
 
-  seen
+  History { sure, possible: if is_in_doubt { value } else { sure } }
 }
 
 pub fn newly_shown(seen: Str, label: Str) -> Int {
   seen.count("*") - together(seen, label).count("*")
 }
 
-pub fn is_safe(policy: Policy, seen: Str, label: Str) -> Bool {
-  obeys(policy, label) and (newly_shown(seen, label) == 0 or obeys(policy, together(seen, label)))
+pub fn is_safe(policy: Policy, seen: History, label: Str) -> Bool {
+  obeys(policy, label)
+    and (newly_shown(seen.sure, label) == 0 or obeys(policy, together(seen.possible, label)))
 }
 
-pub fn standard(policy: Policy, seen: Str, value: Str) -> Text {
+pub fn standard(policy: Policy, seen: History, value: Str) -> Text {
   var label = blank(value)
   for (in_head, in_tail) in [
     (policy.head.standard, List<Span>()),
     (List<Span>(), policy.tail.standard),
   ] {
-    for at in indexes(value, in_head, in_tail).sorted_by(at => seen[at] == '*') {
+    for at in indexes(value, in_head, in_tail).sorted_by(at => seen.sure[at] == '*') {
       wider = with_byte(label, at, value[at])
       if is_safe(policy, seen, wider) { label = wider }
     }
@@ -115,9 +133,9 @@ pub fn standard(policy: Policy, seen: Str, value: Str) -> Text {
 }
 
 // Every safe label that shows at least the standard mask. An overexposed value gets no more.
-pub fn choices(policy: Policy, seen: Str, value: Str) -> List<Text> {
+pub fn choices(policy: Policy, seen: History, value: Str) -> List<Text> {
   var labels: List<Text> = [standard(policy, seen, value)]
-  if not obeys(policy, seen) { return labels }
+  if not obeys(policy, seen.possible) { return labels }
 
   for at, byte in value.bytes {
     if labels[0][at] != '*' { continue }

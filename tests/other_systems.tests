@@ -167,7 +167,7 @@ test "a new label and another system's mask leave enough hidden, or the label ad
     each_doubtful_sample(seed, ["*"])
   }
 
-  if sample.passes_for_label or sample.counted() is none { return }
+  if sample.passes_for_label { return }
 
   // The standard mask takes all of the room that it finds. Below 0, the mask showed too much.
   room = each(-1, 0, 2)
@@ -179,7 +179,9 @@ test "a new label and another system's mask leave enough hidden, or the label ad
     email: EmailPolicy { name: rule, domain: rule, min_hidden },
   }
 
-  entry = Entry { kind: sample.kind, value: sample.value, earlier: [sample.mask] }
+  // With words around it, a mask can't be read, but it shows just as much.
+  shown_before = each(copy sample.mask, "saved as {sample.mask} in May")
+  entry = Entry { kind: sample.kind, value: sample.value, earlier: [shown_before] }
   label = partialmask.mask([entry], policies).labels[0].text
 
   var together = copy sample.shown

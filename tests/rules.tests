@@ -24,7 +24,24 @@ fn each_case(count: Size, max_entries: Size) -> Case {
 }
 
 fn each_case_or_crowd() -> Case {
-  if each(true, false) { each_case(case_count, 8) } else { draw_crowd(each(0..case_count / 3)) }
+  match each(0..3) {
+    0 => each_case(case_count, 8)
+    1 => draw_crowd(each(0..case_count / 3))
+    else => with_unreadable_masks(each_case(case_count / 5, 8))
+  }
+}
+
+// Puts blank masks, and others that can't be read, among the earlier masks of some entries.
+fn with_unreadable_masks(take case: Case) -> Case {
+  var rng = random.new(case.seed + 2_000_000)
+  for edit entry in case.entries {
+    while rng.below(3) == 0 {
+      texts: List<Text> = ["", " ", "on file", "ending in {entry.value.cut('@').1 else ""}"]
+      entry.earlier.insert(rng.below(entry.earlier.size + 1), texts[rng.below(texts.size)])
+    }
+  }
+
+  case
 }
 
 fn draw_case(seed: Int, kinds: [Kind], max_entries: Size) -> Case {
@@ -152,12 +169,15 @@ fn Case.run(self) -> Masked {
 
   var spelled = List<Entry>()
   for at, entry in @entries {
-    earlier = entry.earlier.map(label => spell(entry.kind, label, at + 1))
+    earlier = entry.earlier.map(label => {
+      if model.can_be_read(label) { spell(entry.kind, label, at + 1) } else { copy label }
+    })
+
     spelled.push(Entry { ..entry, value: spell(entry.kind, entry.value, at), earlier })
   }
 
   masked = partialmask.mask(spelled, policies, @max_steps)
-  expect masked.labels.all(label => label.unreadable_masks.is_empty())
+  expect masked.labels.map(label => label.unreadable_masks) == @entries.map(model.unreadable_masks)
   masked
 }
 
@@ -166,7 +186,7 @@ fn Case.labels(self, masked: Masked) -> List<Text> {
   List.filled_by(@entries.size, at => model.plain(@entries[at].kind, masked.labels[at].text))
 }
 
-fn Case.seen(self, entry: Int) -> Text {
+fn Case.seen(self, entry: Int) -> model.History {
   model.history(@entries, @entries[entry].kind, @entries[entry].value)
 }
 
@@ -188,7 +208,8 @@ test "each label is safe and has its standard mask, and the ties are exact" {
     == model.ties(case.entries, labels)
   for at, label in labels {
     expect case.choices(at).has(label)
-    expect masked.labels[at].is_overexposed == not model.obeys(case.policy_of(at), case.seen(at))
+    expect masked.labels[at].is_overexposed
+      == not model.obeys(case.policy_of(at), case.seen(at).possible)
     for other, entry in case.entries {
       if entry.kind == case.entries[at].kind and entry.value == case.entries[at].value {
         expect labels[other] == label
@@ -242,7 +263,7 @@ fn expect_no_tie_can_break(case: Case) {
 // Ties, then characters that are new, then characters in all.
 fn Case.cost(self, labels: [Text]) -> (Int, Int, Int) {
   var newly_shown = 0
-  for at, label in labels { newly_shown += model.newly_shown(@seen(at), label) }
+  for at, label in labels { newly_shown += model.newly_shown(@seen(at).possible, label) }
   (
     model.ties(@entries, labels).size,
     newly_shown,
@@ -251,7 +272,12 @@ fn Case.cost(self, labels: [Text]) -> (Int, Int, Int) {
 }
 
 test "no choice of labels beats an optimal one" {
-  var case = each_case(case_count / 3, 4)
+  var case = if each(true, false) {
+    each_case(case_count / 3, 4)
+  } else {
+    with_unreadable_masks(each_case(case_count / 10, 4))
+  }
+
   case.drop_repeats()
 
   // Six free digits in each of four cards would be too many choices to try.
@@ -290,7 +316,7 @@ fn expect_nothing_new_the_second_time(take case: Case) {
   for at, label in case.labels(first) { case.entries[at].earlier.push(label) }
 
   second = case.run()
-  for at, label in case.labels(second) { expect model.newly_shown(case.seen(at), label) == 0 }
+  for at, label in case.labels(second) { expect model.newly_shown(case.seen(at).sure, label) == 0 }
   expect second.ties == first.ties
 }
 
@@ -327,7 +353,7 @@ test "adding look-alikes one at a time can't draw a value out" {
     target.earlier.push(model.plain(:email, masked.labels[0].text))
   }
 
-  expect model.history([target], :email, target.value) == "sec****@x.org"
+  expect model.history([target], :email, target.value).sure == "sec****@x.org"
 }
 
 fn each_case_with_details() -> Case {
@@ -503,7 +529,7 @@ fn Case.full_cost(
 
   (
     model.ties_with(@entries, labels, shown).count(((a, b)) => counted.has(a) and counted.has(b)),
-    counted.sum(at => model.newly_shown(@seen(at), labels[at])),
+    counted.sum(at => model.newly_shown(@seen(at).possible, labels[at])),
     counted.sum(at => labels[at].size - labels[at].count("*")),
     places.size,
     places.sum(),

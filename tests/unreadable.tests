@@ -1,6 +1,6 @@
 // Examples of what an earlier mask that can't be read does to a page, as a caller sees them.
 
-import partialmask { Detail, EmailPolicy, Entry, Label, Masked, Rule, Tie, common_policies }
+import partialmask { Detail, EmailPolicy, Entry, Kind, Label, Masked, Rule, Tie, common_policies }
 
 const visa = "4111 1111 1111 1234"
 const mastercard = "5500 0000 0000 1234"
@@ -103,4 +103,18 @@ test "a mask that can't be read costs nothing if the policy lets the whole value
   policies = partialmask.Policies { ..common_policies, email }
   expect partialmask.mask([address("john@x.org", ["on file"])], policies).labels
     == [Label { text: "j•••@x.org", is_overexposed: false, unreadable_masks: [0] }]
+}
+
+test "no text fails the call as an earlier mask" (earlier: List<Text>, pieces: List<u8>) {
+  (kind, value) = each(
+    (Kind.card, visa),
+    (Kind.phone, "+44 7700 900123"),
+    (Kind.phone, "0044"),
+    (Kind.email, "a*1@4"),
+  )
+
+  // Arbitrary text is hardly ever close to a mask, so one more is made of the pieces of masks.
+  choices = ["*", "•", "x", "+", "@", " ", "(0)", "0", "1", "4", "a", "\u{301}"]
+  close = pieces.map(piece => choices[Int(piece) % choices.size]).join("")
+  expect mask([Entry { kind, value, earlier: earlier + [close] }]).labels.size == 1
 }
