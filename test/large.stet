@@ -62,4 +62,13 @@ fn main() {
   if not (named.labels[0].withheld == ["nickname"] and named.labels[1].details == [nicknames[1]]) {
     fail WrongAnswer { input: "long details" }
   }
+
+  // The first address has a long history that can't be read, and so no room to show its ending.
+  earlier = List<Text>.filled(100_000, "on file") + ["a***@{name}", "{name} at {name}"]
+  unread = partialmask.mask([Entry { ..addresses[0], earlier }, addresses[1]], common_policies)
+  if not (unread.ties.size == 1
+      and unread.labels[0].text == "a{"•".repeat(100_000)}@{name}"
+      and unread.labels[0].unreadable_masks.size == 100_001) {
+    fail WrongAnswer { input: "many unreadable masks" }
+  }
 }
