@@ -185,6 +185,19 @@ pub fn mask(
     every tie: Tie { result.ties.has(tie) == is_tie(chosen, result.labels, tie) }
   }
 
+  claim if succeeds {
+    every at, entry in entries {
+      are_unreadable(result.labels[at].unreadable_masks, entry, chosen[at].subject.value, home)
+    }
+  }
+
+  // Whatever a mask that can't be read really showed, no label of its value takes that too far.
+  claim if succeeds {
+    every at, entry in entries { allows_for_unreadable(chosen[at], entries, home) }
+  } by {
+    unreadable_leaks_nothing(chosen[at], entry, entries, policies, home)
+  }
+
   if home is some(given) and not given.is_valid() { fail :invalid_home }
   label_readings(read_entries(entries, home), policies, max_steps)
 }
@@ -195,6 +208,10 @@ fn label_readings(readings: [Reading], policies: Policies, max_steps: Size) -> M
 
   claim result.labels.size == readings.size
   claim every at, reading in readings { is_label_of(result.labels[at], reading.layout, chosen[at]) }
+  claim every at, reading in readings {
+    result.labels[at].unreadable_masks == reading.unreadable_masks
+  }
+
   claim every tie: Tie { result.ties.has(tie) == is_tie(chosen, result.labels, tie) }
   claim every at, reading in readings {
     has_right_details(result.labels[at], reading.value.kind, reading.details, policies, standard)
@@ -246,21 +263,7 @@ fn read_entry(entry: Entry, index: Size, home: Home?) -> Reading fails Problem {
 
   spelling = values.parse(entry.kind, entry.value, home) else fail :invalid_value(index)
 
-  var seen = List<Int>(), surely_seen = List<Int>(), unreadable_masks = List<Size>()
-  for at, text in entry.earlier {
-    if earlier.positions_shown(spelling.value, text, home) is some(found) {
-      seen += found
-      surely_seen += earlier.positions_surely_shown(spelling.value, text, home)
-    } else {
-      unreadable_masks.push(at)
-    }
-  }
-
-  // Someone saw those masks, even if we can't read them, and any guess could count too little.
-  if unreadable_masks.any(at => not values.tidy(entry.earlier[at]).is_empty()) {
-    seen += List<Int>.filled_by(spelling.value.size(), at => at)
-  }
-
+  (seen, surely_seen, unreadable_masks) = read_masks(entry, spelling.value, home)
   if details.first_repeat(entry.details) is some(at) { fail :repeated_detail(index, at) }
   Reading {
     value: spelling.value,
@@ -270,6 +273,45 @@ fn read_entry(entry: Entry, index: Size, home: Home?) -> Reading fails Problem {
     unreadable_masks,
     details: entry.details,
   }
+}
+
+// Returns the positions that an entry's earlier masks may have shown, those that they surely did,
+// and the indexes of the masks that can't be read.
+fn read_masks(entry: Entry, value: Value, home: Home?) -> (List<Int>, List<Int>, List<Size>) {
+  claim every at: Int { result.0.has(at) == has_shown(entry, value, at, home) }
+  claim every at: Int { result.1.has(at) == has_surely_shown(entry, value, at, home) }
+  claim are_unreadable(result.2, entry, value, home)
+
+  var seen = List<Int>(), surely_seen = List<Int>(), unreadable = List<Size>()
+  for index, text in entry.earlier {
+    invariant every at in 1..unreadable.size { unreadable[at - 1] < unreadable[at] }
+    invariant every at in unreadable { at < index }
+    invariant every at: Size {
+      unreadable.has(at)
+        == (at < index and earlier.positions_shown(value, entry.earlier[at], home) is none)
+    }
+
+    if earlier.positions_shown(value, text, home) is some(found) {
+      seen += found
+      surely_seen += earlier.positions_surely_shown(value, text, home)
+    } else {
+      unreadable.push(index)
+    }
+  }
+
+  // Someone saw those masks, even if we can't read them, and any guess could count too little.
+  is_in_doubt = unreadable.any(index => not values.tidy(entry.earlier[index]).is_empty())
+  prove is_in_doubt == may_have_shown_anything(entry, value, home)
+  if is_in_doubt { seen += every_position(value) }
+  (seen, surely_seen, unreadable)
+}
+
+fn every_position(value: Value) -> List<Int> {
+  claim every at: Int { result.has(at) == (0 <= at < value.characters.size) }
+
+  var all = List<Int>()
+  for at in 0..value.size() { all.push(at) }
+  all
 }
 
 // Returns one mask for each different value, with no extra characters.
@@ -371,6 +413,7 @@ fn subject_of(value: Value, readings: [Reading], policies: Policies) -> Subject 
 
 fn label(reading: Reading, chosen: Mask, screened: Screened) -> Label {
   claim is_label_of(result, reading.layout, chosen)
+  claim result.unreadable_masks == reading.unreadable_masks
 
   Label {
     text: reading.layout.fill(chosen.characters()),
@@ -410,6 +453,7 @@ spec fn has_value(entry: Entry, value: Value, home: Home?) -> Bool {
 }
 
 spec fn has_shown(entry: Entry, value: Value, at: Int, home: Home?) -> Bool {
+  opaque
   (any text in entry.earlier {
     earlier.positions_shown(value, text, home) is some(found) and found.has(at)
   }) or (may_have_shown_anything(entry, value, home) and 0 <= at < value.characters.size)
@@ -420,6 +464,40 @@ spec fn may_have_shown_anything(entry: Entry, value: Value, home: Home?) -> Bool
   any text in entry.earlier {
     earlier.positions_shown(value, text, home) is none and values.tidy(text) != ""
   }
+}
+
+// These are the indexes of just those earlier masks that can't be read, in rising order.
+spec fn are_unreadable(indexes: [Size], entry: Entry, value: Value, home: Home?) -> Bool {
+  opaque
+  (every at in 1..indexes.size { indexes[at - 1] < indexes[at] }) and every at: Size {
+    indexes.has(at)
+      == (at < entry.earlier.size
+        and earlier.positions_shown(value, entry.earlier[at], home) is none)
+  }
+}
+
+spec fn allows_for_unreadable(chosen: Mask, entries: [Entry], home: Home?) -> Bool {
+  opaque
+  value = chosen.subject.value
+  every entry in entries {
+    if has_value(entry, value, home) and may_have_shown_anything(entry, value, home) {
+      masking.is_safe_after_anything(chosen)
+    }
+  }
+}
+
+proof fn unreadable_leaks_nothing(
+  chosen: Mask,
+  entry: Entry,
+  entries: [Entry],
+  policies: Policies,
+  home: Home?,
+) {
+  require belongs_to(chosen.subject, entry, entries, policies, home)
+
+  claim allows_for_unreadable(chosen, entries, home)
+
+  masking.seeing_all_is_the_worst(chosen)
 }
 
 spec fn has_surely_shown(entry: Entry, value: Value, at: Int, home: Home?) -> Bool {
@@ -516,6 +594,7 @@ spec fn is_reading_of(reading: Reading, entry: Entry, home: Home?) -> Bool {
     and reading.value == spelling.value
     and reading.layout == spelling.layout
     and reading.details == entry.details
+    and are_unreadable(reading.unreadable_masks, entry, reading.value, home)
     and every at: Int {
       reading.seen.has(at) == has_shown(entry, reading.value, at, home)
         and reading.surely_seen.has(at) == has_surely_shown(entry, reading.value, at, home)

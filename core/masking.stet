@@ -34,6 +34,34 @@ fn Subject.may_show(self, shown: Set<Int>) -> Bool {
 pub type Mask { pub readonly subject: Subject, pub readonly shown: Set<Int> }
   claim is_safe(@subject, @shown)
 
+// A mask shows nothing new, or else keeps the policy together with any of the value's positions.
+pub spec fn is_safe_after_anything(mask: Mask) -> Bool {
+  opaque
+  subject = mask.subject
+  subject.surely_seen.has_all(mask.shown) or every seen: Set<Int> {
+    if every at in seen { 0 <= at < subject.value.characters.size } {
+      obey_together(subject.policy, subject.value, mask.shown, seen)
+    }
+  }
+}
+
+pub proof fn seeing_all_is_the_worst(mask: Mask) {
+  spec subject = mask.subject
+
+  claim if every at in 0..subject.value.characters.size { subject.seen.has(at) } {
+    is_safe_after_anything(mask)
+  }
+
+  prove every seen: Set<Int> {
+    if subject.seen.has_all(seen)
+        and obey_together(subject.policy, subject.value, mask.shown, subject.seen) {
+      obey_together(subject.policy, subject.value, mask.shown, seen)
+    }
+  } by {
+    less_obeys(subject.policy, subject.value, mask.shown, seen, mask.shown, subject.seen)
+  }
+}
+
 pub spec fn Mask.is_widened_from(self, narrow: Mask) -> Bool {
   identical(@subject, narrow.subject) and @shown.has_all(narrow.shown)
 }
