@@ -284,6 +284,12 @@ fn read_masks(entry: Entry, value: Value, home: Home?) -> (List<Int>, List<Int>,
 
   var seen = List<Int>(), surely_seen = List<Int>(), unreadable = List<Size>()
   for index, text in entry.earlier {
+    invariant every at: Int {
+      seen.has(at) == any before in 0..index {
+        earlier.positions_shown(value, entry.earlier[before], home) is some(own) and own.has(at)
+      }
+    }
+
     invariant every at in 1..unreadable.size { unreadable[at - 1] < unreadable[at] }
     invariant every at in unreadable { at < index }
     invariant every at: Size {
