@@ -156,7 +156,7 @@ A number with no + is read by the first of these that applies:
 
 Except in the third case, it's then the same value as its + form, and its label is in that form.
 Labels from before you gave a home still count. Keep giving the same one, since without it a label
-in the + form may no longer fit its entry.
+in the + form may no longer be readable.
 
 There are three limits, and saving every number with its + avoids the first two:
 - **With no home,** a number with and without its prefix is two values. If `+1 415 555 0134` and
@@ -178,11 +178,43 @@ its place: 0, 8 or the home's. It may have 00 or the home's exit code for the +.
 (0) after the code. Those digits may be shown or hidden. If a mask fits in several ways, they all
 count.
 
+### Masks that can't be read
+A mask that's blank, or doesn't line up with its value, doesn't fail the call. Its entry's label
+lists it in `unreadable_masks`, which has indexes into that entry's `earlier`. They count from 0 and
+are in rising order, and the list is empty if every mask was read. It holds no text, so you can log
+it.
+
+```stet
+import local/partialmask { Entry, common_policies }
+
+fn main() {
+  cards = [
+    Entry { kind: :card, value: "4111 1111 1111 1234", earlier: ["**** 1234", "ending in 1234"] },
+    Entry { kind: :card, value: "5500 0000 0000 0004", earlier: ["ending in 0004"] },
+  ]
+
+  for label in partialmask.mask(cards, common_policies).labels {
+    Console.print("{label.text}, can't read {label.unreadable_masks}")
+  }
+}
+```
+```text
+•••• •••• •••• 1234, can't read [1]
+•••• •••• •••• ••••, can't read [0]
+```
+A blank mask showed nothing, but any other that can't be read **may have shown the whole value.** So
+unless the policy allows that, the value is overexposed in every entry that has it. Its label has
+only those characters of the standard mask that a readable mask surely showed, which may be none,
+and it ties with any entry that neither those nor its details tell it from.
+
+To mend a record, rewrite the mask to show the same characters in a form above, such as `**** 0004`.
+Only delete it if it showed nothing of the value, since what it showed then no longer counts.
+
 ## What you get
 - `labels`, in the entries' order. Each has its `text`, the `details` to show, standard ones first
-  and in the policy's order, and the names of those that are `withheld`. One that `is_overexposed`
-  has earlier masks that break the policy by themselves, counting all that they may have shown. Its
-  text shows nothing that they didn't.
+  and in the policy's order, the names of those that are `withheld`, and its entry's
+  `unreadable_masks`. One that `is_overexposed` has earlier masks that break the policy by
+  themselves, counting all that they may have shown. Its text shows nothing that they didn't.
 - `ties`, the pairs of entries that still can't be told apart. Two are told apart when both labels
   show a character in the same place, or a detail of the same name, and those differ. The number of
   bullets doesn't count, nor does a detail's case or normal form.
@@ -192,9 +224,9 @@ count.
   When about eight or more entries all collide, the search may stop at `max_steps`, an optional
   third argument. Everything else here still holds.
 
-`mask` fails with `:invalid_value`, `:invalid_earlier_mask` or, if an entry has two details of one
-name, `:repeated_detail`. These hold indexes and never a text. It fails with `:invalid_home` if a
-home's country code isn't one whole code, its exit code is empty, or any of it isn't digits.
+`mask` fails with `:invalid_value` or, if an entry has two details of one name, `:repeated_detail`.
+These hold indexes and never a text. It fails with `:invalid_home` if a home's country code isn't
+one whole code, its exit code is empty, or any of it isn't digits.
 
 Five cards with the same last four take about 1 ms, ten take 0.3 s and a thousand take 2 s. If a
 policy lets a whole name show, the time can grow with the square of its length, so limit that where
@@ -211,19 +243,22 @@ These are claims on `mask` itself, for any entries, policies, `max_steps` and ho
   entries all show the same positions.
 - A label and that history keep the policy together. `is_overexposed` is true exactly when the
   history breaks it alone, and then the text shows only what counts as surely seen.
+- A label lists exactly those of its own entry's earlier masks that can't be read, in rising order.
+  A blank one adds nothing to the history. Whichever positions any other one showed, each label of
+  that value keeps the policy together with them, or shows only what counts as surely seen.
 - Each detail that a label shows is its own entry's, is listed in its kind's policy and isn't empty.
 - A listed detail is withheld exactly when a match is found for it in any value of the call, and
   then it isn't shown. Every other standard one that isn't empty is. Finding a match is only tested.
 - The ties are exactly the pairs of one kind that a reader can't tell apart, by the rule in
   NOTES.md. They include any two with the same part lengths that agree wherever both show a
   character or a detail.
-- The call fails exactly when the home is refused, a value or an earlier mask can't be read, or an
-  entry has two details of one name, and it names the one at fault.
+- The call fails exactly when the home is refused, a value can't be read, or an entry has two
+  details of one name, and it names the one at fault. So an earlier mask never fails it.
 
 And of the reading that comes first:
 - A number's characters are the digits of its text, in order. A card's issuer is the first six. A
   phone number's text may be rewritten first, but only if it has a (0), or has a home and no +.
-- An earlier mask is accepted exactly when it fits its value in a way that's described above and in
+- An earlier mask is read exactly when it fits its value in a way that's described above and in
   NOTES.md. The positions that count as seen are those of every way that fits, and those that count
   as surely seen are among them.
 
@@ -238,9 +273,9 @@ of those ways, and NOTES.md has the cases that could be misread.
 - Which values and homes are accepted, and that a label has the punctuation that its value had.
 - Putting a phone number in its + form and dropping its (0), and so that its spellings are one value
   and keep the policy together.
-- That a label from before there was a home, or with a (0), is accepted and counts what it showed.
+- That a label from before there was a home, or with a (0), is read and counts what it showed.
 - Dropping invisible characters, and an address's parts, case and accents. Those decide which
-  entries have the same value.
+  entries have the same value, and which masks are blank.
 - Finding the runs and names that a detail has and a standard mask hides, tidying a detail's text
   and ignoring its case, and the order of a label's details.
 - Which numbers have a country code, its length, and the prefixes that one with no + may have.
@@ -249,7 +284,7 @@ of those ways, and NOTES.md has the cases that could be misread.
   showing no more. This package's labels read back as just what they show.
 - That a phone number's prefix doesn't tell it from a number of another length.
 - The choice of what to show. A plain model checks it on short cards, phone numbers and addresses,
-  alone and mixed, with and without details:
+  alone and mixed, with and without details and masks that can't be read:
   - a label has as much of the standard mask as is safe, and no extra character or detail that it
     could do without
   - showing more can't break a reported tie, and trying every choice can't beat optimal labels
