@@ -233,41 +233,45 @@ policy lets a whole name show, the time can grow with the square of its length, 
 people type it.
 
 ## What's proved
-These are claims on `mask` itself, for any entries, policies, `max_steps` and home:
+These hold for every call of `mask`, with any entries, policies, `max_steps` and home. A value's
+*history* is the earlier masks of all the entries that have that value, and no others.
 - A label's text is its own entry's value, with a bullet for each hidden character. All else in it
-  is a number's punctuation or an address's @. A position that its kind's policy forbids is a
-  bullet.
-- A label hides as many characters as the policy asks, in each part and in all, or every character
-  where there are fewer.
-- A value's history is just the earlier masks of all the entries that have that value, and those
-  entries all show the same positions.
-- A label and that history keep the policy together. `is_overexposed` is true exactly when the
-  history breaks it alone, and then the text shows only what counts as surely seen.
+  is a number's punctuation or an address's @.
+- A label never shows a position that its kind's policy forbids. It hides as many characters as the
+  policy asks, in each part and in all, or every character where there are fewer.
+- Entries with one value all show the same positions.
+- A label and its value's history together show no more than the policy allows, unless the history
+  already does by itself. `is_overexposed` is true exactly then, and the text only repeats
+  characters that count as shown by a readable mask. That the mask really showed them is only
+  tested.
 - A label lists exactly those of its own entry's earlier masks that can't be read, in rising order.
-  A blank one adds nothing to the history. Whichever positions any other one showed, each label of
-  that value keeps the policy together with them, or shows only what counts as surely seen.
+  A blank one counts as showing nothing, and any other as perhaps showing the whole value. So the
+  rule above holds whatever it really showed.
 - Each detail that a label shows is its own entry's, is listed in its kind's policy and isn't empty.
 - A listed detail is withheld exactly when a match is found for it in any value of the call, and
-  then it isn't shown. Every other standard one that isn't empty is. Finding a match is only tested.
-- The ties are exactly the pairs of one kind that a reader can't tell apart, by the rule in
-  NOTES.md. They include any two with the same part lengths that agree wherever both show a
-  character or a detail.
+  then it isn't shown. Every other standard one that isn't empty is shown. Finding a match is only
+  tested.
+- The ties are exactly the pairs of one kind whose labels show no differing character in one place,
+  and no differing detail of one name. NOTES.md says how parts of different lengths line up. Texts
+  that only look alike do differ, such as a Latin and a Cyrillic a, or `My card` with one space and
+  with two.
 - The call fails exactly when the home is refused, a value can't be read, or an entry has two
   details of one name, and it names the one at fault. So an earlier mask never fails it.
-
-And of the reading that comes first:
-- A number's characters are the digits of its text, in order. A card's issuer is the first six. A
-  phone number's text may be rewritten first, but only if it has a (0), or has a home and no +.
+- A number's characters are the digits of its text, in order, and a card's issuer is the first six.
+  A phone number's text may be rewritten first, but only if it has a (0), or has a home and no +.
 - An earlier mask is read exactly when it fits its value in a way that's described above and in
-  NOTES.md. The positions that count as seen are those of every way that fits, and those that count
-  as surely seen are among them.
+  NOTES.md. Every way that it fits counts toward the history.
 
-So a label never breaks the policy by itself, or with its history as that was read. That it shows
-enough, and no more than it needs to, is only tested: a label of nothing but bullets would pass the
-proofs. They start after text has been tidied, a phone number rewritten and an address split into
-characters, and take a phone number's country code and possible prefixes as given. They don't rule
-out a panic, or a search that never ends. Nor can they say that another system wrote its mask in one
-of those ways, and NOTES.md has the cases that could be misread.
+The proofs stop here:
+- **They take a value as it was read.** Tidying its text, rewriting a phone number, finding its
+  country code or prefix, and splitting an address are only tested. Two spellings that are read as
+  two values each keep the policy, but together may not. A misread number may show a forbidden
+  digit: with Russia's trunk prefix 8, `812 555-01-34` is taken for `+7 12 555-01-34`.
+- **They take an earlier mask at its word.** Another system's mask that only lines up by chance may
+  have shown other positions than those that count. NOTES.md has the cases.
+- **They don't say that a label shows enough, or no more than it needs to.** A label of nothing but
+  bullets would pass them. The standard mask, the breaking of ties and `is_optimal` are only tested.
+- **They don't rule out a panic,** or a search that never ends.
 
 ## What's only tested
 - Which values and homes are accepted, and that a label has the punctuation that its value had.
