@@ -58,3 +58,65 @@ the common policies.
    `4111 1122 2222 1234` tie, and their owner can't choose another holder as they could a nickname.
 9. **Dropping invisible characters changes some nicknames.** A family emoji is shown as three
    separate people, and Persian `می‌خواهم` loses its non-joiner.
+
+## 2027-01-08, second review, at a29d237
+**Two bugs found.** Neither breaks a policy. All the cases below use the common policies.
+
+### Bugs
+1. **An entry that ties with everything spoils the others' labels.** List these sixteen names, each
+   with `@x.com`, in this order: alex, adam, alan, amir, scott, steve, susan, sarah, jenny, josh,
+   joseph, jason, mary, mona, marta, mike. Then add `hr@x.com`, which gets `••@x.com`.
+   - **Right:** alex and alan get `a••x@x.com` and `a••n@x.com`, as they do without `hr@x.com`.
+     Nothing can tell that address from any other, so it gives no reason to change them. SPEC.md
+     leaves a tie only where the policy does. README.md warns of a short search when about eight
+     entries all collide, and here at most five do.
+   - **Seen:** both get `al••@x.com`, and tie. `is_optimal` is false, and a `max_steps` of 10,000,000
+     gives the right labels in 0.15 s. But once `al••` is saved, the tie is there for good.
+
+   A card with a mask that can't be read does the same. Take five cards that begin `4101 10`,
+   `4580 94`, `4231 00`, `4702 29` and `4288 64` and end `00 0000 1234`, then five that begin
+   `4693 09`, `4857 11`, `4377 88`, `4659 11` and `4009 41` and end `00 0000 5678`. The first five
+   rightly show only their fifth digit and last four. Add `5500 0000 0000 0004` with the mask
+   `Visa 0004`, and they show seven extra digits in place of five, as in `•23• •••• •••• 1234`. Of
+   300 drawn pages of that shape, all were optimal without that card. With it, 36 weren't, and 10
+   showed more digits.
+2. **A phone label can lose one of a pair of brackets.** `+38 (067) 123-45-67` is a usual way to
+   write a Ukrainian number.
+   - **Right:** a label with both brackets, such as `+380 (••) •••-••-67`, which is what
+     `+380 (67) 123-45-67` gets. README.md says that a label always shows a number's punctuation.
+   - **Seen:** `+380 ••) •••-••-67`, with or without a home. Likewise `(+38) 044 123 45 67` gets
+     `(+380 •• ••• •• 67`, Romania's `+4 (0721) 234 567` gets `+40 •••) ••• •67`, and Egypt's
+     `+2 (010) 1234 5678` gets `+20 ••) •••• ••78`.
+
+### What was tried
+The first review drew pages of addresses, so this one drew cards and phone numbers. All of it went
+through `mask`, from a project that added the package and isn't committed. Nothing else failed.
+- 60,000 pages of two to four cards or numbers of mixed lengths, with random policies, details,
+  histories and step limits, against a separate model. On 52,000, trying every choice of characters
+  and details didn't beat optimal labels. Each page got the same answer as before the ticket.
+- 53,000 masks of numbers in every spelling, with thirteen homes or none. Each was read, counted
+  every digit that it showed, and was sure of no other. The labels that two old versions gave 4,000
+  pages were all read with a home, and none was overexposed.
+- Withholding, on 30,000 pages against a model, and on 30,000 spellings of Unicode's letters. Seven
+  of those got through, as NOTES.md allows: Turkish ı, and letters that are invisible or attach.
+- 200 pages of 8 to 20 entries, shuffled and asked again with their labels, showed nothing new.
+- Times: 1,000 cards with unreadable masks took 1 s. Ten addresses of 254 characters took 10 s under
+  a policy that lets any letter show.
+
+### For the owner to decide
+These add to the first review's list.
+
+1. **A home misreads numbers that can't be dialed there as they're written.** In Britain, `7946 0018`
+   has no area code. Beside `8946 0018` it gets `+44 7••• ••18`, and that 7 is forbidden in
+   `+44 20 7946 0018`. In America, `0044 7700 900123` is labeled `+1`, and is told from its own +
+   form. Neither is among rule 7's exceptions or README.md's three limits.
+2. **Anything after an address's @ counts as its domain, and shows.** `mailto:john@x.com?cc=john`
+   gets `m••••••••••@x.com?cc=john`. `<john@x.com>` and `john@x.com,` are accepted too, each as a
+   value of its own that's told from `john@x.com`. Should these be refused?
+3. **A receipt's usual mask overexposes a 15-digit card.** `378282*****0005` shows the first six and
+   last four, which leaves five hidden where six are asked. So `3782 822463 10005` ties with
+   `4111 1111 1111 0005`, though its 3 has been seen and would tell them apart.
+4. **Control characters don't count as invisible.** The nicknames `Work` and `Work` padded with NULs
+   don't tie. A nickname that's one NUL is shown, and so are line breaks and escape codes inside one.
+5. **Full-width signs and the minus sign fail the whole call,** as in `＋81 90 1234 5678`,
+   `090－1234－5678` and `415−555−0134`, though a number may have six other Unicode dashes.
