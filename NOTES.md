@@ -1,14 +1,14 @@
 # Notes
 
 ## Open questions about the spec
-- **What did an earlier mask that can't be read show?** The ticket doesn't say. Taken as perhaps the
-  whole value, unless the mask is blank, since skipping it would break rule 3: `j***.s***@gmail.com`
-  did show a dot and an s. So the value is overexposed, and its label only repeats what masks that
-  can be read surely showed. The cost is that a card whose only mask is `ending in 1234` gets
-  `•••• •••• •••• ••••` until that record is mended, and ties with every card that no detail tells
-  it from. Showing its standard mask anyway would need an exception to rule 3 and to SPEC.md.
+None.
 
 ## Questions that the owner has settled
+- **What did an earlier mask that can't be read show?** Perhaps the whole value, unless the mask is
+  blank, and rule 3 has no exception for it: `j***.s***@gmail.com` did show a dot and an s. So the
+  value is overexposed, and its label only repeats what masks that can be read surely showed. A card
+  whose only mask is `ending in 1234` gets `•••• •••• •••• ••••` until that record is mended, and
+  ties with every card that no detail tells it from.
 - **What if the earlier masks alone break the policy,** say after it was tightened? No label can
   undo that. The value gets only those characters of its standard mask that were surely seen, and
   its label says `is_overexposed`. The call doesn't fail, so the rest of the page still shows.
@@ -64,8 +64,12 @@
 5. No extra character or extra detail is shown unless hiding it would make a tie.
 6. I'm not left with a tie that showing more characters or details, within the policy, would break.
 7. With a home, a number's labels and earlier masks together show no more than the policy allows,
-   however each was written, unless the number was saved with the home's code and no +, or both with
-   and without a bare 0 after its country code.
+   however each was written, unless the number was saved:
+   - with the home's code and no +
+   - both with and without a bare 0 after its country code
+   - with no area code
+   - with another country's exit code
+   - without its trunk prefix, if its area code begins the same way
 8. A label that I was given by an older version, or before I gave a home, is still read for its
    entry, and counts as at least what it showed.
 9. A detail that my policy doesn't list is never shown. Nor is one that has four letters or digits

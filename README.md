@@ -68,6 +68,9 @@ Positions are `:all`, `:first(n)`, `:last(n)`, and the single ones `:from_start(
 A label always shows each part's length, a number's punctuation and an address's @. The (0) of
 `+44 (0)7700 900123` is no part of the number, and its label leaves it out.
 
+**Pass bare addresses.** All that follows an address's last @ is its domain, so
+`mailto:john@x.com?cc=john` gets `m••••••••••@x.com?cc=john`.
+
 ## Details
 An entry may have details, such as an expiry or a nickname. Each kind's policy names its
 `standard_details`, which always show, and its `extra_details`, best first, which show only where
@@ -118,6 +121,8 @@ the first card above, `Visa 1234` shows and `Visa 41-11` is withheld. A withheld
 missing, and the label gives just its name. This has limits:
 - **Shorter or disguised runs get through,** such as `411`, `4a1b1c1` or `four one one one`. So does
   a short name with punctuation, such as `j.d` for j.d@x.com.
+- **A short name gets through in a detail that has no spaces between its words,** as in Chinese. So
+  王伟@example.com shows the nickname `王伟的邮箱`.
 - **Chance matches are withheld,** such as the expiry `04/27` if a card hides the digits 0427, or
   the holder `Ann Lee` if ann@x.com is in the call.
 - **Withholding confirms a guess.** Someone who can try many nicknames, and see which are withheld,
@@ -158,12 +163,18 @@ Except in the third case, it's then the same value as its + form, and its label 
 Labels from before you gave a home still count. Keep giving the same one, since without it a label
 in the + form may no longer be readable.
 
-There are three limits, and saving every number with its + avoids the first two:
+There are four limits, and saving every number with its + avoids the first three:
 - **With no home,** a number with and without its prefix is two values. If `+1 415 555 0134` and
   `415 555 0134` are both listed, each keeps the policy with its own history, but together they may
   show more than it allows.
 - **A number that begins with the home's country code** may or may not include that code. So even in
   Britain, `447700900123` and `+44 7700 900123` are two values, with the same risk.
+- **A number that can't be dialed at home as it's written** is misread. It can then be told from its
+  own + form, and show more than the policy allows, even a forbidden digit. That's a number:
+  - with no area code, such as `7946 0018` in Britain
+  - with another country's exit code, such as `0044 7700 900123` in America
+  - saved without its trunk prefix, whose area code begins the same way. Russia's prefix is 8, so
+    `812 555-01-34` is taken for `+7 12 555-01-34`.
 - **A bare 0 after the country code** is kept, since in Italy it belongs to the number, while a (0)
   is always dropped. So `+44 07700 900123` and `+44 7700 900123` are two values, with the same risk,
   and so are `+39 06 1234 5678` and `+39 (0)6 1234 5678`.
@@ -265,8 +276,8 @@ These hold for every call of `mask`, with any entries, policies, `max_steps` and
 The proofs stop here:
 - **They take a value as it was read.** Tidying its text, rewriting a phone number, finding its
   country code or prefix, and splitting an address are only tested. Two spellings that are read as
-  two values each keep the policy, but together may not. A misread number may show a forbidden
-  digit: with Russia's trunk prefix 8, `812 555-01-34` is taken for `+7 12 555-01-34`.
+  two values each keep the policy, but together may not. A number that a home misreads may show a
+  forbidden digit.
 - **They take an earlier mask at its word.** Another system's mask that only lines up by chance may
   have shown other positions than those that count. NOTES.md has the cases.
 - **They don't say that a label shows enough, or no more than it needs to.** A label of nothing but
