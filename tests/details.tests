@@ -306,3 +306,20 @@ test "a value has one amount of room, even if each of its entries collides with 
     == ["1", "2", "1", "2"].map(digit => "•{digit}••••••••••1234")
   expect masked.ties.is_empty()
 }
+
+test "a nickname that has a card's hidden digits in another script is withheld" {
+  nickname = each("４１１１ １１１１ １１１１ １２３４", "٤١١١", "4１١1")
+  expect alone(:card, visa, nickname) == "•••• •••• •••• 1234, nickname withheld"
+}
+
+test "a nickname that shows keeps its own script" {
+  expect alone(:card, visa, "Visa １２３４") == "•••• •••• •••• 1234, nickname=Visa １２３４"
+}
+
+test "a phone number or a name in full width is withheld" {
+  masked = mask([
+    entry(:phone, "+81 90 1234 5678", ["nickname=０９０－１２３４－５６７８"]),
+    entry(:email, "ann@x.com", ["nickname=Ａｎｎ"]),
+  ])
+  expect masked.lines() == ["+81 •• •••• ••78, nickname withheld", "a••@x.com, nickname withheld"]
+}
