@@ -74,7 +74,8 @@ None.
    entry, and counts as at least what it showed.
 9. A detail that my policy doesn't list is never shown. Nor is one that has four letters or digits
    in a row of any value in the call, or an address's whole name as a word, if that value's label
-   would hide one of them when it had no extra characters.
+   would hide one of them when it had no extra characters. Writing its digits in another script, or
+   its letters in full width, never changes whether it's withheld.
 10. An earlier mask never fails the call, and each one that can't be read is listed on its own
     entry's label, by its index alone.
 
@@ -111,7 +112,7 @@ None.
   it had no need of.
 - A run of four may cross an address's @ or the end of a country code, and a phone number's digits
   are those of its label. A letter with an accent isn't the plain letter, but a digit with a mark on
-  it is still that digit.
+  it is still that digit, and an i with a dot added is still an i.
 - For two details of one name, the problem gives the first detail whose name came before.
 - A card has seven or more digits, and its check digit isn't tested. A phone number has a digit
   after its country code, and no letters or extension. An address has something on each side of its

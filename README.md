@@ -116,6 +116,9 @@ Unicode normal form:
 - four of the value's characters in a row, counting only the letters and digits of both
 - an address's whole name as one of its words, which are its runs of letters and digits
 
+In both details and values, a decimal digit of any script counts here as the 0 to 9 that it stands
+for, and a full-width letter as the plain one. A detail that shows keeps its own script.
+
 A match only counts if that value's label, with no extra characters, would hide some of it. So for
 the first card above, `Visa 1234` shows and `Visa 41-11` is withheld. A withheld detail counts as
 missing, and the label gives just its name. This has limits:
@@ -291,8 +294,9 @@ The proofs stop here:
 - That a label from before there was a home, or with a (0), is read and counts what it showed.
 - Dropping invisible characters, and an address's parts, case and accents. Those decide which
   entries have the same value, and which masks are blank.
-- Finding the runs and names that a detail has and a standard mask hides, tidying a detail's text
-  and ignoring its case, and the order of a label's details.
+- Finding the runs and names that a detail has and a standard mask hides, in any script's digits or
+  in full width.
+- Tidying a detail's text and ignoring its case, and the order of a label's details.
 - Which numbers have a country code, its length, and the prefixes that one with no + may have.
 - That `common_policies` is as it's described above, and that `is_tied` agrees with `ties`.
 - That masks written as other systems write them count as no less than they showed, and as surely

@@ -57,33 +57,35 @@ spec fn spells_out(text: Text, mask: Mask) -> Bool {
 }
 
 fn hidden_runs(mask: Mask) -> List<List<Text>> {
-  characters = mask.subject.value.characters
+  characters = mask.subject.value.characters.map(character => plain(character))
   run_positions(characters)
     .filter(run => run.any(at => not mask.shown.has(at)))
-    .map(run => run.map(at => unmarked(characters[at])))
+    .map(run => run.map(at => characters[at]))
 }
 
 fn hidden_name(mask: Mask) -> List<Text>? {
   value = mask.subject.value
   if value.kind is not :email { return none }
   for at in 0..value.head_size {
-    if not mask.shown.has(at) {
-      return value.part(:head).map(character => unmarked(character))
-    }
+    if not mask.shown.has(at) { return value.part(:head).map(character => plain(character)) }
   }
 
   none
 }
 
 fn runs_in(text: Str) -> List<List<Text>> {
-  characters = values.lowercase_characters(text)
-  run_positions(characters).map(run => run.map(at => unmarked(characters[at])))
+  characters = plain_characters(text)
+  run_positions(characters).map(run => run.map(at => characters[at]))
 }
 
 fn words_in(text: Str) -> List<List<Text>> {
-  values.lowercase_characters(text)
+  plain_characters(text)
     .split_where(character => not is_letter_or_digit(character))
-    .map(word => word.map(character => unmarked(character)))
+    .map(word => copy word)
+}
+
+fn plain_characters(text: Str) -> List<Text> {
+  values.lowercase_characters(narrowed(text)).map(character => plain(character))
 }
 
 // The positions of each run of letters and digits, skipping whatever is between them.
@@ -106,8 +108,26 @@ fn is_letter_or_digit(character: Str) -> Bool {
   character.chars.any(c => unicode.is_letter(c) or unicode.is_digit(c))
 }
 
-// An accent makes a different letter, but a digit that's underlined or on a keycap reads the same.
-fn unmarked(character: Str) -> Text {
-  digit = character.chars.first_where(c => unicode.is_digit(c)) else return character
-  "{digit}"
+// Returns the form in which a lowercase character is matched. An accent makes a different letter,
+// but a digit reads the same in any script, or if it's underlined or on a keycap.
+fn plain(character: Str) -> Text {
+  if character.is_ascii() { return character }
+  for c in character.chars {
+    if unicode.digit_value(c) is some(digit) { return "{digit}" }
+  }
+
+  // İ loses its dot in lower case, but not in full width. Going by the capital makes those agree.
+  capital = narrowed(character).upper_ascii()
+  if capital == character { capital } else { values.lowercase(capital) }
+}
+
+// Replaces each full-width letter with the plain one.
+fn narrowed(text: Str) -> Text {
+  var narrow = ""
+  for c in text.chars {
+    is_wide = c is 'Ａ'..='Ｚ' | 'ａ'..='ｚ'
+    narrow.push_char(if is_wide { Char(u8(Int(c) - Int('Ａ') + Int('A'))) } else { c })
+  }
+
+  narrow
 }
