@@ -1,0 +1,41 @@
+// Examples of an entry that nothing can tell from the others, and that has to leave them alone.
+
+import partialmask { Entry, Masked, Tie, common_policies }
+
+// Masks the entries with one more at the end, which mustn't change their labels.
+fn mask_with(entries: [Entry], bystander: Entry) -> Masked {
+  masked = partialmask.mask(entries + [bystander], common_policies)
+  expect masked.labels[..entries.size] == partialmask.mask(entries, common_policies).labels
+  masked
+}
+
+fn Masked.texts(self) -> List<Text> { @labels.map(label => label.text) }
+
+fn ties_with(second: Size) -> List<Tie> { List.filled_by(second, first => Tie { first, second }) }
+
+test "an address that ties with everything leaves the others their labels" {
+  names = "alex adam alan amir scott steve susan sarah jenny josh joseph jason mary mona marta mike"
+  addresses = names.words().map(name => Entry { kind: :email, value: "{name}@x.com" })
+  masked = mask_with(addresses, Entry { kind: :email, value: "hr@x.com" })
+  expect masked.texts()[..4] == ["a••x@x.com", "a••m@x.com", "a••n@x.com", "a••r@x.com"]
+  expect masked.texts()[16] == "••@x.com"
+
+  among_others: List<Tie> = [Tie { first: 9, second: 10 }, Tie { first: 12, second: 14 }]
+  expect masked.ties == (among_others + ties_with(16)).sorted_by(tie => tie.first)
+  expect masked.is_optimal
+}
+
+test "a card with a mask that can't be read draws no digits out of the others" {
+  first = ["4101 10", "4580 94", "4231 00", "4702 29", "4288 64"]
+  second = ["4693 09", "4857 11", "4377 88", "4659 11", "4009 41"]
+  numbers = first.map(start => "{start}00 0000 1234") + second.map(start => "{start}00 0000 5678")
+  masked = mask_with(numbers.map(value => Entry { kind: :card, value }), Entry {
+    kind: :card,
+    value: "5500 0000 0000 0004",
+    earlier: ["Visa 0004"],
+  })
+
+  expect masked.texts()[..5] == [1, 9, 0, 2, 6].map(digit => "•••• {digit}••• •••• 1234")
+  expect masked.texts()[10] == "•••• •••• •••• ••••"
+  expect masked.ties == ties_with(10) and masked.is_optimal
+}
