@@ -256,7 +256,7 @@ fn expect_no_tie_can_break(case: Case) {
   })
 
   for (first, second) in model.ties(case.entries, labels) {
-    expect not wider[first].any(a => wider[second].any(b => model.are_apart(a, b)))
+    expect not any_are_apart(wider[first], wider[second])
   }
 }
 
@@ -505,9 +505,7 @@ test "showing more details or characters can't break a tie that's reported" {
     case.choices(at).filter(choice => model.newly_shown(choice, labels[at]) == 0)
   })
 
-  for (first, second) in ties {
-    expect not wider[first].any(a => wider[second].any(b => model.are_apart(a, b)))
-  }
+  for (first, second) in ties { expect not any_are_apart(wider[first], wider[second]) }
 }
 
 test "with details, asking again with the last labels reveals no new character" {
@@ -598,4 +596,56 @@ test "no choice of characters and details beats an optimal one" {
     .filter(way => way.0 == least)
     .flat_map(way => detail_ways.map(shown => case.full_cost(counted, way.1, shown)))
   expect costs.min() == case.full_cost(counted, case.labels(masked), shown_details(masked))
+}
+
+// A value that often has no room to show more, and sometimes none for its standard mask.
+fn draw_bystander(edit rng: Rng, like: Entry) -> Entry {
+  value = draw_value(edit rng, like.kind)
+  histories: List<List<Text>> = [[], [value], ["on file"], ["on file", draw_mask(edit rng, value)]]
+  Entry {
+    kind: like.kind,
+    value,
+    earlier: histories[rng.below(histories.size)],
+    details: like.details.first_items(rng.below(3)),
+  }
+}
+
+// Whether anything that's permitted could tell an entry from one that it collides with.
+fn Case.could_tell_apart(self, entry: Int) -> Bool {
+  standard = List.filled_by(@entries.size, at => @choices(at)[0])
+  usable = @usable()
+  always = List.filled_by(usable.size, at => usable[at].filter(detail => not @is_extra(at, detail)))
+  model.ties_with(@entries, standard, always).any(((first, second)) => {
+    (first == entry or second == entry)
+      and (not model.ties_with(@entries, standard, usable).has((first, second))
+        or any_are_apart(@choices(first), @choices(second)))
+  })
+}
+
+fn any_are_apart(ours: [Text], theirs: [Text]) -> Bool {
+  ours.any(a => theirs.any(b => model.are_apart(a, b)))
+}
+
+test "a new value that can't be told from any that it collides with changes nothing else" {
+  var case = each_case(case_count / 3, 12)
+  if each(false, true) { case = with_details(case) }
+
+  // A first character splits the page into groups, which have few steps to spare for each other.
+  var rng = random.new(case.seed + 3_000_000)
+  for edit policy in case.policies { policy.head.standard = [:first(1)] }
+  case.max_steps = [rng.below(10), rng.below(100), 1000][rng.below(3)]
+
+  added = draw_bystander(edit rng, case.entries[rng.below(case.entries.size)])
+  if case.entries.any(entry => entry.kind == added.kind and entry.value == added.value) { return }
+
+  at = rng.below(case.entries.size + 1)
+  var larger = copy case
+  larger.entries.insert(at, added)
+  usable = larger.usable()
+  if larger.could_tell_apart(at) or usable[..at] + usable[at + 1..] != case.usable() { return }
+
+  before = case.run()
+  after = larger.run()
+  expect after.labels[..at] + after.labels[at + 1..] == before.labels
+  expect after.is_optimal == before.is_optimal
 }
