@@ -78,6 +78,9 @@ None.
    its letters in full width, never changes whether it's withheld.
 10. An earlier mask never fails the call, and each one that can't be read is listed on its own
     entry's label, by its index alone.
+11. If nothing permitted could tell a new value from any entry that it collides with, adding it
+    changes none of my other labels, nor whether the answer is optimal, unless it causes a detail to
+    be withheld.
 
 ## Other rules
 - Entries of different kinds never tie.

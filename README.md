@@ -235,8 +235,13 @@ Only delete it if it showed nothing of the value, since what it showed then no l
 - `is_optimal`, which says that no other choice is better. The best has the fewest ties, then the
   fewest new characters, then the fewest in all, then the fewest extra details, then the lowest sum
   of their places in the policy's list. Entries with the same value and usable details count as one.
-  When about eight or more entries all collide, the search may stop at `max_steps`, an optional
-  third argument. Everything else here still holds.
+  When about eight or more entries are linked by ties that could be broken, even through one entry
+  or by a detail, the search may stop at `max_steps`, an optional third argument. Everything else
+  here still holds.
+
+If nothing permitted could tell a new value from any entry that it collides with, as with
+`••@x.com`, adding it changes no other label, nor `is_optimal`, unless it causes a detail to be
+withheld.
 
 `mask` fails with `:invalid_value` or, if an entry has two details of one name, `:repeated_detail`.
 These hold indexes and never a text. It fails with `:invalid_home` if a home's country code isn't
@@ -308,5 +313,6 @@ The proofs stop here:
     could do without
   - showing more can't break a reported tie, and trying every choice can't beat optimal labels
   - asking again with the last labels as earlier masks reveals no new character
+  - a new value that nothing could tell from those it collides with leaves the other labels alone
   - among different values with no details, forbidden characters have no effect on the answer, apart
     from a country code's, which set its length

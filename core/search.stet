@@ -6,7 +6,7 @@
 //
 // Details use no room, so characters are only shown for the ties that no detail can break.
 
-import graph { Graph }
+import graph { UnionFind }
 import ./captions { Caption }
 import ./collisions { Clue, Pair, collide }
 import ./masking { Mask }
@@ -19,7 +19,7 @@ pub fn tell_apart(edit masks: List<Mask>, edit listed: List<Caption>, max_steps:
   claim every at, mask in masks { mask.is_widened_from((old masks)[at]) }
 
   var is_optimal = true
-  for members in colliding_groups(masks, listed) {
+  for members in linked_groups(masks, listed) {
     owners = Set.of(members.map(index => listed[index].mask)).keys()
     renumbered = members.map(index => {
       Caption { ..listed[index], mask: owners.find(listed[index].mask) else panic("it's listed") }
@@ -39,16 +39,32 @@ pub fn tell_apart(edit masks: List<Mask>, edit listed: List<Caption>, max_steps:
   is_optimal
 }
 
-// What one group of captions shows has no bearing on another, so each is a smaller problem of its
-// own. Captions that share a mask are in one group.
-fn colliding_groups(masks: [Mask], listed: [Caption]) -> List<List<Int>> {
-  edges = pairs_where(listed, (a, b) => a.mask == b.mask or look_alike(masks, a, b))
-    .map(pair => (Int(pair.first), Int(pair.second)))
-  links = Graph.from_edges(listed.size, edges) else panic("a pair holds indexes of captions")
-  links.connected_components()
-    .to_lists()
+// What one group of captions shows has no bearing on another, so each is a smaller problem, with
+// steps of its own.
+fn linked_groups(masks: [Mask], listed: [Caption]) -> List<List<Int>> {
+  var groups = UnionFind.new()
+  for first, a in listed {
+    for second in first + 1..listed.size {
+      // Looking for a link is slow, and a crowd needs few of them.
+      if groups.find(first) == groups.find(second) { continue }
+      if are_linked(masks, a, listed[second]) { _ = groups.union(first, second) }
+    }
+  }
+
+  roots = groups.labels(listed.size)
+  List<Int>
+    .filled_by(listed.size, index => index)
+    .group_by(index => roots[index])
+    .values()
     .filter(members => members.size > 1)
-    .map(members => members.sorted())
+}
+
+// Two captions bear on each other if they share a mask, or have a tie that could be broken. One
+// that can't be broken stays whatever either shows.
+fn are_linked(masks: [Mask], a: Caption, b: Caption) -> Bool {
+  if a.mask == b.mask { return true }
+  look_alike(masks, a, b)
+    and (not captions.clues(a, b).is_empty() or has_usable_clue(masks[a.mask], masks[b.mask]))
 }
 
 fn pairs_where(listed: [Caption], is_wanted: fn(Caption, Caption) -> Bool) -> List<Pair> {
@@ -90,7 +106,7 @@ fn Group.new(take masks: List<Mask>, take listed: List<Caption>) -> Group {
     }
   }
 
-  ties.retain((pair, _) => not usable_clues(masks[pair.first], masks[pair.second]).is_empty())
+  ties.retain((pair, _) => has_usable_clue(masks[pair.first], masks[pair.second]))
   standard = masks.map(mask => mask.shown)
   var caption_counts = List.filled(masks.size, 0)
   for caption in listed { caption_counts[caption.mask] += 1 }
@@ -329,16 +345,20 @@ fn Group.hide_detail(edit self, pair: Pair, clue: Clue) {
   @captions[pair.second].hide(clue.second)
 }
 
-// Returns the clues that both masks have room for.
-fn usable_clues(a: Mask, b: Mask) -> List<Clue> {
-  var found = collisions.clues(a, b)
-  found.retain(clue => a.has_room_for(clue.first) and b.has_room_for(clue.second))
-  found
+fn is_usable(clue: Clue, a: Mask, b: Mask) -> Bool {
+  a.has_room_for(clue.first) and b.has_room_for(clue.second)
+}
+
+fn has_usable_clue(a: Mask, b: Mask) -> Bool {
+  collisions.clues(a, b).any(clue => is_usable(clue, a, b))
 }
 
 // Returns the pair's usable clues, cheapest first.
 fn Group.choices(self, pair: Pair) -> List<Clue> {
-  var found = usable_clues(@masks[pair.first], @masks[pair.second])
+  a = @masks[pair.first]
+  b = @masks[pair.second]
+  var found = collisions.clues(a, b)
+  found.retain(clue => is_usable(clue, a, b))
   found.sort_by(clue => @clue_cost(pair, clue))
   found
 }

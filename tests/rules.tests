@@ -646,6 +646,13 @@ test "a new value that can't be told from any that it collides with changes noth
 
   before = case.run()
   after = larger.run()
-  expect after.labels[..at] + after.labels[at + 1..] == before.labels
+  labels = larger.whole_labels(after)
+  expect labels[..at] + labels[at + 1..] == case.whole_labels(before)
   expect after.is_optimal == before.is_optimal
+}
+
+// Their texts are in the model's form, since an entry's spelling changes with its index.
+fn Case.whole_labels(self, masked: Masked) -> List<partialmask.Label> {
+  texts = @labels(masked)
+  List.filled_by(texts.size, at => partialmask.Label { ..masked.labels[at], text: texts[at] })
 }
