@@ -52,7 +52,7 @@ test alone {
   :email, "ann@x.com", "Ann at work"                   => "a••@x.com, nickname withheld"
   :email, "ann@x.com", "Planning"                      => "a••@x.com, nickname=Planning"
   :email, "ann@x.com", "A\u{200b}nn"                   => "a••@x.com, nickname withheld"
-  :email, "ann@x.com", "\u{feff} My\u{ad}  Mail\u{a0}" => "a••@x.com, nickname=My  Mail"
+  :email, "ann@x.com", "\u{feff} My\u{ad}  Mail\u{a0}" => "a••@x.com, nickname=My Mail"
   :email, "ann@x.com", " \u{200b} "                    => "a••@x.com"
   :card, visa, "Visa 1234"                             => "•••• •••• •••• 1234, nickname=Visa 1234"
   :card, visa, "Visa 41-11"                            => "•••• •••• •••• 1234, nickname withheld"
@@ -322,4 +322,19 @@ test "a phone number or a name in full width is withheld" {
     entry(:email, "ann@x.com", ["nickname=Ａｎｎ"]),
   ])
   expect masked.lines() == ["+81 •• •••• ••78, nickname withheld", "a••@x.com, nickname withheld"]
+}
+
+fn one_card_as(nicknames: [Str]) -> Masked {
+  mask(nicknames.map(nickname => card(visa, ["nickname={nickname}"])))
+}
+
+test "nicknames that differ only in spaces and control characters show alike, and tie" {
+  masked = one_card_as(["My card", "My  card", "My\u{a0}card", "My\ncard\u{0}\u{0}"])
+  expect masked.lines() == List.filled(4, "•••• •••• •••• 1234, nickname=My card")
+  expect masked.ties.size == 6
+  expect one_card_as(["Work", "Work\n\u{0}\u{0}"]).pairs() == [(0, 1)]
+}
+
+test "a nickname that's only a NUL is missing" {
+  expect alone(:card, visa, "\u{0}") == "•••• •••• •••• 1234"
 }
