@@ -1,0 +1,81 @@
+// Writes details from words that are known, among characters that a reader can't make out. What's
+// shown, tied and withheld has to follow from the words alone.
+
+import partialmask { Detail, Entry, Masked, common_policies }
+import random { Rng }
+
+fn characters_in(ranges: [(Int, Int)]) -> List<Text> {
+  ranges.flat_map(((first, last)) => {
+    List.filled_by(last + 1 - first, at => "{Char.of(u32(first + at)) else panic("it's valid")}")
+  })
+}
+
+// All of Unicode's control characters and spaces.
+const blanks = characters_in([
+  (0, 0x20),
+  (0x7f, 0xa0),
+  (0x1680, 0x1680),
+  (0x2000, 0x200a),
+  (0x2028, 0x2029),
+  (0x202f, 0x202f),
+  (0x205f, 0x205f),
+  (0x3000, 0x3000),
+])
+
+// Lists one card with each text, as a standard detail or an extra one. The card hides 4111, and the
+// address that comes last hides zoë.
+fn mask(name: Str, texts: [Text]) -> Masked {
+  cards = texts.map(text => {
+    Entry { kind: :card, value: "4111 2222 3333 1234", details: [Detail { name, text }] }
+  })
+
+  partialmask.mask(cards + [Entry { kind: :email, value: "zoë@x.org" }], common_policies)
+}
+
+fn Masked.shown(self, entry: Size) -> List<Text> {
+  @labels[entry].details.map(detail => detail.text)
+}
+
+test "every space and control character shows as one plain space, and only between words" {
+  blank = blanks[each(0..blanks.size)].repeat(each(1, 2))
+  masked = mask("nickname", ["{blank}My{blank}card{blank}", blank])
+  expect masked.shown(0) == ["My card"]
+  expect masked.shown(1).is_empty() and masked.labels[1].withheld.is_empty()
+}
+
+// A detail as it's typed, and as it reads.
+data Written { typed: Text, reading: Text }
+
+fn draw(edit rng: Rng, choices: [Text], count: Size) -> List<Text> {
+  List.filled_by(count, _ => choices[rng.below(choices.size)])
+}
+
+fn draw_written(edit rng: Rng) -> Written {
+  words = draw(edit rng, ["my", "My", "mymy", "4111", "Zoe\u{308}"], rng.below(3))
+  var typed = draw(edit rng, blanks, rng.below(3)).join("")
+  for at, word in words {
+    gap_size = rng.below(3) + if at + 1 < words.size { 1 } else { 0 }
+    typed += word + draw(edit rng, blanks, gap_size).join("")
+  }
+
+  Written { typed, reading: words.join(" ") }
+}
+
+fn Written.is_secret(self) -> Bool { @reading.contains("4111") or @reading.contains("Zoe") }
+
+test "details show, tie and are withheld as they read, however they were typed" {
+  var rng = random.new(each(0..2000))
+  name = each("nickname", "holder")
+  pair = List.filled_by(2, _ => draw_written(edit rng))
+  masked = mask(name, pair.map(written => written.typed))
+
+  are_usable = pair.map(written => not written.reading.is_empty() and not written.is_secret())
+  are_apart =
+    are_usable == [true, true] and not pair[0].reading.equals_no_case_ascii(pair[1].reading)
+  expect masked.is_tied(0) == not are_apart
+  for at, written in pair {
+    is_shown = are_usable[at] and (name == "nickname" or are_apart)
+    expect masked.shown(at) == if is_shown { [written.reading] } else { [] }
+    expect masked.labels[at].withheld.has(name) == written.is_secret()
+  }
+}
