@@ -108,8 +108,11 @@ None.
   list. Entries count as one if they have the same value and the same usable details, which are
   those that are listed, not empty and not withheld, ignoring case and normal form.
 - A search that runs short of steps spends them on ties and characters before details.
-- A detail's case is ignored as an address's is, but it's shown as it was given. The spaces inside
-  it count when it's compared.
+- A detail's case is ignored as an address's is, but it's shown as it was given. Whether there's
+  a space between two letters counts when it's compared, and so do a digit's script and a letter's
+  width.
+- Of an escape code in a detail, only the control character becomes a space. The rest, such as
+  `[31m`, shows as text.
 - A name that a policy lists twice has its first place, and one that's in both lists is standard.
 - A label names every listed detail that's withheld, in the policy's order, even an extra one that
   it had no need of.

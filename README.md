@@ -106,10 +106,12 @@ fn main() {
 •••• •••• •••• 1234, expiry: 09/30
 •••• •••• •••• 0004 (choose another nickname)
 ```
-Names are matched exactly. A text loses its invisible characters and the spaces at its ends, and if
-it's then empty it counts as missing. A character can't be taken back, so an extra detail is shown
-before an extra character is. Details use none of a value's room, so an overexposed entry shows them
-too.
+Names are matched exactly. A character can't be taken back, so an extra detail is shown before an
+extra character is. Details use none of a value's room, so an overexposed entry shows them too.
+
+In a detail's text, each run of spaces of any kind and control characters becomes one plain space,
+with none at the ends. It's shown and compared that way, and is missing if nothing is left. It also
+loses its invisible characters.
 
 A detail is **withheld** if it has either of these from any value in the call, ignoring case and
 Unicode normal form:
@@ -272,8 +274,7 @@ These hold for every call of `mask`, with any entries, policies, `max_steps` and
   tested.
 - The ties are exactly the pairs of one kind whose labels show no differing character in one place,
   and no differing detail of one name. NOTES.md says how parts of different lengths line up. Texts
-  that only look alike do differ, such as a Latin and a Cyrillic a, or `My card` with one space and
-  with two.
+  that only look alike do differ, such as a Latin and a Cyrillic a.
 - The call fails exactly when the home is refused, a value can't be read, or an entry has two
   details of one name, and it names the one at fault. So an earlier mask never fails it.
 - A number's characters are the digits of its text, in order, and a card's issuer is the first six.

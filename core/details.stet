@@ -1,5 +1,6 @@
 // The details that an entry has beside its value, such as an expiry or a nickname.
 
+import unicode
 import ./masking { Mask }
 import ./secrets { Secrets }
 import ./values
@@ -61,9 +62,18 @@ fn listed(given: [Detail], policy: Policy) -> List<Detail> {
   names = policy.standard + policy.extra
   given
     .filter(detail => names.has(detail.name))
-    .map(detail => Detail { name: detail.name, text: values.tidy(detail.text) })
+    .map(detail => Detail { name: detail.name, text: as_shown(detail.text) })
     .filter(detail => not detail.text.is_empty())
     .sorted_by(detail => names.find(detail.name) else panic("it's listed"))
+}
+
+// Tidies a detail's text, which leaves its words with one plain space between them.
+fn as_shown(text: Str) -> Text {
+  unicode
+    .split_where(text, c => c.is_space() or unicode.category(c) is :control)
+    .map(word => values.tidy(word))
+    .filter(word => not word.is_empty())
+    .join(" ")
 }
 
 // The detail is one of those that were given, once it's tidied, and is neither missing nor ignored.
@@ -71,7 +81,7 @@ pub spec fn is_offered(given: [Detail], policy: Policy, detail: Detail) -> Bool 
   (policy.standard.has(detail.name) or policy.extra.has(detail.name))
     and detail.text != ""
     and any own in given {
-      own.name == detail.name and values.tidy(own.text) == detail.text
+      own.name == detail.name and as_shown(own.text) == detail.text
     }
 }
 
