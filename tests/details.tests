@@ -338,3 +338,18 @@ test "nicknames that differ only in spaces and control characters show alike, an
 test "a nickname that's only a NUL is missing" {
   expect alone(:card, visa, "\u{0}") == "•••• •••• •••• 1234"
 }
+
+test "a nickname keeps the invisible characters that shape its emoji and letters" {
+  nickname = each("\u{1f469}\u{200d}\u{1f4bb}", "\u{2764}\u{fe0f}", "می\u{200c}خواهم")
+  expect alone(:card, visa, nickname) == "•••• •••• •••• 1234, nickname={nickname}"
+}
+
+test "a joiner doesn't hide a run, make a nickname or tell two apart" {
+  expect alone(:card, visa, "41\u{200d}11") == "•••• •••• •••• 1234, nickname withheld"
+  expect alone(:card, visa, "\u{200d}") == "•••• •••• •••• 1234"
+
+  nicknames = ["Work", "Wo\u{200c}rk"]
+  masked = one_card_as(nicknames)
+  expect masked.lines() == nicknames.map(nickname => "•••• •••• •••• 1234, nickname={nickname}")
+  expect masked.pairs() == [(0, 1)]
+}
