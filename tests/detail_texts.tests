@@ -1,8 +1,9 @@
-// Writes details from words that are known, among characters that a reader can't make out. What's
-// shown, tied and withheld has to follow from the words alone.
+// Writes details from words that are known, among characters that a reader can't make out. The
+// writer knows how each has to show, and ties and withholding have to follow from the words alone.
 
 import partialmask { Detail, Entry, Masked, common_policies }
 import random { Rng }
+import unicode
 
 fn characters_in(ranges: [(Int, Int)]) -> List<Text> {
   ranges.flat_map(((first, last)) => {
@@ -43,22 +44,49 @@ test "every space and control character shows as one plain space, and only betwe
   expect masked.shown(1).is_empty() and masked.labels[1].withheld.is_empty()
 }
 
-// A detail as it's typed, and as it reads.
-data Written { typed: Text, reading: Text }
+const shapers: List<Text> = ["\u{200c}", "\u{200d}", "\u{fe0f}"]
+
+test "of all the invisible characters only three show, and never at the start of a word" {
+  for character in characters_in([(0, 0xd7ff), (0xe000, 0x1ffff), (0xe0000, 0xe0fff)]) {
+    if not character.chars.all(c => unicode.is_default_ignorable(c)) { continue }
+
+    kept = if shapers.has(character) { character[..] } else { "" }
+    masked = mask("nickname", ["_M_y_ _ _card_".replace("_", character), "My card"])
+    expect masked.shown(0) == ["M_y_ card_".replace("_", kept)] and masked.is_tied(0)
+  }
+}
+
+// A detail as it's typed, as it has to show, and as it reads.
+data Written { typed: Text, shown: Text, reading: Text }
 
 fn draw(edit rng: Rng, choices: [Text], count: Size) -> List<Text> {
   List.filled_by(count, _ => choices[rng.below(choices.size)])
 }
 
+fn draw_invisibles(edit rng: Rng) -> List<Text> {
+  draw(edit rng, shapers + ["\u{ad}", "\u{200b}", "\u{202e}", "\u{fe0e}"], rng.below(3))
+}
+
+fn draw_gap(edit rng: Rng, min_size: Size) -> Text {
+  draw(edit rng, blanks, min_size + rng.below(3))
+    .map(blank => blank + draw_invisibles(edit rng).join(""))
+    .join("")
+}
+
 fn draw_written(edit rng: Rng) -> Written {
   words = draw(edit rng, ["my", "My", "mymy", "4111", "Zoe\u{308}"], rng.below(3))
-  var typed = draw(edit rng, blanks, rng.below(3)).join("")
+  var typed = draw_invisibles(edit rng).join(""), shown = ""
   for at, word in words {
-    gap_size = rng.below(3) + if at + 1 < words.size { 1 } else { 0 }
-    typed += word + draw(edit rng, blanks, gap_size).join("")
+    typed += draw_gap(edit rng, min(at, 1))
+    if at > 0 { shown += " " }
+    for c in word.chars {
+      invisibles = draw_invisibles(edit rng)
+      typed += "{c}{invisibles.join("")}"
+      shown += "{c}{invisibles.filter(invisible => shapers.has(invisible)).join("")}"
+    }
   }
 
-  Written { typed, reading: words.join(" ") }
+  Written { typed: typed + draw_gap(edit rng, 0), shown, reading: words.join(" ") }
 }
 
 fn Written.is_secret(self) -> Bool { @reading.contains("4111") or @reading.contains("Zoe") }
@@ -75,7 +103,7 @@ test "details show, tie and are withheld as they read, however they were typed" 
   expect masked.is_tied(0) == not are_apart
   for at, written in pair {
     is_shown = are_usable[at] and (name == "nickname" or are_apart)
-    expect masked.shown(at) == if is_shown { [written.reading] } else { [] }
+    expect masked.shown(at) == if is_shown { [written.shown] } else { [] }
     expect masked.labels[at].withheld.has(name) == written.is_secret()
   }
 }
