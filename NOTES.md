@@ -106,7 +106,8 @@ None.
 - The best labels have the fewest ties, then the fewest characters that are new, then the fewest in
   all, then the fewest extra details, then the lowest sum of those details' places in the policy's
   list. Entries count as one if they have the same value and the same usable details, which are
-  those that are listed, not empty and not withheld, ignoring case and normal form.
+  those that are listed, not empty and not withheld, ignoring case, normal form and invisible
+  characters.
 - A search that runs short of steps spends them on ties and characters before details.
 - A detail's case is ignored as an address's is, but it's shown as it was given. Whether there's
   a space between two letters counts when it's compared, and so do a digit's script and a letter's

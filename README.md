@@ -110,8 +110,10 @@ Names are matched exactly. A character can't be taken back, so an extra detail i
 extra character is. Details use none of a value's room, so an overexposed entry shows them too.
 
 In a detail's text, each run of spaces of any kind and control characters becomes one plain space,
-with none at the ends. It's shown and compared that way, and is missing if nothing is left. It also
-loses its invisible characters.
+with none at the ends. It's shown and compared that way, and is missing if nothing is left. A shown
+detail keeps U+200C, U+200D and U+FE0F, which shape emoji and the letters of scripts such as
+Persian, except where they would begin it or follow a space. Other invisible characters go, and all
+of them are ignored in comparing and withholding.
 
 A detail is **withheld** if it has either of these from any value in the call, ignoring case and
 Unicode normal form:
@@ -233,7 +235,7 @@ Only delete it if it showed nothing of the value, since what it showed then no l
   themselves, counting all that they may have shown. Its text shows nothing that they didn't.
 - `ties`, the pairs of entries that still can't be told apart. Two are told apart when both labels
   show a character in the same place, or a detail of the same name, and those differ. The number of
-  bullets doesn't count, nor does a detail's case or normal form.
+  bullets doesn't count, nor do a detail's case, normal form or invisible characters.
 - `is_optimal`, which says that no other choice is better. The best has the fewest ties, then the
   fewest new characters, then the fewest in all, then the fewest extra details, then the lowest sum
   of their places in the policy's list. Entries with the same value and usable details count as one.

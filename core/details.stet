@@ -71,9 +71,20 @@ fn listed(given: [Detail], policy: Policy) -> List<Detail> {
 fn as_shown(text: Str) -> Text {
   unicode
     .split_where(text, c => c.is_space() or unicode.category(c) is :control)
-    .map(word => values.tidy(word))
+    .map(word => word_as_shown(word))
     .filter(word => not word.is_empty())
     .join(" ")
+}
+
+// Drops a word's invisible characters, apart from those that shape what's before them.
+fn word_as_shown(word: Str) -> Text {
+  var shown = ""
+  for c in word.chars {
+    is_shaping = c is '\u{200c}' | '\u{200d}' | '\u{fe0f}' and not shown.is_empty()
+    if is_shaping or not unicode.is_default_ignorable(c) { shown.push_char(c) }
+  }
+
+  shown
 }
 
 // The detail is one of those that were given, once it's tidied, and is neither missing nor ignored.
@@ -113,8 +124,10 @@ pub spec fn are_right(
 
 // Returns the details in the form that they're compared in.
 pub fn folded(shown: [Detail]) -> List<Detail> {
-  shown.map(detail => Detail { name: detail.name, text: values.lowercase(detail.text) })
+  shown.map(detail => Detail { name: detail.name, text: as_compared(detail.text) })
 }
+
+fn as_compared(shown: Str) -> Text { values.lowercase(values.tidy(shown)) }
 
 // Whether two labels' folded details tell them apart.
 pub fn differ(a: [Detail], b: [Detail]) -> Bool {
@@ -125,7 +138,7 @@ pub fn differ(a: [Detail], b: [Detail]) -> Bool {
 pub spec fn tell_apart(a: [Detail], b: [Detail]) -> Bool {
   any one in a {
     any other in b {
-      one.name == other.name and values.lowercase(one.text) != values.lowercase(other.text)
+      one.name == other.name and as_compared(one.text) != as_compared(other.text)
     }
   }
 }

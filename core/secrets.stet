@@ -85,7 +85,7 @@ fn words_in(text: Str) -> List<List<Text>> {
 }
 
 fn plain_characters(text: Str) -> List<Text> {
-  values.lowercase_characters(narrowed(text)).map(character => plain(character))
+  values.lowercase_characters(narrowed(values.tidy(text))).map(character => plain(character))
 }
 
 // The positions of each run of letters and digits, skipping whatever is between them.
