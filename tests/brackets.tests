@@ -1,6 +1,7 @@
 // What becomes of a phone number's brackets in its label.
 
-import partialmask { Entry, Label, common_policies }
+import partialmask { Entry, Home, Label, common_policies }
+import random { Rng }
 
 fn label_of(value: Str) -> Text {
   partialmask.mask([Entry { kind: :phone, value }], common_policies).labels[0].text
@@ -27,4 +28,47 @@ test "an earlier label that lacks a bracket is still read" {
   entry = Entry { kind: :phone, value: "+38 (067) 123-45-67", earlier: ["+380 ••) •••-••-67"] }
   expect partialmask.mask([entry], common_policies).labels
     == [Label { text: "+380 (••) •••-••-67", is_overexposed: false }]
+}
+
+// Puts gaps and pairs of brackets anywhere in a number. Each pair has a digit in it.
+fn punctuated(edit rng: Rng, number: Str) -> Text {
+  var pieces = number.char_list().map(c => "{c}")
+  for _ in 0..rng.below(5) {
+    last = 1 + rng.below(pieces.size - 1)
+    first = rng.below(last + 1)
+    gaps = List.filled_by(4, _ => ["", "", "", " ", "-", "\u{a0}"][rng.below(6)])
+    pieces[first] = "{gaps[0]}({gaps[1]}{pieces[first]}"
+    pieces[last] = "{pieces[last]}{gaps[2]}){gaps[3]}"
+  }
+
+  pieces.join("")
+}
+
+fn only(text: Str, is_wanted: fn(Char) -> Bool) -> Text {
+  text.char_list().filter(c => is_wanted(c)).map(c => "{c}").join("")
+}
+
+fn brackets_pair_up(text: Str) -> Bool {
+  var brackets = only(text, c => c is '(' | ')')
+  while brackets.contains("()") { brackets = brackets.replace("()", "") }
+  brackets.is_empty()
+}
+
+test "if a number's brackets pair up, so do its label's" {
+  var rng = random.new(each(0..300))
+  home = each(
+    none,
+    some(Home { country_code: "380", trunk_prefix: "0", exit_code: "00" }),
+    some(Home { country_code: "36", trunk_prefix: "06", exit_code: "00" }),
+    some(Home { country_code: "7", trunk_prefix: "8", exit_code: "810" }),
+  )
+  prefix = each("+1", "+40", "+380", "+400", "", "0", "06", "8", "00380", "81040")
+  value = punctuated(edit rng, "{prefix}721")
+
+  masked = partialmask.mask([Entry { kind: :phone, value }], common_policies, home: home)
+  label = masked.labels[0].text
+  expect brackets_pair_up(label)
+  if prefix.starts_with("+") {
+    expect not only(label, c => not c.is_space() and c != '-').contains("()")
+  }
 }
