@@ -81,6 +81,7 @@ None.
 11. If nothing permitted could tell a new value from any entry that it collides with, adding it
     changes none of my other labels, nor whether the answer is optimal, unless it causes a detail to
     be withheld.
+12. If a phone number's brackets pair up, so do its label's.
 
 ## Other rules
 - Entries of different kinds never tie.
@@ -126,7 +127,9 @@ None.
   last @, and no spaces, bullets or unprintable characters. One bad value fails the whole call.
 - An address is shown in lower case, and a letter with its accents is one character. Its dots are
   characters too. If a part has a `*` of its own, only `•` hides in that part's earlier masks.
-- A country code is set off by a space if nothing else follows it.
+- A country code loses the gaps inside it, and is set off by a space if nothing follows it but the
+  brackets that moved. A pair that's left empty takes the gap inside it along, so `+38 ( 0 ) 67` is
+  `+380 67`.
 - When a prefix or a (0) is dropped, the gaps inside it go too, as do brackets around it alone and a
   second gap beside it. So in Britain `(020) 7946` is `+44 (20) 7946`, and `(0)20 7946` is
   `+44 20 7946`.

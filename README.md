@@ -66,7 +66,10 @@ Positions are `:all`, `:first(n)`, `:last(n)`, and the single ones `:from_start(
 | | `domain` | all | | | |
 
 A label always shows each part's length, a number's punctuation and an address's @. The (0) of
-`+44 (0)7700 900123` is no part of the number, and its label leaves it out.
+`+44 (0)7700 900123` is no part of the number, and its label leaves it out. A country code is
+written without gaps, and a bracket inside it moves to its end: a closing one before the gap there,
+and an opening one after it. A pair that this leaves empty goes. So `+38 (067) 123-45-67` gets
+`+380 (••) •••-••-67`.
 
 **Pass bare addresses.** All that follows an address's last @ is its domain, so
 `mailto:john@x.com?cc=john` gets `m••••••••••@x.com?cc=john`.
@@ -297,6 +300,7 @@ The proofs stop here:
 
 ## What's only tested
 - Which values and homes are accepted, and that a label has the punctuation that its value had.
+- That if a phone number's brackets pair up, so do its label's.
 - Putting a phone number in its + form and dropping its (0), and so that its spellings are one value
   and keep the policy together.
 - That a label from before there was a home, or with a (0), is read and counts what it showed.

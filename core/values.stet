@@ -161,11 +161,58 @@ pub fn Value.tail_starts(self) -> List<Size> {
   starts
 }
 
-// Labels are compared part by part, so a reader has to see where a country code ends.
+// Labels are compared part by part, so a reader has to see where a country code ends. The gaps
+// inside it go, and its brackets move to its end.
 fn Layout.with_head_set_off(take self, head_size: Size) -> Layout {
-  for at in 1..head_size { @before[at] = "" }
-  if head_size > 0 and @before[head_size].is_empty() { @before[head_size] = " " }
+  proved require has_only_gaps(self)
+
+  claim has_only_gaps(result) and result.before.size == (old self).before.size
+
+  if head_size == 0 { return self }
+
+  var moved = Brackets {}
+  for at in 1..head_size {
+    for c in @before[at].chars { moved.add(c) }
+    @before[at] = ""
+  }
+
+  // A pair that opens in the code and closes in this gap would be left empty, so it goes.
+  is_open = moved.opening > 0
+  var gap = ""
+  for c in @before[head_size].chars {
+    invariant are_gaps(gap) and are_gaps(_rest)
+
+    gap.push_char(c)
+    if is_open and c == ')' {
+      for inner in gap.chars { moved.add(inner) }
+      gap.clear()
+    }
+  }
+
+  @before[head_size] = moved.around(if gap.is_empty() { " " } else { gap })
   self
+}
+
+// The brackets of a text that have no partner in it.
+data Brackets { closing: Size = 0, opening: Size = 0 }
+
+fn Brackets.add(edit self, c: Char) {
+  match c {
+    '(' => @opening += 1
+    ')' if @opening > 0 => @opening -= 1
+    ')' => @closing += 1
+    else => {}
+  }
+}
+
+fn Brackets.around(self, gap: Str) -> Text {
+  claim if are_gaps(gap) { are_gaps(result) }
+
+  var text = ""
+  for _ in 0..@closing { text.push_char(')') }
+  text.add(gap)
+  for _ in 0..@opening { text.push_char('(') }
+  text
 }
 
 // Under ITU-T E.164, a number's first two digits settle how long its country code is.
