@@ -124,10 +124,11 @@ pub spec fn are_right(
 
 // Returns the details in the form that they're compared in.
 pub fn folded(shown: [Detail]) -> List<Detail> {
-  shown.map(detail => Detail { name: detail.name, text: as_compared(detail.text) })
+  shown.map(detail => Detail {
+    name: detail.name,
+    text: values.lowercase(values.tidy(detail.text)),
+  })
 }
-
-fn as_compared(shown: Str) -> Text { values.lowercase(values.tidy(shown)) }
 
 // Whether two labels' folded details tell them apart.
 pub fn differ(a: [Detail], b: [Detail]) -> Bool {
@@ -138,7 +139,8 @@ pub fn differ(a: [Detail], b: [Detail]) -> Bool {
 pub spec fn tell_apart(a: [Detail], b: [Detail]) -> Bool {
   any one in a {
     any other in b {
-      one.name == other.name and as_compared(one.text) != as_compared(other.text)
+      one.name == other.name
+        and values.lowercase(values.tidy(one.text)) != values.lowercase(values.tidy(other.text))
     }
   }
 }
