@@ -1,6 +1,7 @@
-// Examples of an entry that nothing can tell from the others, and that has to leave them alone.
+// Examples of an entry that no character can tell from the others, and that has to leave theirs
+// alone.
 
-import partialmask { Entry, Masked, Tie, common_policies }
+import partialmask { Detail, Entry, Masked, Tie, common_policies }
 
 // Masks the entries with one more at the end, which mustn't change their labels.
 fn mask_with(entries: [Entry], bystander: Entry) -> Masked {
@@ -25,17 +26,26 @@ test "an address that ties with everything leaves the others their labels" {
   expect masked.is_optimal
 }
 
-test "a card with a mask that can't be read draws no digits out of the others" {
+fn ten_cards(details: [Detail]) -> List<Entry> {
   first = ["4101 10", "4580 94", "4231 00", "4702 29", "4288 64"]
   second = ["4693 09", "4857 11", "4377 88", "4659 11", "4009 41"]
   numbers = first.map(start => "{start}00 0000 1234") + second.map(start => "{start}00 0000 5678")
-  masked = mask_with(numbers.map(value => Entry { kind: :card, value }), Entry {
-    kind: :card,
-    value: "5500 0000 0000 0004",
-    earlier: ["Visa 0004"],
-  })
+  numbers.map(value => Entry { kind: :card, value, details })
+}
 
+const unreadable = Entry { kind: :card, value: "5500 0000 0000 0004", earlier: ["Visa 0004"] }
+
+test "a card with a mask that can't be read draws no digits out of the others" {
+  masked = mask_with(ten_cards([]), unreadable)
   expect masked.texts()[..5] == [1, 9, 0, 2, 6].map(digit => "•••• {digit}••• •••• 1234")
   expect masked.texts()[10] == "•••• •••• •••• ••••"
   expect masked.ties == ties_with(10) and masked.is_optimal
+}
+
+test "a card that only its expiry tells from the others draws no digits out of them" {
+  cards = ten_cards([Detail { name: "expiry", text: "06/27" }])
+  added = Entry { ..unreadable, details: [Detail { name: "expiry", text: "09/31" }] }
+  masked = partialmask.mask(cards + [added], common_policies)
+  expect masked.texts()[..10] == partialmask.mask(cards, common_policies).texts()
+  expect masked.ties.is_empty()
 }
