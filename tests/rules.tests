@@ -656,3 +656,27 @@ fn Case.whole_labels(self, masked: Masked) -> List<partialmask.Label> {
   texts = @labels(masked)
   List.filled_by(texts.size, at => partialmask.Label { ..masked.labels[at], text: texts[at] })
 }
+
+// Copies of one page at different domains don't collide, so their steps should only add up.
+test "entries that only details link get the same characters as they do apart" {
+  var page = draw_namesakes(each(0..case_count / 15), 4)
+  page.max_steps = 200
+  for edit entry in page.entries {
+    entry.earlier.clear()
+    entry.details = [Detail { name: "p", text: "one" }]
+  }
+
+  alone = page.run()
+  if not alone.is_optimal { return }
+
+  domains = ["s", "t", "u", "v", "w"]
+  copies = domains.flat_map(domain => {
+    page.entries.map(entry => Entry { ..entry, value: entry.value.replace("x", domain) })
+  })
+
+  details: List<Detail> = [Detail { name: "p", text: "two" }]
+  link = Entry { kind: :email, value: "aaa@x", earlier: ["on file"], details }
+  linked = Case { ..page, entries: copies + [link], max_steps: page.max_steps * domains.size }
+  expect linked.labels(linked.run())[..copies.size]
+    == domains.flat_map(domain => page.labels(alone).map(label => label.replace("x", domain)))
+}
