@@ -109,7 +109,8 @@ None.
   list. Entries count as one if they have the same value and the same usable details, which are
   those that are listed, not empty and not withheld, ignoring case, normal form and invisible
   characters.
-- A search that runs short of steps spends them on ties and characters before details.
+- A search that runs short of steps spends them on ties and characters before details. Entries that
+  only details link share their steps, but their characters are searched apart.
 - A detail's case is ignored as an address's is, but it's shown as it was given. Whether there's
   a space between two letters counts when it's compared, and so do a digit's script and a letter's
   width.

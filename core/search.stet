@@ -19,13 +19,8 @@ pub fn tell_apart(edit masks: List<Mask>, edit listed: List<Caption>, max_steps:
   claim every at, mask in masks { mask.is_widened_from((old masks)[at]) }
 
   var is_optimal = true
-  for members in linked_groups(masks, listed) {
-    owners = Set.of(members.map(index => listed[index].mask)).keys()
-    renumbered = members.map(index => {
-      Caption { ..listed[index], mask: owners.find(listed[index].mask) else panic("it's listed") }
-    })
-
-    var group = Group.new(owners.map(index => masks[index]), renumbered)
+  for members in groups_where(listed, (a, b) => are_linked(masks, a, b)) {
+    var (owners, group) = Group.of(masks, listed, members)
     if not group.solve(max_steps) { is_optimal = false }
     for at, index in owners {
       if not masks[index].show(group.extras(at)) {
@@ -39,15 +34,14 @@ pub fn tell_apart(edit masks: List<Mask>, edit listed: List<Caption>, max_steps:
   is_optimal
 }
 
-// What one group of captions shows has no bearing on another, so each is a smaller problem, with
-// steps of its own.
-fn linked_groups(masks: [Mask], listed: [Caption]) -> List<List<Int>> {
+// Returns the groups of two or more captions that are linked, directly or through others.
+fn groups_where(listed: [Caption], is_link: fn(Caption, Caption) -> Bool) -> List<List<Int>> {
   var groups = UnionFind.new()
   for first, a in listed {
     for second in first + 1..listed.size {
       // Looking for a link is slow, and a crowd needs few of them.
       if groups.find(first) == groups.find(second) { continue }
-      if are_linked(masks, a, listed[second]) { _ = groups.union(first, second) }
+      if is_link(a, listed[second]) { _ = groups.union(first, second) }
     }
   }
 
@@ -59,12 +53,16 @@ fn linked_groups(masks: [Mask], listed: [Caption]) -> List<List<Int>> {
     .filter(members => members.size > 1)
 }
 
-// Two captions bear on each other if they share a mask, or have a tie that could be broken. One
-// that can't be broken stays whatever either shows.
+// Whether what one caption shows can bear on the other. A tie that can't be broken is no link, so
+// each group is as small a problem as it can be, and has steps of its own.
 fn are_linked(masks: [Mask], a: Caption, b: Caption) -> Bool {
   if a.mask == b.mask { return true }
   look_alike(masks, a, b)
     and (not captions.clues(a, b).is_empty() or has_usable_clue(masks[a.mask], masks[b.mask]))
+}
+
+fn are_linked_by_characters(masks: [Mask], a: Caption, b: Caption) -> Bool {
+  a.mask == b.mask or (captions.clues(a, b).is_empty() and are_linked(masks, a, b))
 }
 
 fn pairs_where(listed: [Caption], is_wanted: fn(Caption, Caption) -> Bool) -> List<Pair> {
@@ -92,6 +90,16 @@ type Group {
   tie_counts: List<Int>,  // For each of `pairs`, the number of ties that it stands for.
   captions: List<Caption>,
   detail_pairs: List<Pair>,  // The ties between captions that an extra detail can break.
+}
+
+// Returns the indexes of the masks that some of the captions go with, and a group of just those.
+fn Group.of(masks: [Mask], listed: [Caption], members: [Int]) -> (List<Size>, Group) {
+  owners = Set.of(members.map(index => listed[index].mask)).keys()
+  renumbered = members.map(index => {
+    Caption { ..listed[index], mask: owners.find(listed[index].mask) else panic("it's listed") }
+  })
+
+  (owners, Group.new(owners.map(index => masks[index]), renumbered))
 }
 
 fn Group.new(take masks: List<Mask>, take listed: List<Caption>) -> Group {
@@ -124,39 +132,63 @@ fn Group.new(take masks: List<Mask>, take listed: List<Caption>) -> Group {
 // Returns whether the search finished.
 fn Group.solve(edit self, max_steps: Size) -> Bool {
   start = copy self
-  @show_what_was_seen()
-  @settle()
-
-  var search = Search {
-    group: start,
-    best: @masks,
-    best_captions: @captions,
-    best_cost: @cost(),
-    steps_left: max_steps,
+  var steps = Steps { left: max_steps }
+  if @detail_pairs.is_empty() {
+    @choose_characters(edit steps)
+  } else {
+    @choose_characters_in_parts(edit steps)
   }
-
-  search.explore(0, Cost {})
-  @masks = search.best
-  if search.was_cut_short { @settle() }
 
   // Characters have had the first use of the steps, since they can't be taken back. Another choice
   // of them that's as good may need fewer details, so those are searched again along with the
   // details.
   @show_details()
-  if @cost().details > 0 { @improve_details(edit search) }
-  not search.was_cut_short
+  if @cost().details > 0 {
+    @improve(start, edit steps, is_choosing_details: true)
+    if steps.have_run_out { @hide_unneeded_details() }
+  }
+
+  not steps.have_run_out
 }
 
-fn Group.improve_details(edit self, edit search: Search) {
-  search.best = @masks
-  search.best_captions = @captions
-  search.best_cost = @cost()
-  search.is_choosing_details = true
-  search.explore(0, Cost {})
+// A link by details has no bearing on characters. Searched apart, the parts' steps add up, where
+// together they would multiply.
+fn Group.choose_characters_in_parts(edit self, edit steps: Steps) {
+  for members in groups_where(@captions, (a, b) => are_linked_by_characters(@masks, a, b)) {
+    var (owners, part) = Group.of(@masks, @captions, members)
+    part.choose_characters(edit steps)
+    for at, index in owners { @masks[index] = part.masks[at] }
+  }
+}
 
+fn Group.choose_characters(edit self, edit steps: Steps) {
+  start = copy self
+  @show_what_was_seen()
+  @settle()
+  @improve(start, edit steps)
+  if steps.have_run_out { @settle() }
+}
+
+// Searches from the standard masks in `start`, and takes any answer that's better than its own.
+fn Group.improve(
+  edit self,
+  take start: Group,
+  edit steps: Steps,
+  is_choosing_details: Bool = false,
+) {
+  var search = Search {
+    group: start,
+    best: @masks,
+    best_captions: @captions,
+    best_cost: @cost(),
+    steps,
+    is_choosing_details,
+  }
+
+  search.explore(0, Cost {})
   @masks = search.best
   @captions = search.best_captions
-  if search.was_cut_short { @hide_unneeded_details() }
+  steps = search.steps
 }
 
 // Starting from here means that a second call, given the first one's labels, has nothing to add.
@@ -267,9 +299,8 @@ type Search {
   best: List<Mask>,
   best_captions: List<Caption>,
   best_cost: Cost,
-  steps_left: Size,
-  is_choosing_details: Bool = false,
-  was_cut_short: Bool = false,
+  steps: Steps,
+  is_choosing_details: Bool,
 }
 
 // The pairs before `from` have been dealt with, at a cost of `spent`. This leaves the group's masks
@@ -278,7 +309,7 @@ type Search {
 fn Search.explore(edit self, from: Size, spent: Cost) {
   var cost = spent
   for at in from..@group.pairs.size {
-    if cost >= @best_cost or not @take_step() { return }
+    if cost >= @best_cost or not @steps.spend_one() { return }
 
     pair = @group.pairs[at]
     if not @group.is_tied(pair) { continue }
@@ -304,7 +335,7 @@ fn Search.explore(edit self, from: Size, spent: Cost) {
 // allow(may-not-terminate): each level starts at a later pair, and uses up a step.
 fn Search.explore_details(edit self, from: Size, spent: Cost) {
   for at in from..@group.detail_pairs.size {
-    if not @take_step() { return }
+    if not @steps.spend_one() { return }
 
     pair = @group.detail_pairs[at]
     if not @group.needs_detail(pair) { continue }
@@ -330,9 +361,12 @@ fn Search.keep(edit self, cost: Cost) {
   @best_cost = cost
 }
 
-fn Search.take_step(edit self) -> Bool {
-  if @steps_left == 0 { @was_cut_short = true } else { @steps_left -= 1 }
-  not @was_cut_short
+data Steps { left: Size, have_run_out: Bool = false }
+
+// Returns false if there was none left.
+fn Steps.spend_one(edit self) -> Bool {
+  if @left == 0 { @have_run_out = true } else { @left -= 1 }
+  not @have_run_out
 }
 
 fn Group.hide(edit self, pair: Pair, clue: Clue) {
