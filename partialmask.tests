@@ -19,9 +19,18 @@ test "the standard mask doesn't give away a short value" {
   expect labels_of(:phone, ["123456"]) == ["•••••6"]
 }
 
+test "all that follows an address's last @ is its domain" {
+  expect labels_of(:email, ["mailto:john@x.com?cc=john"]) == ["m••••••••••@x.com?cc=john"]
+}
+
 test "a bad value is named by its index" {
   expect labels_of(:email, ["ann@x.org", "ann"]) fails :invalid_value(1)
   expect "{Problem.invalid_value(1)}" == "entry 1 isn't a value of its kind"
+}
+
+test "a number can't have full-width signs or digits, or a minus sign" {
+  number = each("＋81 90 1234 5678", "090－1234－5678", "０90 1234 5678", "415\u{2212}555 0134")
+  expect labels_of(each(Kind.card, Kind.phone), [number]) fails :invalid_value(0)
 }
 
 test "earlier masks add up, and the standard mask gives way to them" {
@@ -48,6 +57,20 @@ test "an overexposed value is reported, and shows nothing new" {
 test "a value that was once shown whole is still masked" {
   entry = Entry { kind: :email, value: "jo@x.org", earlier: ["jo@x.org"] }
   expect mask([entry], common_policies).texts() == ["••@x.org"]
+}
+
+test "a receipt's usual mask overexposes a card of 15 digits" {
+  cards = [
+    Entry { kind: :card, value: "3782 822463 10005", earlier: ["378282*****0005"] },
+    Entry { kind: :card, value: "4111 1111 1111 0005" },
+  ]
+
+  masked = mask(cards, common_policies)
+  expect masked.labels == [
+    Label { text: "•••• •••••• •0005", is_overexposed: true },
+    Label { text: "•••• •••• •••• 0005", is_overexposed: false },
+  ]
+  expect masked.ties == [Tie { first: 0, second: 1 }]
 }
 
 test "an earlier mask of another value can't be read" {
@@ -104,6 +127,18 @@ test "a character that was seen is shown again before a new one is" {
   ]
 
   expect mask(cards, common_policies).texts() == ["•••••1••••••1234", "•••••2••••••1234"]
+}
+
+// Their first digits would do as well.
+test "of two characters that were seen and would each do, the later is shown again" {
+  cards = [
+    Entry { kind: :card, value: "4100 0000 0000 1234", earlier: ["41** 1234"] },
+    Entry { kind: :card, value: "5200 0000 0000 1234", earlier: ["52** 1234"] },
+  ]
+
+  masked = mask(cards, common_policies)
+  expect masked.texts() == ["•1•• •••• •••• 1234", "•2•• •••• •••• 1234"]
+  expect masked.ties.is_empty() and masked.is_optimal
 }
 
 test "when earlier masks have used up one entry's room, neither entry shows more" {
@@ -350,6 +385,12 @@ test "a home with no trunk prefix keeps a number's first 0" {
 
 test "a number that begins with the home's country code is read as with no home" {
   expect mask_at(britain, entries_of(:phone, ["447700900123"])).texts() == ["••••••••••23"]
+}
+
+test "an area code that begins with the trunk prefix is misread if it's saved without one" {
+  russia = Home { country_code: "7", trunk_prefix: "8", exit_code: "810" }
+  expect mask_at(russia, entries_of(:phone, ["8 812 555-01-34"])).texts() == ["+7 ••• •••-••-34"]
+  expect mask_at(russia, entries_of(:phone, ["812 555-01-34"])).texts() == ["+7 •• •••-••-34"]
 }
 
 test "with a home, a number needs a digit after its country code" {

@@ -324,6 +324,11 @@ test "a phone number or a name in full width is withheld" {
   expect masked.lines() == ["+81 •• •••• ••78, nickname withheld", "a••@x.com, nickname withheld"]
 }
 
+test "a short name is only withheld as a word of its own" {
+  expect alone(:email, "王伟@example.com", "王伟的邮箱") == "••@example.com, nickname=王伟的邮箱"
+  expect alone(:email, "王伟@example.com", "王伟 的邮箱") == "••@example.com, nickname withheld"
+}
+
 fn one_card_as(nicknames: [Str]) -> Masked {
   mask(nicknames.map(nickname => card(visa, ["nickname={nickname}"])))
 }
@@ -333,6 +338,17 @@ test "nicknames that differ only in spaces and control characters show alike, an
   expect masked.lines() == List.filled(4, "•••• •••• •••• 1234, nickname=My card")
   expect masked.ties.size == 6
   expect one_card_as(["Work", "Work\n\u{0}\u{0}"]).pairs() == [(0, 1)]
+}
+
+test "nicknames that differ only in the width of their digits show as given, and don't tie" {
+  nicknames = ["Visa 1234", "Visa １２３４"]
+  masked = one_card_as(nicknames)
+  expect masked.lines() == nicknames.map(nickname => "•••• •••• •••• 1234, nickname={nickname}")
+  expect masked.ties.is_empty()
+}
+
+test "of an escape code, only the control character becomes a space" {
+  expect alone(:card, visa, "My\u{1b}[31mcard") == "•••• •••• •••• 1234, nickname=My [31mcard"
 }
 
 test "a nickname that's only a NUL is missing" {
