@@ -1,11 +1,8 @@
 // Holds `common_policies` to the table in README.md, by what it does to labels. Most callers use it
 // as it is, and the proofs can't say whether it's the right policy.
 
-import partialmask { Entry, Kind, Masked, common_policies }
-
-fn mask_all(kind: Kind, values: [Text]) -> Masked {
-  partialmask.mask(values.map(value => Entry { kind, value }), common_policies)
-}
+import partialmask { Entry, Kind }
+import ./helpers { labels_of, mask_common }
 
 // Copies of a value that each differ from it in one character.
 fn look_alikes(value: Str) -> List<Text> {
@@ -22,7 +19,7 @@ fn look_alikes(value: Str) -> List<Text> {
 fn ever_shown(kind: Kind, value: Str) -> Text {
   var shown = List<Char>.filled(value.size, '•')
   for other in look_alikes(value) {
-    for at, c in mask_all(kind, [value, other]).labels[0].text.char_list() {
+    for at, c in labels_of(kind, [value, other])[0].char_list() {
       if c != '•' { shown[at] = c }
     }
   }
@@ -40,7 +37,7 @@ test ever_shown {
 
 // The label of a value that's listed with all of its look-alikes at once.
 fn bullets_left(kind: Kind, value: Str) -> Int {
-  mask_all(kind, [copy value] + look_alikes(value)).labels[0].text.count("•")
+  labels_of(kind, [copy value] + look_alikes(value))[0].count("•")
 }
 
 test bullets_left {
@@ -52,7 +49,7 @@ test bullets_left {
   :email, "annie@x.org"   => 2
 }
 
-fn standard_label(kind: Kind, value: Str) -> Text { mask_all(kind, [value]).labels[0].text }
+fn standard_label(kind: Kind, value: Str) -> Text { labels_of(kind, [value])[0] }
 
 test standard_label {
   :card, "4000 1234 5678 9010"    => "•••• •••• •••• 9010"
@@ -67,6 +64,6 @@ test standard_label {
 
 test "a hidden country code doesn't make up for a number that showed too much" {
   entry = Entry { kind: :phone, value: "+44 7700 900123", earlier: ["+•• 77•• ••0123"] }
-  masked = partialmask.mask([entry], common_policies)
+  masked = mask_common([entry])
   expect masked.labels[0].is_overexposed and masked.labels[0].unreadable_masks.is_empty()
 }

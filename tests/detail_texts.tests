@@ -1,9 +1,10 @@
 // Writes details from words that are known, among characters that a reader can't make out. The
 // writer knows how each has to show, and ties and withholding have to follow from the words alone.
 
-import partialmask { Detail, Entry, Masked, common_policies }
+import partialmask { Detail, Entry, Masked }
 import random { Rng }
 import unicode
+import ./helpers { mask_common }
 
 fn characters_in(ranges: [(Int, Int)]) -> List<Text> {
   ranges.flat_map(((first, last)) => {
@@ -25,12 +26,12 @@ const blanks = characters_in([
 
 // Lists one card with each text, as a standard detail or an extra one. The card hides 4111, and the
 // address that comes last hides zoë.
-fn mask(name: Str, texts: [Text]) -> Masked {
+fn mask_with_details(name: Str, texts: [Text]) -> Masked {
   cards = texts.map(text => {
     Entry { kind: :card, value: "4111 2222 3333 1234", details: [Detail { name, text }] }
   })
 
-  partialmask.mask(cards + [Entry { kind: :email, value: "zoë@x.org" }], common_policies)
+  mask_common(cards + [Entry { kind: :email, value: "zoë@x.org" }])
 }
 
 fn Masked.shown(self, entry: Size) -> List<Text> {
@@ -39,7 +40,7 @@ fn Masked.shown(self, entry: Size) -> List<Text> {
 
 test "every space and control character shows as one plain space, and only between words" {
   blank = blanks[each(0..blanks.size)].repeat(each(1, 2))
-  masked = mask("nickname", ["{blank}My{blank}card{blank}", blank])
+  masked = mask_with_details("nickname", ["{blank}My{blank}card{blank}", blank])
   expect masked.shown(0) == ["My card"]
   expect masked.shown(1).is_empty() and masked.labels[1].withheld.is_empty()
 }
@@ -51,7 +52,7 @@ test "of all the invisible characters only three show, and never at the start of
     if not character.chars.all(c => unicode.is_default_ignorable(c)) { continue }
 
     kept = if shapers.has(character) { character[..] } else { "" }
-    masked = mask("nickname", ["_M_y_ _ _card_".replace("_", character), "My card"])
+    masked = mask_with_details("nickname", ["_M_y_ _ _card_".replace("_", character), "My card"])
     expect masked.shown(0) == ["M_y_ card_".replace("_", kept)] and masked.is_tied(0)
   }
 }
@@ -95,7 +96,7 @@ test "details show, tie and are withheld as they read, however they were typed" 
   var rng = random.new(each(0..2000))
   name = each("nickname", "holder")
   pair = List.filled_by(2, _ => draw_written(edit rng))
-  masked = mask(name, pair.map(written => written.typed))
+  masked = mask_with_details(name, pair.map(written => written.typed))
 
   are_usable = pair.map(written => not written.reading.is_empty() and not written.is_secret())
   are_apart =

@@ -1,24 +1,9 @@
 // Examples of what details do to labels and ties, as a caller sees them.
 
-import partialmask { Detail, Entry, Home, Kind, Label, Masked, Problem, common_policies }
-
-const visa = "4111 1111 1111 1234"
-
-// Each detail is written as its name, an = and its text.
-fn entry(kind: Kind, value: Str, details: [Str]) -> Entry {
-  Entry {
-    kind,
-    value,
-    details: details.map(written => {
-      (name, text) = written.cut('=')
-      Detail { name, text: text else panic("it has an =") }
-    }),
-  }
+import partialmask { Entry, Home, Kind, Label, Masked, Problem, common_policies }
+import ./helpers {
+  address, card, entry_of, mask_common, mastercard, phone, texts_of, ties_of, visa,
 }
-
-fn card(value: Str, details: [Str]) -> Entry { entry(:card, value, details) }
-
-fn mask(entries: [Entry]) -> Masked { partialmask.mask(entries, common_policies) }
 
 // A label's text, the details that it shows, and the names of those that it withholds.
 fn written(label: Label) -> Text {
@@ -28,22 +13,26 @@ fn written(label: Label) -> Text {
 
 fn Masked.lines(self) -> List<Text> { @labels.map(written) }
 
-fn Masked.pairs(self) -> List<(Int, Int)> { @ties.map(tie => (Int(tie.first), Int(tie.second))) }
-
 test "two details of one name are refused, by their indexes" {
-  twice = card(visa, ["expiry=04/27", "nickname=Work", "expiry=09/30"])
-  expect mask([card(visa, ["expiry=04/27"]), twice]) fails :repeated_detail(1, 2)
+  twice = card(visa, details: ["expiry=04/27", "nickname=Work", "expiry=09/30"])
+  expect mask_common([card(visa, details: ["expiry=04/27"]), twice]) fails :repeated_detail(1, 2)
   expect "{Problem.repeated_detail(1, 2)}" == "detail 2 of entry 1 has the name of an earlier one"
 }
 
 test "a name can't be repeated even if it's not listed, or its text is empty" {
-  expect mask([card(visa, ["bank=A", "bank=A", "bank=B"])]) fails :repeated_detail(0, 1)
-  expect mask([card(visa, ["nickname=", "nickname=Work"])]) fails :repeated_detail(0, 1)
-  expect mask([card(visa, ["bank=A", "Bank=B", "bank =C"])]).labels.size == 1
+  expect mask_common([card(visa, details: ["bank=A", "bank=A", "bank=B"])]) fails :repeated_detail(
+    0,
+    1,
+  )
+  expect mask_common([card(visa, details: ["nickname=", "nickname=Work"])]) fails :repeated_detail(
+    0,
+    1,
+  )
+  expect mask_common([card(visa, details: ["bank=A", "Bank=B", "bank =C"])]).labels.size == 1
 }
 
 fn alone(kind: Kind, value: Str, nickname: Str) -> Text {
-  mask([entry(kind, value, ["nickname={nickname}"])]).lines()[0]
+  mask_common([entry_of(kind, value, details: ["nickname={nickname}"])]).lines()[0]
 }
 
 test alone {
@@ -62,31 +51,26 @@ test alone {
 }
 
 test "a detail is withheld for any value in the call" {
-  entries = [card(visa, ["nickname=Call 555 0134"]), entry(:phone, "+1 415 555 0134", [])]
-  masked = mask(entries)
+  entries = [card(visa, details: ["nickname=Call 555 0134"]), phone("+1 415 555 0134")]
+  masked = mask_common(entries)
   expect masked.lines() == ["•••• •••• •••• 1234, nickname withheld", "+1 ••• ••• ••34"]
   expect masked.ties.is_empty()
-  expect mask(entries.reversed()).lines() == masked.lines().reversed()
+  expect mask_common(entries.reversed()).lines() == masked.lines().reversed()
 }
 
 test "a phone number's digits are those of its + form" {
   britain = Home { country_code: "44", trunk_prefix: "0", exit_code: "00" }
-  entries = [entry(:phone, "07700 900123", ["nickname=+44 77"])]
-  expect partialmask.mask(entries, common_policies, home: britain).labels[0].withheld
-    == ["nickname"]
+  entries = [phone("07700 900123", details: ["nickname=+44 77"])]
+  expect mask_common(entries, britain).labels[0].withheld == ["nickname"]
 }
 
 test "a detail is withheld when earlier masks leave no room for the standard digits that it has" {
-  overexposed = Entry {
-    ..card("4111222233331234", ["nickname=Visa 1234"]),
-    earlier: ["41112222*34"],
-  }
-
-  expect mask([overexposed]).lines() == ["••••••••••••••34, nickname withheld"]
+  overexposed = card("4111222233331234", earlier: ["41112222*34"], details: ["nickname=Visa 1234"])
+  expect mask_common([overexposed]).lines() == ["••••••••••••••34, nickname withheld"]
 }
 
 test "a detail is withheld even if an extra character shows what it has" {
-  entries = [card("4000 0011 2345", ["nickname=1 1234"]), card("4000 0021 2345", [])]
+  entries = [card("4000 0011 2345", details: ["nickname=1 1234"]), card("4000 0021 2345")]
   var policies = common_policies
   policies.card.account.extra = [:all]
   policies.card.account.standard = [:last(5)]
@@ -97,7 +81,7 @@ test "a detail is withheld even if an extra character shows what it has" {
 test "details show in the policy's order, once each, and only by their exact names" {
   var policies = common_policies
   policies.card.standard_details = ["bank", "nickname", "bank"]
-  entries = [card(visa, ["nickname=Work", "Bank=4111", "color=Red", "bank=Alpha"])]
+  entries = [card(visa, details: ["nickname=Work", "Bank=4111", "color=Red", "bank=Alpha"])]
   expect partialmask.mask(entries, policies).lines()
     == ["•••• •••• •••• 1234, bank=Alpha, nickname=Work"]
 }
@@ -110,14 +94,14 @@ test "a policy lists no details unless it says so" {
   }
 
   policies = partialmask.Policies { ..common_policies, card: card_policy }
-  expect partialmask.mask([card(visa, ["nickname=Work"])], policies).labels
+  expect partialmask.mask([card(visa, details: ["nickname=Work"])], policies).labels
     == [Label { text: "•••• •••• •••• 1234", is_overexposed: false }]
 }
 
 fn ann_and_amy(anns: Str, amys: Str) -> (List<Text>, Bool) {
-  masked = mask([
-    entry(:email, "ann@x.com", ["nickname={anns}"]),
-    entry(:email, "amy@x.com", ["nickname={amys}"]),
+  masked = mask_common([
+    address("ann@x.com", details: ["nickname={anns}"]),
+    address("amy@x.com", details: ["nickname={amys}"]),
   ])
   (masked.lines(), masked.is_tied(0))
 }
@@ -131,36 +115,40 @@ test "nicknames tell entries apart if both show one, and they differ in more tha
   expect ann_and_amy("Work", "Ann")
     == (["a••@x.com, nickname=Work", "a••@x.com, nickname withheld"], true)
   expect ann_and_amy("Café", "CAFE\u{301}").1 and not ann_and_amy("Café", "Cafe").1
-  expect mask([entry(:email, "ann@x.com", ["nickname=Work"]), entry(:email, "amy@x.com", [])])
-      .pairs()
-    == [(0, 1)]
+  expect ties_of(mask_common([
+    address("ann@x.com", details: ["nickname=Work"]),
+    address("amy@x.com"),
+  ])) == [(0, 1)]
 }
 
 test "nicknames that differ save showing a character" {
-  masked = mask([card(visa, ["nickname=Work"]), card("5500 0000 0000 1234", ["nickname=Home"])])
+  masked = mask_common([
+    card(visa, details: ["nickname=Work"]),
+    card("5500 0000 0000 1234", details: ["nickname=Home"]),
+  ])
   expect masked.lines()
     == ["•••• •••• •••• 1234, nickname=Work", "•••• •••• •••• 1234, nickname=Home"]
   expect masked.ties.is_empty() and masked.is_optimal
 }
 
 test "entries with one value show the same characters, but needn't tie" {
-  masked = mask([
-    card(visa, ["nickname=Work"]),
-    card(visa, ["nickname=Home"]),
-    card("5500 0000 0000 1234", ["nickname=home"]),
-    card(visa, ["nickname=WORK"]),
+  masked = mask_common([
+    card(visa, details: ["nickname=Work"]),
+    card(visa, details: ["nickname=Home"]),
+    card("5500 0000 0000 1234", details: ["nickname=home"]),
+    card(visa, details: ["nickname=WORK"]),
   ])
   expect masked.labels.map(label => label.text.first_bytes(1)) == ["4", "4", "5", "4"]
-  expect masked.pairs() == [(0, 3)]
+  expect ties_of(masked) == [(0, 3)]
 }
 
 // The first card has room for one more digit, which can tell it from either of the others.
 fn ties_with_little_room(nicknames: [Str]) -> List<(Int, Int)> {
   var policies = common_policies
   policies.card.min_hidden = 11
-  entries = [card("4100000000001234", []), card("5100000000001234", ["nickname=Z"])]
-    + nicknames.map(nickname => card("4200000000001234", ["nickname={nickname}"]))
-  partialmask.mask(entries, policies).pairs()
+  entries = [card("4100000000001234"), card("5100000000001234", details: ["nickname=Z"])]
+    + nicknames.map(nickname => card("4200000000001234", details: ["nickname={nickname}"]))
+  ties_of(partialmask.mask(entries, policies))
 }
 
 test "a value's ties count once for each different set of details that it's listed with" {
@@ -168,13 +156,11 @@ test "a value's ties count once for each different set of details that it's list
   expect ties_with_little_room(["A", "a"]) == [(0, 2), (0, 3), (2, 3)]
 }
 
-const mastercard = "5500 0000 0000 1234"
-
 test "a reissued card is told from the old one by its expiry" {
-  masked = mask([
-    card(visa, ["expiry=04/27"]),
-    card(visa, ["expiry=09/30"]),
-    card("5500 0000 0000 0004", ["expiry=01/28"]),
+  masked = mask_common([
+    card(visa, details: ["expiry=04/27"]),
+    card(visa, details: ["expiry=09/30"]),
+    card("5500 0000 0000 0004", details: ["expiry=01/28"]),
   ])
   expect masked.lines() == [
     "•••• •••• •••• 1234, expiry=04/27",
@@ -186,9 +172,9 @@ test "a reissued card is told from the old one by its expiry" {
 
 test "an expiry comes before an extra character, even for an overexposed card" {
   is_overexposed = each(false, true)
-  var entries = [card(visa, ["expiry=04/27"]), card(mastercard, ["expiry=09/30"])]
+  var entries = [card(visa, details: ["expiry=04/27"]), card(mastercard, details: ["expiry=09/30"])]
   if is_overexposed { entries[0].earlier = ["41111111****1234"] }
-  masked = mask(entries)
+  masked = mask_common(entries)
   expect masked.lines()
     == ["•••• •••• •••• 1234, expiry=04/27", "•••• •••• •••• 1234, expiry=09/30"]
   expect masked.labels.map(label => label.is_overexposed) == [is_overexposed, false]
@@ -196,21 +182,26 @@ test "an expiry comes before an extra character, even for an overexposed card" {
 }
 
 test "an expiry that tells nothing isn't shown" {
-  second = if each(true, false) { card(mastercard, ["expiry=04/27"]) } else { card(mastercard, []) }
-  masked = mask([card(visa, ["expiry=04/27"]), second])
+  second = if each(true, false) {
+    card(mastercard, details: ["expiry=04/27"])
+  } else {
+    card(mastercard)
+  }
+
+  masked = mask_common([card(visa, details: ["expiry=04/27"]), second])
   expect masked.lines() == ["4••• •••• •••• 1234", "5••• •••• •••• 1234"] and masked.ties.is_empty()
 }
 
 fn three_cards(third_holder: Str) -> List<Entry> {
   [
-    card(visa, ["expiry=04/27", "holder=Ann Lee"]),
-    card("4111 1122 2222 1234", ["expiry=04/27", "holder=Bob Lee"]),
-    card("4111 1133 3333 1234", ["expiry=09/30", "holder={third_holder}"]),
+    card(visa, details: ["expiry=04/27", "holder=Ann Lee"]),
+    card("4111 1122 2222 1234", details: ["expiry=04/27", "holder=Bob Lee"]),
+    card("4111 1133 3333 1234", details: ["expiry=09/30", "holder={third_holder}"]),
   ]
 }
 
 test "cards show as few extra details as they can, and the best of those" {
-  masked = mask(three_cards("Ann Lee"))
+  masked = mask_common(three_cards("Ann Lee"))
   expect masked.ties.is_empty()
   expect masked.lines() == [
     "•••• •••• •••• 1234, expiry=04/27, holder=Ann Lee",
@@ -218,16 +209,16 @@ test "cards show as few extra details as they can, and the best of those" {
     "•••• •••• •••• 1234, expiry=09/30",
   ]
 
-  by_holder = mask(three_cards("Cy Lee"))
+  by_holder = mask_common(three_cards("Cy Lee"))
   expect by_holder.ties.is_empty()
   expect by_holder.lines()
     == ["Ann", "Bob", "Cy"].map(name => "•••• •••• •••• 1234, holder={name} Lee")
 }
 
 test "a detail is ignored unless the policy lists it" {
-  entries = [card(visa, ["bank=Alpha"]), card(visa, ["bank=Beta"])]
-  expect mask(entries).lines() == ["•••• •••• •••• 1234", "•••• •••• •••• 1234"]
-  expect mask(entries).pairs() == [(0, 1)]
+  entries = [card(visa, details: ["bank=Alpha"]), card(visa, details: ["bank=Beta"])]
+  expect mask_common(entries).lines() == ["•••• •••• •••• 1234", "•••• •••• •••• 1234"]
+  expect ties_of(mask_common(entries)) == [(0, 1)]
 
   var policies = common_policies
   policies.card.extra_details.push("bank")
@@ -237,30 +228,31 @@ test "a detail is ignored unless the policy lists it" {
 }
 
 test "a withheld extra detail is named even if it isn't needed, and tells nothing" {
-  first = card(visa, ["holder=Ann", "expiry=41/11", "nickname=1111"])
-  expect mask([first]).lines() == ["•••• •••• •••• 1234, nickname withheld, expiry withheld"]
-  expect mask([first, card(visa, ["expiry=09/30"])]).pairs() == [(0, 1)]
+  first = card(visa, details: ["holder=Ann", "expiry=41/11", "nickname=1111"])
+  expect mask_common([first]).lines() == ["•••• •••• •••• 1234, nickname withheld, expiry withheld"]
+  expect ties_of(mask_common([first, card(visa, details: ["expiry=09/30"])])) == [(0, 1)]
 }
 
 test "in the common policies, only cards have extra details" {
   (kind, value) = each((Kind.phone, "+1 415 555 0134"), (Kind.email, "ann@x.com"))
-  entries = ["A", "B"].map(text => entry(kind, value, ["expiry={text}", "holder={text}"]))
-  expect mask(entries).pairs() == [(0, 1)]
+  entries =
+    ["A", "B"].map(text => entry_of(kind, value, details: ["expiry={text}", "holder={text}"]))
+  expect ties_of(mask_common(entries)) == [(0, 1)]
 }
 
 test "the step limit and the report of optimal labels cover details" {
   hurried = partialmask.mask(three_cards("Cy Lee"), common_policies, 0)
   expect hurried.ties.is_empty() and not hurried.is_optimal
-  expect mask(three_cards("Cy Lee")).is_optimal
+  expect mask_common(three_cards("Cy Lee")).is_optimal
 }
 
 // The card with no expiry has to be told from both others by a digit, and any of the first two
 // would do. Only the second also tells those from each other.
 test "of two choices of characters that are as good, the one that needs fewer details is made" {
-  masked = mask([
-    card("4100 0000 0000 1234", []),
-    card("5200 0000 0000 1234", ["expiry=04/27"]),
-    card("5300 0000 0000 1234", ["expiry=09/30"]),
+  masked = mask_common([
+    card("4100 0000 0000 1234"),
+    card("5200 0000 0000 1234", details: ["expiry=04/27"]),
+    card("5300 0000 0000 1234", details: ["expiry=09/30"]),
   ])
   expect masked.lines() == ["1", "2", "3"].map(digit => "•{digit}•• •••• •••• 1234")
   expect masked.ties.is_empty() and masked.is_optimal
@@ -271,13 +263,10 @@ test "the default number of steps is enough for six cards that all collide, some
   with_details = each(0..=6)
   cards = List.filled_by(6, at => {
     details = ["expiry=0{at % 4 + 1}/28", "holder={["Ann", "Bob", "Cy"][at % 3]}"]
-    card(
-      "{issuers[at]}0000001234",
-      if at < with_details { details.map(text => text[..]) } else { [] },
-    )
+    card("{issuers[at]}0000001234", details: if at < with_details { details } else { [] })
   })
 
-  expect mask(cards).is_optimal
+  expect mask_common(cards).is_optimal
 }
 
 // The middle card needs both digits. One of the others needs both too, and either would do.
@@ -285,25 +274,21 @@ test "a value's characters count once for each different set of details that it'
   (twice, expected) = each((0, ["5•", "41", "42"]), (2, ["51", "41", "•2"]))
   were_seen = each(false, true)
   var entries = ["51", "41", "42"].map(start => {
-    Entry {
-      ..card("{start}00000000001234", []),
-      earlier: if were_seen { ["{start}**1234"] } else { [] },
-    }
+    card("{start}00000000001234", earlier: if were_seen { ["{start}**1234"] } else { [] })
   })
 
-  entries.push(card(entries[twice].value, ["nickname=Work"]))
-  expect mask(entries).lines()[..3] == expected.map(start => "{start}••••••••••1234")
+  entries.push(card(entries[twice].value, details: ["nickname=Work"]))
+  expect mask_common(entries).lines()[..3] == expected.map(start => "{start}••••••••••1234")
 }
 
 test "a value has one amount of room, even if each of its entries collides with a different card" {
   var policies = common_policies
   policies.card.min_hidden = 11
   entries = [("41", "Work"), ("52", "Work"), ("41", "Home"), ("42", "Home")].map(
-    ((start, nickname)) => card("{start}00000000001234", ["nickname={nickname}"])
+    ((start, nickname)) => card("{start}00000000001234", details: ["nickname={nickname}"])
   )
   masked = partialmask.mask(entries, policies)
-  expect masked.labels.map(label => label.text)
-    == ["1", "2", "1", "2"].map(digit => "•{digit}••••••••••1234")
+  expect texts_of(masked) == ["1", "2", "1", "2"].map(digit => "•{digit}••••••••••1234")
   expect masked.ties.is_empty()
 }
 
@@ -317,9 +302,9 @@ test "a nickname that shows keeps its own script" {
 }
 
 test "a phone number or a name in full width is withheld" {
-  masked = mask([
-    entry(:phone, "+81 90 1234 5678", ["nickname=０９０－１２３４－５６７８"]),
-    entry(:email, "ann@x.com", ["nickname=Ａｎｎ"]),
+  masked = mask_common([
+    phone("+81 90 1234 5678", details: ["nickname=０９０－１２３４－５６７８"]),
+    address("ann@x.com", details: ["nickname=Ａｎｎ"]),
   ])
   expect masked.lines() == ["+81 •• •••• ••78, nickname withheld", "a••@x.com, nickname withheld"]
 }
@@ -330,14 +315,14 @@ test "a short name is only withheld as a word of its own" {
 }
 
 fn one_card_as(nicknames: [Str]) -> Masked {
-  mask(nicknames.map(nickname => card(visa, ["nickname={nickname}"])))
+  mask_common(nicknames.map(nickname => card(visa, details: ["nickname={nickname}"])))
 }
 
 test "nicknames that differ only in spaces and control characters show alike, and tie" {
   masked = one_card_as(["My card", "My  card", "My\u{a0}card", "My\ncard\u{0}\u{0}"])
   expect masked.lines() == List.filled(4, "•••• •••• •••• 1234, nickname=My card")
   expect masked.ties.size == 6
-  expect one_card_as(["Work", "Work\n\u{0}\u{0}"]).pairs() == [(0, 1)]
+  expect ties_of(one_card_as(["Work", "Work\n\u{0}\u{0}"])) == [(0, 1)]
 }
 
 test "nicknames that differ only in the width of their digits show as given, and don't tie" {
@@ -367,5 +352,5 @@ test "a joiner doesn't hide a run, make a nickname or tell two apart" {
   nicknames = ["Work", "Wo\u{200c}rk"]
   masked = one_card_as(nicknames)
   expect masked.lines() == nicknames.map(nickname => "•••• •••• •••• 1234, nickname={nickname}")
-  expect masked.pairs() == [(0, 1)]
+  expect ties_of(masked) == [(0, 1)]
 }

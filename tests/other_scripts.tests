@@ -1,9 +1,10 @@
 // The script of a digit and the width of a letter have no bearing on what's withheld. The model
 // says what's right for plain text, and these hold every other way to write it to the same answer.
 
-import partialmask { Detail, Entry, Kind, common_policies }
+import partialmask { Detail, Entry, Kind }
 import random { Rng }
 import unicode
+import ./helpers { mask_common }
 
 // Unicode gives each script's ten digits in a row, from its zero.
 const zeros: List<Int> = (unicode.category_ranges("Nd") else panic("it's a category")).chunks(2)
@@ -42,7 +43,7 @@ fn draw_spelling(edit rng: Rng, text: Str) -> Text {
 // A nickname that isn't withheld has to show as it was given.
 fn is_withheld(kind: Kind, value: Str, nickname: Str) -> Bool {
   details: List<Detail> = [Detail { name: "nickname", text: nickname }]
-  label = partialmask.mask([Entry { kind, value, details }], common_policies).labels[0]
+  label = mask_common([Entry { kind, value, details }]).labels[0]
   expect label.details == if label.withheld.is_empty() { details } else { [] }
   not label.withheld.is_empty()
 }

@@ -5,6 +5,7 @@ import partialmask {
 }
 import random { Rng }
 import ./model { Policy }
+import ./helpers { ties_of }
 
 const case_count = 1500
 
@@ -204,8 +205,7 @@ test "each label is safe and has its standard mask, and the ties are exact" {
   case = each_case_or_crowd()
   masked = case.run()
   labels = case.labels(masked)
-  expect masked.ties.map(tie => (Int(tie.first), Int(tie.second)))
-    == model.ties(case.entries, labels)
+  expect ties_of(masked) == model.ties(case.entries, labels)
   for at, label in labels {
     expect case.choices(at).has(label)
     expect masked.labels[at].is_overexposed
@@ -448,8 +448,7 @@ test "with details, labels are safe, show and withhold the right ones, and the t
   case = each_case_with_details()
   masked = case.run()
   labels = case.labels(masked)
-  expect masked.ties.map(tie => (Int(tie.first), Int(tie.second)))
-    == model.ties_with(case.entries, labels, shown_details(masked))
+  expect ties_of(masked) == model.ties_with(case.entries, labels, shown_details(masked))
   for at, usable in case.usable() {
     label = masked.labels[at]
     expect case.choices(at).has(labels[at])
