@@ -2,6 +2,8 @@
 
 import partialmask { Entry, Home, Label, common_policies }
 import random { Rng }
+import ./helpers { characters_of }
+import ./drawing { pick_many }
 
 fn label_of(value: Str) -> Text {
   partialmask.mask([Entry { kind: :phone, value }], common_policies).labels[0].text
@@ -32,11 +34,11 @@ test "an earlier label that lacks a bracket is still read" {
 
 // Puts gaps and pairs of brackets anywhere in a number. Each pair has a digit in it.
 fn punctuated(edit rng: Rng, number: Str) -> Text {
-  var pieces = number.char_list().map(c => "{c}")
+  var pieces = characters_of(number)
   for _ in 0..rng.below(5) {
     last = 1 + rng.below(pieces.size - 1)
     first = rng.below(last + 1)
-    gaps = List.filled_by(4, _ => ["", "", "", " ", "-", "\u{a0}"][rng.below(6)])
+    gaps = pick_many(edit rng, ["", "", "", " ", "-", "\u{a0}"], 4)
     pieces[first] = "{gaps[0]}({gaps[1]}{pieces[first]}"
     pieces[last] = "{pieces[last]}{gaps[2]}){gaps[3]}"
   }

@@ -5,6 +5,7 @@ import partialmask { Detail, Entry, Masked }
 import random { Rng }
 import unicode
 import ./helpers { mask_common }
+import ./drawing { pick_many }
 
 fn characters_in(ranges: [(Int, Int)]) -> List<Text> {
   ranges.flat_map(((first, last)) => {
@@ -60,22 +61,18 @@ test "of all the invisible characters only three show, and never at the start of
 // A detail as it's typed, as it has to show, and as it reads.
 data Written { typed: Text, shown: Text, reading: Text }
 
-fn draw(edit rng: Rng, choices: [Text], count: Size) -> List<Text> {
-  List.filled_by(count, _ => choices[rng.below(choices.size)])
-}
-
 fn draw_invisibles(edit rng: Rng) -> List<Text> {
-  draw(edit rng, shapers + ["\u{ad}", "\u{200b}", "\u{202e}", "\u{fe0e}"], rng.below(3))
+  pick_many(edit rng, shapers + ["\u{ad}", "\u{200b}", "\u{202e}", "\u{fe0e}"], rng.below(3))
 }
 
 fn draw_gap(edit rng: Rng, min_size: Size) -> Text {
-  draw(edit rng, blanks, min_size + rng.below(3))
+  pick_many(edit rng, blanks, min_size + rng.below(3))
     .map(blank => blank + draw_invisibles(edit rng).join(""))
     .join("")
 }
 
 fn draw_written(edit rng: Rng) -> Written {
-  words = draw(edit rng, ["my", "My", "mymy", "4111", "Zoe\u{308}"], rng.below(3))
+  words = pick_many(edit rng, ["my", "My", "mymy", "4111", "Zoe\u{308}"], rng.below(3))
   var typed = draw_invisibles(edit rng).join(""), shown = ""
   for at, word in words {
     typed += draw_gap(edit rng, min(at, 1))

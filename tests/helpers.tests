@@ -46,3 +46,5 @@ pub fn texts_of(masked: Masked) -> List<Text> { masked.labels.map(label => label
 pub fn ties_of(masked: Masked) -> List<(Int, Int)> {
   masked.ties.map(tie => (Int(tie.first), Int(tie.second)))
 }
+
+pub fn characters_of(text: Str) -> List<Text> { text.char_list().map(c => "{c}") }

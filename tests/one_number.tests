@@ -5,6 +5,8 @@ import partialmask { Entry, Home, Masked, PhonePolicy, Policies, Rule, common_po
 import random { Rng }
 import /core/earlier
 import /core/values
+import ./helpers { characters_of }
+import ./drawing { pick, pick_many }
 
 const case_count = 200
 
@@ -27,8 +29,7 @@ fn Country.home(self) -> Home {
 data Number { code: Text, rest: Text }
 
 fn draw_number(edit rng: Rng, country: Country) -> Number {
-  rest =
-    List.filled_by(4 + rng.below(7), _ => "{Char(country.digits[rng.below(country.digits.size)])}")
+  rest = pick_many(edit rng, characters_of(country.digits), 4 + rng.below(7))
   Number { code: country.code, rest: rest.join("") }
 }
 
@@ -70,11 +71,9 @@ fn Number.prefixes_at(self, home: Home?) -> List<Text> {
 
 // Half of the homes are in the number's own country.
 fn each_home(edit rng: Rng, country: Country) -> Home? {
-  other = Country.all[rng.below(Country.all.size)]
+  other = pick(edit rng, Country.all)
   each(none, some((if rng.below(2) == 0 { country } else { other }).home()))
 }
-
-fn pick(edit rng: Rng, choices: [Text]) -> Text { choices[rng.below(choices.size)] }
 
 // Each character of a number as it's written, with its position if it's one of the number's own.
 fn Number.spell(self, prefix: Str) -> List<(Char, Int?)> {
@@ -234,11 +233,11 @@ test "page after page, all that's shown of one number leaves five digits hidden"
 // A label used to have a mark for each digit of its entry's text, however odd that was.
 test "an old label of any number that's still valid is accepted, and its last digits count" {
   var rng = random.new(each(0..case_count * 10))
-  home = each_home(edit rng, Country.all[rng.below(Country.all.size)])
+  home = each_home(edit rng, pick(edit rng, Country.all))
   pieces: List<Text> = [
     "0", "00", "1", "011", "44", "8", "10", "6", "7", "(0)", "(0)", "(", ")", " ", "-",
   ]
-  text = each("", "+") + List.filled_by(1 + rng.below(8), _ => pick(edit rng, pieces)).join("")
+  text = each("", "+") + pick_many(edit rng, pieces, 1 + rng.below(8)).join("")
   value = (values.parse(:phone, text, home) else return).value
   label =
     text.char_list().map(c => if c.is_digit() and rng.below(2) == 0 { "•" } else { "{c}" }).join("")

@@ -5,6 +5,7 @@ import partialmask { Detail, Entry, Kind }
 import random { Rng }
 import unicode
 import ./helpers { mask_common }
+import ./drawing { pick, pick_many }
 
 // Unicode gives each script's ten digits in a row, from its zero.
 const zeros: List<Int> = (unicode.category_ranges("Nd") else panic("it's a category")).chunks(2)
@@ -32,11 +33,7 @@ fn rewritten(text: Str, zero: Int) -> Text {
 // Rewrites half of the characters, each in a script of its own.
 fn draw_spelling(edit rng: Rng, text: Str) -> Text {
   text.char_list()
-    .map(c => if rng.below(2) == 0 {
-      "{c}"
-    } else {
-      rewritten("{c}", zeros[rng.below(zeros.size)])
-    })
+    .map(c => if rng.below(2) == 0 { "{c}" } else { rewritten("{c}", pick(edit rng, zeros)) })
     .join("")
 }
 
@@ -65,21 +62,17 @@ test "every full-width letter counts as the plain one, in either case" {
 const digits: List<Text> = ["0", "1", "9"]
 const name_pieces: List<Text> = ["a", "Z", "0", "9", ".", "e\u{308}", "I\u{307}", "1\u{332}"]
 
-fn draw_pieces(edit rng: Rng, choices: [Text], count: Size) -> List<Text> {
-  List.filled_by(count, _ => choices[rng.below(choices.size)])
-}
-
 test "however a detail and an address are written, the same details are withheld" {
   var rng = random.new(each(0..600))
   kind = each(Kind.all)
   choices = if kind is :email { name_pieces } else { digits }
-  pieces = draw_pieces(edit rng, choices, if kind is :email { 1 + rng.below(6) } else { 12 })
+  pieces = pick_many(edit rng, choices, if kind is :email { 1 + rng.below(6) } else { 12 })
   value = pieces.join("") + if kind is :email { "@mail1.org" } else { "" }
 
   // Some of the value, which may or may not be enough to withhold, and then something else.
   start = rng.below(2) * rng.below(pieces.size)
-  nickname = pieces[start..].first_items(2 + rng.below(4)).join(["", "", "-"][rng.below(3)])
-    + draw_pieces(edit rng, name_pieces, rng.below(3)).join("")
+  nickname = pieces[start..].first_items(2 + rng.below(4)).join(pick(edit rng, ["", "", "-"]))
+    + pick_many(edit rng, name_pieces, rng.below(3)).join("")
 
   spelling = if kind is :email { draw_spelling(edit rng, value) } else { copy value }
   expect is_withheld(kind, spelling, draw_spelling(edit rng, nickname))

@@ -7,6 +7,8 @@ import random { Rng }
 import /core/earlier
 import /core/values
 import ./phones { Country, PhoneForm }
+import ./helpers { characters_of }
+import ./drawing { pick, pick_many }
 
 const case_count = 4000
 
@@ -23,12 +25,6 @@ data Sample {
   mask: Text = "",
   shown: Set<Int> = Set(),
   passes_for_label: Bool = false,  // If so, it's misread, as NOTES.md says.
-}
-
-fn pick(edit rng: Rng, choices: [Str]) -> Text { choices[rng.below(choices.size)] }
-
-fn draw_word(edit rng: Rng, alphabet: [Str], size: Size) -> List<Text> {
-  List.filled_by(size, _ => pick(edit rng, alphabet))
 }
 
 fn draw_style(edit rng: Rng, hiders: [Str]) -> Style {
@@ -63,17 +59,15 @@ fn Sample.write(edit self, edit rng: Rng, characters: [Text], start: Int, style:
 const number_hiders = ["*", "•", "x", "X"]
 
 fn draw_card(edit rng: Rng) -> Sample {
-  digits = draw_word(edit rng, ["4", "1"], 7 + rng.below(13))
+  digits = pick_many(edit rng, ["4", "1"], 7 + rng.below(13))
   var sample = Sample { kind: :card, value: digits.join(""), size: digits.size }
   sample.write(edit rng, digits, 0, draw_style(edit rng, number_hiders))
   sample
 }
 
-fn characters_of(text: Str) -> List<Text> { text.char_list().map(c => "{c}") }
-
 fn draw_phone(edit rng: Rng, saved: PhoneForm, masked: PhoneForm) -> Sample {
-  country = Country.all[rng.below(Country.all.size)]
-  number = draw_word(edit rng, [country.digits[..1], country.digits[1..]], 1 + rng.below(10))
+  country = pick(edit rng, Country.all)
+  number = pick_many(edit rng, [country.digits[..1], country.digits[1..]], 1 + rng.below(10))
   style = draw_style(edit rng, number_hiders)
 
   digits = characters_of(saved.prefix(country)) + number
@@ -98,9 +92,9 @@ fn draw_phone(edit rng: Rng, saved: PhoneForm, masked: PhoneForm) -> Sample {
   sample
 }
 
-fn draw_address(edit rng: Rng, alphabet: [Str], hiders: [Str]) -> Sample {
-  name = draw_word(edit rng, alphabet, 1 + rng.below(8))
-  domain = draw_word(edit rng, alphabet, 1 + rng.below(8))
+fn draw_address(edit rng: Rng, alphabet: [Text], hiders: [Str]) -> Sample {
+  name = pick_many(edit rng, alphabet, 1 + rng.below(8))
+  domain = pick_many(edit rng, alphabet, 1 + rng.below(8))
   value = "{name.join("")}@{domain.join("")}"
 
   var sample = Sample { kind: :email, value, size: name.size + domain.size }

@@ -5,7 +5,8 @@ import partialmask {
 }
 import random { Rng }
 import ./model { Policy }
-import ./helpers { ties_of }
+import ./helpers { characters_of, ties_of }
+import ./drawing { pick, pick_many }
 
 const case_count = 1500
 
@@ -38,7 +39,7 @@ fn with_unreadable_masks(take case: Case) -> Case {
   for edit entry in case.entries {
     while rng.below(3) == 0 {
       texts: List<Text> = ["", " ", "on file", "ending in {entry.value.cut('@').1 else ""}"]
-      entry.earlier.insert(rng.below(entry.earlier.size + 1), texts[rng.below(texts.size)])
+      entry.earlier.insert(rng.below(entry.earlier.size + 1), pick(edit rng, texts))
     }
   }
 
@@ -53,7 +54,7 @@ fn draw_case(seed: Int, kinds: [Kind], max_entries: Size) -> Case {
 
   var entries = List<Entry>()
   for _ in 0..2 + rng.below(max_entries - 1) {
-    kind = kinds[rng.below(kinds.size)]
+    kind = pick(edit rng, kinds)
     value = draw_value(edit rng, kind)
     earlier = List.filled_by(rng.below(3), _ => draw_mask(edit rng, value))
     entries.push(Entry { kind, value, earlier })
@@ -90,18 +91,18 @@ fn draw_rule(edit rng: Rng) -> Rule {
 fn draw_span(edit rng: Rng) -> Span {
   count = rng.below(4)
   spans: List<Span> = [:all, :first(count), :last(count), :from_start(count), :from_end(count)]
-  spans[rng.below(spans.size)]
+  pick(edit rng, spans)
 }
 
 fn draw_value(edit rng: Rng, kind: Kind) -> Text {
   match kind {
     :card => {
       issuers = ["411111", "411112", "421111", "511121", "522111"]
-      "{issuers[rng.below(issuers.size)]}@{draw_word(edit rng, "111223", 1)}"
+      "{pick(edit rng, issuers)}@{draw_word(edit rng, "111223", 1)}"
     }
     :phone => {
       codes = ["", "", "1", "1", "7", "41", "44", "421"]
-      "{codes[rng.below(codes.size)]}@{draw_word(edit rng, "111447", 2)}"
+      "{pick(edit rng, codes)}@{draw_word(edit rng, "111447", 2)}"
     }
     :email => "{draw_word(edit rng, "aaabbc", 3)}@{draw_word(edit rng, "aaabbc", 1)}"
   }
@@ -109,9 +110,7 @@ fn draw_value(edit rng: Rng, kind: Kind) -> Text {
 
 // One word in four is a character longer.
 fn draw_word(edit rng: Rng, alphabet: Str, size: Size) -> Text {
-  var word = ""
-  for _ in 0..size + rng.below(4) / 3 { word.push(alphabet[rng.below(alphabet.size)]) }
-  word
+  pick_many(edit rng, characters_of(alphabet), size + rng.below(4) / 3).join("")
 }
 
 fn draw_mask(edit rng: Rng, value: Str) -> Text {
@@ -380,8 +379,11 @@ fn draw_namesakes(seed: Int, size: Size) -> Case {
       "{draw_word(edit rng, "abc", 3)}@x"
     }
 
-    details =
-      policy.extra_details.map(name => Detail { name, text: ["", "", "x", "y", "z"][rng.below(5)] })
+    details = policy.extra_details.map(name => Detail {
+      name,
+      text: pick(edit rng, ["", "", "x", "y", "z"]),
+    })
+
     entries.push(Entry { kind: :email, value, earlier: [draw_mask(edit rng, value)], details })
   }
 
@@ -393,19 +395,17 @@ fn with_details(take case: Case) -> Case {
   var rng = random.new(case.seed + 1_000_000)
   var names: List<Text> = ["p", "q", "r", "P"]
   for edit policy in case.policies {
-    policy.standard_details = List.filled_by(rng.below(3) / 2 * 2, _ => names[rng.below(4)])
-    policy.extra_details = List.filled_by(rng.below(5), _ => names[rng.below(4)])
+    policy.standard_details = List.filled_by(rng.below(3) / 2 * 2, _ => pick(edit rng, names))
+    policy.extra_details = List.filled_by(rng.below(5), _ => pick(edit rng, names))
   }
 
   for at in 0..case.entries.size {
-    if rng.below(4) == 0 {
-      case.entries[at] = case.entries[rng.below(case.entries.size)]
-    }
+    if rng.below(4) == 0 { case.entries[at] = pick(edit rng, case.entries) }
 
     case.entries[at].details.clear()
     rng.shuffle(edit names)
     for name in names.first_items(1 + rng.below(4)) {
-      text = draw_text(edit rng, case.entries[rng.below(case.entries.size)].value)
+      text = draw_text(edit rng, pick(edit rng, case.entries).value)
       case.entries[at].details.push(Detail { name, text })
     }
   }
@@ -416,10 +416,10 @@ fn with_details(take case: Case) -> Case {
 // One text in eight has a piece of the value.
 fn draw_text(edit rng: Rng, value: Str) -> Text {
   texts = ["x", "X", " x ", "y", "y", "z", " "]
-  if rng.below(8) > 0 { return texts[rng.below(texts.size)] }
+  if rng.below(8) > 0 { return pick(edit rng, texts) }
 
   piece = value[rng.below(2) * rng.below(value.size)..].first_bytes(3 + rng.below(3))
-  "x{["", "-"][rng.below(2)]}{piece.upper_ascii()}"
+  "x{pick(edit rng, ["", "-"])}{piece.upper_ascii()}"
 }
 
 fn Case.is_withheld(self, detail: Detail) -> Bool {
@@ -604,7 +604,7 @@ fn draw_bystander(edit rng: Rng, like: Entry) -> Entry {
   Entry {
     kind: like.kind,
     value,
-    earlier: histories[rng.below(histories.size)],
+    earlier: pick(edit rng, histories),
     details: like.details.first_items(rng.below(3)),
   }
 }
@@ -634,7 +634,7 @@ test "a new value that can't be told from any that it collides with changes noth
   for edit policy in case.policies { policy.head.standard = [:first(1)] }
   case.max_steps = [rng.below(10), rng.below(100), 1000][rng.below(3)]
 
-  added = draw_bystander(edit rng, case.entries[rng.below(case.entries.size)])
+  added = draw_bystander(edit rng, pick(edit rng, case.entries))
   if case.entries.any(entry => entry.kind == added.kind and entry.value == added.value) { return }
 
   at = rng.below(case.entries.size + 1)
