@@ -4,6 +4,7 @@ import partialmask { Entry, Home, Kind, Label, Masked, Problem, common_policies 
 import ./helpers {
   address, card, entry_of, mask_common, mastercard, phone, texts_of, ties_of, visa,
 }
+import ./phones/countries { Country }
 
 // A label's text, the details that it shows, and the names of those that it withholds.
 fn written(label: Label) -> Text {
@@ -59,9 +60,8 @@ test "a detail is withheld for any value in the call" {
 }
 
 test "a phone number's digits are those of its + form" {
-  britain = Home { country_code: "44", trunk_prefix: "0", exit_code: "00" }
   entries = [phone("07700 900123", details: ["nickname=+44 77"])]
-  expect mask_common(entries, britain).labels[0].withheld == ["nickname"]
+  expect mask_common(entries, Country.britain.home()).labels[0].withheld == ["nickname"]
 }
 
 test "a detail is withheld when earlier masks leave no room for the standard digits that it has" {

@@ -48,3 +48,8 @@ pub fn ties_of(masked: Masked) -> List<(Int, Int)> {
 }
 
 pub fn characters_of(text: Str) -> List<Text> { text.char_list().map(c => "{c}") }
+
+// The digits and bullets of a number's label, without its punctuation.
+pub fn marks_of(label: Str) -> List<Char> {
+  label.char_list().filter(c => c.is_digit() or c == '•')
+}

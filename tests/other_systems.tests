@@ -6,9 +6,9 @@ import partialmask { CardPolicy, EmailPolicy, Entry, Kind, PhonePolicy, Policies
 import random { Rng }
 import /core/earlier
 import /core/values
-import ./phones { Country, PhoneForm }
-import ./helpers { characters_of }
 import ./drawing { pick, pick_many }
+import ./helpers { characters_of, marks_of }
+import ./phones/countries { PhoneForm, countries_for_no_home }
 
 const case_count = 4000
 
@@ -66,8 +66,9 @@ fn draw_card(edit rng: Rng) -> Sample {
 }
 
 fn draw_phone(edit rng: Rng, saved: PhoneForm, masked: PhoneForm) -> Sample {
-  country = pick(edit rng, Country.all)
-  number = pick_many(edit rng, [country.digits[..1], country.digits[1..]], 1 + rng.below(10))
+  country = pick(edit rng, countries_for_no_home)
+  number =
+    pick_many(edit rng, [country.two_digits[..1], country.two_digits[1..]], 1 + rng.below(10))
   style = draw_style(edit rng, number_hiders)
 
   digits = characters_of(saved.prefix(country)) + number
@@ -83,7 +84,7 @@ fn draw_phone(edit rng: Rng, saved: PhoneForm, masked: PhoneForm) -> Sample {
   sample.shown.retain(at => at >= first_shared)
 
   // Bullets that bring a mask to the number's full length make it look just like one of our labels.
-  marks = sample.mask.char_list().count(c => c.is_digit() or c == '•')
+  marks = marks_of(sample.mask).size
   sample.passes_for_label = saved is not :with_plus
     and masked is not :with_plus
     and style.hider == "•"

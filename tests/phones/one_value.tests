@@ -5,25 +5,11 @@ import partialmask { Entry, Home, Masked, PhonePolicy, Policies, Rule, common_po
 import random { Rng }
 import /core/earlier
 import /core/values
-import ./helpers { characters_of }
-import ./drawing { pick, pick_many }
+import ../drawing { pick, pick_many }
+import ../helpers { characters_of, marks_of }
+import ./countries { Country }
 
 const case_count = 200
-
-// Digits are drawn from the few that each country's prefixes make easiest to misread.
-table Country | code: Str | trunk: Str | exit: Str | digits: Str {
-  america     | "1"       | "1"        | "011"     | "14"
-  russia      | "7"       | "8"        | "810"     | "789"
-  hungary     | "36"      | "06"       | "00"      | "36"
-  italy       | "39"      | ""         | "00"      | "03"
-  britain     | "44"      | "0"        | "00"      | "47"
-  australia   | "61"      | "0"        | "0011"    | "16"
-  slovakia    | "421"     | "0"        | "00"      | "04"
-}
-
-fn Country.home(self) -> Home {
-  Home { country_code: @code, trunk_prefix: @trunk, exit_code: @exit }
-}
 
 // A position counts the digits of the code, and then those of the rest.
 data Number { code: Text, rest: Text }
@@ -166,8 +152,6 @@ fn each_policy() -> Policies {
   loose = PhonePolicy { country_code: Rule { extra: [:all] }, number: rule, min_hidden: 4 }
   Policies { ..common_policies, phone: each(common_policies.phone, loose) }
 }
-
-fn marks_of(label: Str) -> List<Char> { label.char_list().filter(c => c.is_digit() or c == '•') }
 
 fn Masked.marks(self) -> List<(List<Char>, Bool)> {
   @labels.map(label => (marks_of(label.text), label.is_overexposed))

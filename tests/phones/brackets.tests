@@ -1,13 +1,12 @@
 // What becomes of a phone number's brackets in its label.
 
-import partialmask { Entry, Home, Label, common_policies }
+import partialmask { Home, Label }
 import random { Rng }
-import ./helpers { characters_of }
-import ./drawing { pick_many }
+import ../drawing { pick_many }
+import ../helpers { characters_of, labels_of, mask_common, phone }
+import ./countries { Country }
 
-fn label_of(value: Str) -> Text {
-  partialmask.mask([Entry { kind: :phone, value }], common_policies).labels[0].text
-}
+fn label_of(value: Str) -> Text { labels_of(:phone, [value])[0] }
 
 test label_of {
   "+38 (067) 123-45-67"    => "+380 (••) •••-••-67"
@@ -27,8 +26,8 @@ test label_of {
 }
 
 test "an earlier label that lacks a bracket is still read" {
-  entry = Entry { kind: :phone, value: "+38 (067) 123-45-67", earlier: ["+380 ••) •••-••-67"] }
-  expect partialmask.mask([entry], common_policies).labels
+  entry = phone("+38 (067) 123-45-67", earlier: ["+380 ••) •••-••-67"])
+  expect mask_common([entry]).labels
     == [Label { text: "+380 (••) •••-••-67", is_overexposed: false }]
 }
 
@@ -61,13 +60,13 @@ test "if a number's brackets pair up, so do its label's" {
   home = each(
     none,
     some(Home { country_code: "380", trunk_prefix: "0", exit_code: "00" }),
-    some(Home { country_code: "36", trunk_prefix: "06", exit_code: "00" }),
-    some(Home { country_code: "7", trunk_prefix: "8", exit_code: "810" }),
+    some(Country.hungary.home()),
+    some(Country.russia.home()),
   )
   prefix = each("+1", "+40", "+380", "+400", "", "0", "06", "8", "00380", "81040")
   value = punctuated(edit rng, "{prefix}721")
 
-  masked = partialmask.mask([Entry { kind: :phone, value }], common_policies, home: home)
+  masked = mask_common([phone(value)], home)
   label = masked.labels[0].text
   expect brackets_pair_up(label)
   if prefix.starts_with("+") {
