@@ -1,9 +1,35 @@
 // When two phone numbers tie. The way that they're written never tells them apart by itself.
 
-import partialmask { Entry, PhonePolicy, Policies, Rule, common_policies }
+import partialmask { Entry, PhonePolicy, Policies, Rule, Tie, common_policies }
 import random
-import ../helpers { marks_of }
+import ../helpers { entries_of, labels_of, marks_of, mask_common, texts_of }
 import ./countries { PhoneForm, countries_for_no_home }
+
+test "a missing country code tells nothing" {
+  masked = mask_common(entries_of(:phone, ["+1 415 555 0134", "415 555 0134"]))
+  expect texts_of(masked) == ["+1 ••• ••• ••34", "••• ••• ••34"]
+  expect masked.ties == [Tie { first: 0, second: 1 }]
+  expect labels_of(:phone, ["+1 415 555 0134", "415 555 0734"])
+    == ["+1 ••• ••• •134", "••• ••• •734"]
+}
+
+// Both numbers are 415 numbers, so the 4 of one and the 1 of the other are no way to choose.
+test "one number's prefix doesn't tell it from another's first digit" {
+  expect labels_of(:phone, ["+1 415 555 0134", "1 415 777 0734"])
+    == ["+1 ••• ••• •134", "• ••• ••• •734"]
+
+  masked = mask_common(entries_of(:phone, ["+44 7700 900123", "07700 900123"]))
+  expect texts_of(masked) == ["+44 •••• ••••23", "••••• ••••23"]
+  expect masked.ties == [Tie { first: 0, second: 1 }]
+}
+
+test "numbers of different lengths are told apart after their prefixes" {
+  expect labels_of(:phone, ["+1 415 555 0134", "1 212 555 0134"])
+    == ["+1 4•• ••• ••34", "1 2•• ••• ••34"]
+  expect labels_of(:phone, ["+44 7700 900123", "020 7946 0123"])
+    == ["+44 7••• ••••23", "02• •••• ••23"]
+  expect labels_of(:phone, ["030 1234567", "0171 1234567"]) == ["03• •••••67", "01•• •••••67"]
+}
 
 test "two numbers that aren't tied show different digits at one place after their prefixes" {
   var rng = random.new(each(0..20))
