@@ -183,25 +183,25 @@ fn starts_differ(a: [u8], b: [u8]) -> Bool {
   a.first() != b.first() or starts_differ(a[1..], b[1..])
 }
 
-pub fn ties(entries: [Entry], labels: [Text]) -> List<(Int, Int)> {
+// The pairs that neither their labels nor the details that they show tell apart.
+pub fn ties(entries: [Entry], labels: [Text], shown: [List<Detail>]) -> List<(Int, Int)> {
   var pairs = List<(Int, Int)>()
   for first, label in labels {
     for second in first + 1..labels.size {
       if entries[first].kind != entries[second].kind { continue }
-      if not are_apart(label, labels[second]) { pairs.push((first, second)) }
+      if are_apart(label, labels[second]) or details_differ(shown[first], shown[second]) {
+        continue
+      }
+
+      pairs.push((first, second))
     }
   }
 
   pairs
 }
 
-// The same, for labels that each show some details.
-pub fn ties_with(entries: [Entry], labels: [Text], shown: [List<Detail>]) -> List<(Int, Int)> {
-  ties(entries, labels).filter(((first, second)) => {
-    not shown[first].any(a => {
-      shown[second].any(b => a.name == b.name and a.text.lower_ascii() != b.text.lower_ascii())
-    })
-  })
+fn details_differ(ours: [Detail], theirs: [Detail]) -> Bool {
+  ours.any(a => theirs.any(b => a.name == b.name and a.text.lower_ascii() != b.text.lower_ascii()))
 }
 
 // An entry's details that are listed and not empty, trimmed and in the policy's order.

@@ -33,6 +33,32 @@ fn each_case_or_crowd() -> Case {
   }
 }
 
+// Every case with no details, the same ones with details, and some that have many.
+fn each_case_with_or_without_details() -> Case {
+  match each(0..3) {
+    0 => each_case_or_crowd()
+    1 => with_details(each_case_or_crowd())
+    else => Case {
+      ..draw_namesakes(each(0..case_count / 5), each(4, 8)),
+      max_steps: each(0, 10, 30, 1000),
+    }
+  }
+}
+
+// Cases of up to four entries, for which every choice can be tried.
+fn each_small_case() -> Case {
+  var case = match each(0..4) {
+    0 => without_repeats(each_case(case_count / 3, 4))
+    1 => without_repeats(with_unreadable_masks(each_case(case_count / 10, 4)))
+    2 => with_details(each_case(case_count / 3, 4))
+    else => draw_namesakes(each(0..case_count / 5), 4)
+  }
+
+  // Six free digits in each of four cards would be too many choices to try.
+  case.policies[Int(Kind.card)].head.min_hidden += 4
+  case
+}
+
 // Puts blank masks, and others that can't be read, among the earlier masks of some entries.
 fn with_unreadable_masks(take case: Case) -> Case {
   var rng = random.new(case.seed + 2_000_000)
@@ -192,51 +218,67 @@ fn Case.seen(self, entry: Int) -> model.History {
 
 fn Case.policy_of(self, entry: Int) -> read Policy { @policy(@entries[entry].kind) }
 
-fn Case.drop_repeats(edit self) {
-  @entries = Map.of(@entries, entry => ((entry.kind, entry.value), entry)).values()
+fn without_repeats(take case: Case) -> Case {
+  case.entries = Map.of(case.entries, entry => ((entry.kind, entry.value), entry)).values()
+  case
 }
 
 fn Case.choices(self, entry: Int) -> List<Text> {
   model.choices(@policy_of(entry), @seen(entry), @entries[entry].value)
 }
 
-test "each label is safe and has its standard mask, and the ties are exact" {
-  case = each_case_or_crowd()
+test "each label is safe and has its standard mask and the right details, and the ties are exact" {
+  case = each_case_with_or_without_details()
   masked = case.run()
   labels = case.labels(masked)
-  expect ties_of(masked) == model.ties(case.entries, labels)
-  for at, label in labels {
-    expect case.choices(at).has(label)
-    expect masked.labels[at].is_overexposed
-      == not model.obeys(case.policy_of(at), case.seen(at).possible)
-    for other, entry in case.entries {
-      if entry.kind == case.entries[at].kind and entry.value == case.entries[at].value {
-        expect labels[other] == label
-      }
+  expect ties_of(masked) == model.ties(case.entries, labels, shown_details(masked))
+  for at, usable in case.usable() {
+    label = masked.labels[at]
+    expect case.choices(at).has(labels[at])
+    expect label.is_overexposed == not model.obeys(case.policy_of(at), case.seen(at).possible)
+    for other in 0..labels.size {
+      if case.is_same_value(at, other) { expect labels[other] == labels[at] }
     }
+
+    expect label.details
+      == usable.filter(detail => not case.is_extra(at, detail) or label.details.has(detail))
+    expect label.withheld
+      == model.listed(case.policy_of(at), case.entries[at])
+        .filter(detail => not usable.has(detail))
+        .map(detail => detail.name)
   }
 }
 
-test "hiding any extra character would make a tie" {
-  case = each_case_or_crowd()
-  labels = case.labels(case.run())
-  for index, label in labels {
-    var rivals = List<Text>()
-    for other, entry in case.entries {
-      if entry.kind == case.entries[index].kind { rivals.push(labels[other]) }
+test "hiding anything extra would make a tie, and no detail could stand in for a character" {
+  case = each_case_with_or_without_details()
+  masked = case.run()
+  labels = case.labels(masked)
+  usable = case.usable()
+  for index, entry in case.entries {
+    for detail in masked.labels[index].details.filter(detail => case.is_extra(index, detail)) {
+      var fewer = shown_details(masked)
+      fewer[index].retain(other => other != detail)
+      expect model.ties(case.entries, labels, fewer).size > masked.ties.size
     }
 
-    standard = model.standard(case.policy_of(index), case.seen(index), case.entries[index].value)
-    for at, byte in label.bytes {
+    standard = model.standard(case.policy_of(index), case.seen(index), entry.value)
+    for at, byte in labels[index].bytes {
       if byte == standard[at] { continue }
-      less = model.with_byte(label, at, '*')
-      expect rivals.any(other => model.are_apart(label, other) and not model.are_apart(less, other))
+      less = List.filled_by(labels.size, other => {
+        if case.is_same_value(index, other) {
+          model.with_byte(labels[other], at, '*')
+        } else {
+          labels[other]
+        }
+      })
+
+      expect model.ties(case.entries, less, usable).size > masked.ties.size
     }
   }
 }
 
-test "showing more can't break a tie that's reported" {
-  expect_no_tie_can_break(each_case_or_crowd())
+test "showing more details or characters can't break a tie that's reported" {
+  expect_no_tie_can_break(each_case_with_or_without_details())
 }
 
 // Drawn cases hardly ever need more than two rounds.
@@ -249,52 +291,20 @@ test "the greedy pass goes on for as long as hiding makes room" {
 }
 
 fn expect_no_tie_can_break(case: Case) {
-  labels = case.labels(case.run())
+  masked = case.run()
+  labels = case.labels(masked)
+  ties = model.ties(case.entries, labels, shown_details(masked))
+  expect model.ties(case.entries, labels, case.usable()) == ties
+
   wider = List.filled_by(labels.size, at => {
     case.choices(at).filter(choice => model.newly_shown(choice, labels[at]) == 0)
   })
 
-  for (first, second) in model.ties(case.entries, labels) {
-    expect not any_are_apart(wider[first], wider[second])
-  }
+  for (first, second) in ties { expect not any_are_apart(wider[first], wider[second]) }
 }
 
-// Ties, then characters that are new, then characters in all.
-fn Case.cost(self, labels: [Text]) -> (Int, Int, Int) {
-  var newly_shown = 0
-  for at, label in labels { newly_shown += model.newly_shown(@seen(at).possible, label) }
-  (
-    model.ties(@entries, labels).size,
-    newly_shown,
-    labels.sum(label => label.size - label.count("*")),
-  )
-}
-
-test "no choice of labels beats an optimal one" {
-  var case = if each(true, false) {
-    each_case(case_count / 3, 4)
-  } else {
-    with_unreadable_masks(each_case(case_count / 10, 4))
-  }
-
-  case.drop_repeats()
-
-  // Six free digits in each of four cards would be too many choices to try.
-  case.policies[Int(Kind.card)].head.min_hidden += 4
-  masked = case.run()
-  if case.max_steps == 100_000 { expect masked.is_optimal }
-  if not masked.is_optimal { return }
-
-  var ways: List<List<Text>> = [[]]
-  for at in 0..case.entries.size {
-    ways = case.choices(at).flat_map(label => ways.map(way => way + [label]))
-  }
-
-  expect ways.map(way => case.cost(way)).min() == case.cost(case.labels(masked))
-}
-
-test "asking again with the last labels reveals nothing new" {
-  expect_nothing_new_the_second_time(each_case_or_crowd())
+test "asking again with the last labels reveals no new character" {
+  expect_nothing_new_the_second_time(each_case_with_or_without_details())
 }
 
 test "an overexposed value doesn't switch characters between calls" {
@@ -320,8 +330,7 @@ fn expect_nothing_new_the_second_time(take case: Case) {
 }
 
 test "forbidden characters have no effect on the answer" {
-  var case = each_case_or_crowd()
-  case.drop_repeats()
+  var case = without_repeats(each_case_or_crowd())
   for edit entry in case.entries { entry.earlier.clear() }
   before = case.run()
 
@@ -353,11 +362,6 @@ test "adding look-alikes one at a time can't draw a value out" {
   }
 
   expect model.history([target], :email, target.value).sure == "sec****@x.org"
-}
-
-fn each_case_with_details() -> Case {
-  if each(true, false) { return with_details(each_case_or_crowd()) }
-  Case { ..draw_namesakes(each(0..case_count / 5), each(4, 8)), max_steps: each(0, 10, 30, 1000) }
 }
 
 // Addresses that all collide, with few values and few texts among them. There are then many ways to
@@ -444,75 +448,13 @@ fn Case.is_extra(self, entry: Int, detail: Detail) -> Bool {
 
 fn shown_details(masked: Masked) -> List<List<Detail>> { masked.labels.map(label => label.details) }
 
-test "with details, labels are safe, show and withhold the right ones, and the ties are exact" {
-  case = each_case_with_details()
-  masked = case.run()
-  labels = case.labels(masked)
-  expect ties_of(masked) == model.ties_with(case.entries, labels, shown_details(masked))
-  for at, usable in case.usable() {
-    label = masked.labels[at]
-    expect case.choices(at).has(labels[at])
-    expect label.details
-      == usable.filter(detail => not case.is_extra(at, detail) or label.details.has(detail))
-    expect label.withheld
-      == model.listed(case.policy_of(at), case.entries[at])
-        .filter(detail => not usable.has(detail))
-        .map(detail => detail.name)
-  }
-}
-
-test "hiding any extra detail would make a tie, and no detail could stand in for a character" {
-  case = each_case_with_details()
-  masked = case.run()
-  labels = case.labels(masked)
-  usable = case.usable()
-  for index, entry in case.entries {
-    for detail in masked.labels[index].details.filter(detail => case.is_extra(index, detail)) {
-      var fewer = shown_details(masked)
-      fewer[index].retain(other => other != detail)
-      expect model.ties_with(case.entries, labels, fewer).size > masked.ties.size
-    }
-
-    standard = model.standard(case.policy_of(index), case.seen(index), entry.value)
-    for at, byte in labels[index].bytes {
-      if byte == standard[at] { continue }
-      less = List.filled_by(labels.size, other => {
-        if case.is_same_value(index, other) {
-          model.with_byte(labels[other], at, '*')
-        } else {
-          labels[other]
-        }
-      })
-
-      expect model.ties_with(case.entries, less, usable).size > masked.ties.size
-    }
-  }
-}
-
 fn Case.is_same_value(self, a: Int, b: Int) -> Bool {
   @entries[a].kind == @entries[b].kind and @entries[a].value == @entries[b].value
 }
 
-test "showing more details or characters can't break a tie that's reported" {
-  case = each_case_with_details()
-  masked = case.run()
-  labels = case.labels(masked)
-  ties = model.ties_with(case.entries, labels, shown_details(masked))
-  expect model.ties_with(case.entries, labels, case.usable()) == ties
-
-  wider = List.filled_by(labels.size, at => {
-    case.choices(at).filter(choice => model.newly_shown(choice, labels[at]) == 0)
-  })
-
-  for (first, second) in ties { expect not any_are_apart(wider[first], wider[second]) }
-}
-
-test "with details, asking again with the last labels reveals no new character" {
-  expect_nothing_new_the_second_time(each_case_with_details())
-}
-
-// The ticket's five counts, over the entries that don't repeat an earlier one's value and details.
-fn Case.full_cost(
+// Ties, new characters, all characters, extra details, and the sum of those details' places.
+// They're counted over the entries that don't repeat an earlier one's value and details.
+fn Case.cost(
   self,
   counted: [Int],
   labels: [Text],
@@ -525,7 +467,7 @@ fn Case.full_cost(
   })
 
   (
-    model.ties_with(@entries, labels, shown).count(((a, b)) => counted.has(a) and counted.has(b)),
+    model.ties(@entries, labels, shown).count(((a, b)) => counted.has(a) and counted.has(b)),
     counted.sum(at => model.newly_shown(@seen(at).possible, labels[at])),
     counted.sum(at => labels[at].size - labels[at].count("*")),
     places.size,
@@ -573,13 +515,7 @@ fn Case.ways_to_show_details(self) -> List<List<List<Detail>>> {
 }
 
 test "no choice of characters and details beats an optimal one" {
-  var case = if each(true, false) {
-    with_details(each_case(case_count / 3, 4))
-  } else {
-    draw_namesakes(each(0..case_count / 5), 4)
-  }
-
-  case.policies[Int(Kind.card)].head.min_hidden += 4
+  case = each_small_case()
   masked = case.run()
   if case.max_steps == 100_000 { expect masked.is_optimal }
   if not masked.is_optimal { return }
@@ -588,13 +524,13 @@ test "no choice of characters and details beats an optimal one" {
   // are tried with fewer.
   counted = case.counted_entries()
   usable = case.usable()
-  ways = case.ways_to_mask().map(way => (case.full_cost(counted, way, usable), way))
+  ways = case.ways_to_mask().map(way => (case.cost(counted, way, usable), way))
   least = ways.map(way => way.0).min()
   detail_ways = case.ways_to_show_details()
   costs = ways
     .filter(way => way.0 == least)
-    .flat_map(way => detail_ways.map(shown => case.full_cost(counted, way.1, shown)))
-  expect costs.min() == case.full_cost(counted, case.labels(masked), shown_details(masked))
+    .flat_map(way => detail_ways.map(shown => case.cost(counted, way.1, shown)))
+  expect costs.min() == case.cost(counted, case.labels(masked), shown_details(masked))
 }
 
 // A value that often has no room to show more, and sometimes none for its standard mask.
@@ -614,9 +550,9 @@ fn Case.could_tell_apart(self, entry: Int) -> Bool {
   standard = List.filled_by(@entries.size, at => @choices(at)[0])
   usable = @usable()
   always = List.filled_by(usable.size, at => usable[at].filter(detail => not @is_extra(at, detail)))
-  model.ties_with(@entries, standard, always).any(((first, second)) => {
+  model.ties(@entries, standard, always).any(((first, second)) => {
     (first == entry or second == entry)
-      and (not model.ties_with(@entries, standard, usable).has((first, second))
+      and (not model.ties(@entries, standard, usable).has((first, second))
         or any_are_apart(@choices(first), @choices(second)))
   })
 }
