@@ -155,6 +155,10 @@ pub fn are_apart(a: Str, b: Str) -> Bool {
     or parts_differ(ours[1], beginnings(a), theirs[1], beginnings(b))
 }
 
+pub fn any_are_apart(ours: [Text], theirs: [Text]) -> Bool {
+  ours.any(a => theirs.any(b => are_apart(a, b)))
+}
+
 // A label's second part, and for a number with no plus, what follows the code that it may begin
 // with. The cases draw those numbers from 1, 4 and 7, and a code that begins with a 4 has two
 // digits.
