@@ -8,11 +8,13 @@ import ./core/collisions
 import ./core/details { Screened }
 import ./core/dialing
 import ./core/earlier
+import ./core/layouts { Layout }
 import ./core/masking { Mask, Subject }
 import ./core/policies as rules { Policy }
 import ./core/search
 import ./core/secrets { Secrets }
-import ./core/values { Layout, Value }
+import ./core/texts
+import ./core/values { Value }
 
 pub type Kind = values.Kind
 pub type Span = rules.Span
@@ -306,7 +308,7 @@ fn read_masks(entry: Entry, value: Value, home: Home?) -> (List<Int>, List<Int>,
   }
 
   // Someone saw those masks, even if we can't read them, and any guess could count too little.
-  is_in_doubt = unreadable.any(index => not values.tidy(entry.earlier[index]).is_empty())
+  is_in_doubt = unreadable.any(index => not texts.tidy(entry.earlier[index]).is_empty())
   prove is_in_doubt == may_have_shown_anything(entry, value, home)
   if is_in_doubt { seen += every_position(value) }
   (seen, surely_seen, unreadable)
@@ -468,7 +470,7 @@ spec fn has_shown(entry: Entry, value: Value, at: Int, home: Home?) -> Bool {
 // The entry has an earlier mask that can't be read, and isn't blank.
 spec fn may_have_shown_anything(entry: Entry, value: Value, home: Home?) -> Bool {
   any text in entry.earlier {
-    earlier.positions_shown(value, text, home) is none and values.tidy(text) != ""
+    earlier.positions_shown(value, text, home) is none and texts.tidy(text) != ""
   }
 }
 
@@ -526,7 +528,7 @@ spec fn is_label_of(label: Label, layout: Layout, chosen: Mask) -> Bool {
   subject = chosen.subject
   characters = range_list(0, subject.value.characters.size)
     .map(at => if chosen.shown.has(at) { subject.value.characters[at] } else { "•" })
-  label.text.bytes == values.interleaved(layout.before, characters) + layout.after.bytes
+  label.text.bytes == layouts.interleaved(layout.before, characters) + layout.after.bytes
     and label.is_overexposed == not rules.obeys(subject.policy, subject.value, subject.seen)
 }
 

@@ -3,7 +3,7 @@
 import unicode
 import ./masking { Mask }
 import ./secrets { Secrets }
-import ./values
+import ./texts
 
 pub data Detail { name: Text, text: Text }
 
@@ -124,10 +124,7 @@ pub spec fn are_right(
 
 // Returns the details in the form that they're compared in.
 pub fn folded(shown: [Detail]) -> List<Detail> {
-  shown.map(detail => Detail {
-    name: detail.name,
-    text: values.lowercase(values.tidy(detail.text)),
-  })
+  shown.map(detail => Detail { name: detail.name, text: texts.lowercase(texts.tidy(detail.text)) })
 }
 
 // Whether two labels' folded details tell them apart.
@@ -140,7 +137,7 @@ pub spec fn tell_apart(a: [Detail], b: [Detail]) -> Bool {
   any one in a {
     any other in b {
       one.name == other.name
-        and values.lowercase(values.tidy(one.text)) != values.lowercase(values.tidy(other.text))
+        and texts.lowercase(texts.tidy(one.text)) != texts.lowercase(texts.tidy(other.text))
     }
   }
 }

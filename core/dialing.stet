@@ -1,6 +1,7 @@
 // Rewrites a phone number's text so that, however it was written, it has the same digits.
 
 import unicode
+import ./layouts
 import ./values
 
 // Where the numbers with no plus are dialed from. The trunk prefix is empty if there's none.
@@ -47,11 +48,11 @@ fn Home.in_plus_form(self, text: Str) -> Text {
 // If a number's digits begin with the prefix, returns the punctuation that opens it and the text
 // that follows the prefix. The gaps inside a prefix go with it, as do brackets around it alone.
 fn after_prefix(text: Str, prefix: Str) -> (Text, Str)? {
-  (first_gap, first_digit) = unicode.split_prefix_where(text, values.is_number_punctuation)
+  (first_gap, first_digit) = unicode.split_prefix_where(text, layouts.is_number_punctuation)
 
   var opening = copy first_gap, rest = first_digit
   for digit in prefix.chars {
-    (gap, next) = unicode.split_prefix_where(rest, values.is_number_punctuation)
+    (gap, next) = unicode.split_prefix_where(rest, layouts.is_number_punctuation)
     for c in gap.chars {
       if not is_separator(c) { opening.push_char(c) }
     }
@@ -92,7 +93,9 @@ fn digits_of(text: Str) -> Text {
   text.char_list().filter(c => c is '0'..='9').map(c => "{c}").join("")
 }
 
-fn is_separator(c: Char) -> Bool { values.is_number_punctuation(c) and c is not '+' | '(' | ')' }
+fn is_separator(c: Char) -> Bool {
+  layouts.is_number_punctuation(c) and c is not '+' | '(' | ')'
+}
 
 // Drops only those at the front.
 fn without_separators(text: Str) -> Str { unicode.split_prefix_where(text, is_separator).1 }

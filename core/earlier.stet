@@ -1,6 +1,8 @@
 // Works out which of a value's positions an earlier mask showed.
 
 import ./dialing { Home }
+import ./layouts
+import ./texts
 import ./values { Value, bullet }
 
 // A character of an earlier mask, or none where it hid something.
@@ -9,14 +11,14 @@ type Mark = Text?
 // Returns every position that the mask may have shown. It's none if this isn't a mask of the value,
 // or doesn't say which positions it showed. A guess could count too few of them.
 pub fn positions_shown(value: Value, mask: Str, home: Home? = none) -> List<Int>? {
-  claim (result is not none) == is_mask_of(value, values.tidy(mask), home)
+  claim (result is not none) == is_mask_of(value, texts.tidy(mask), home)
   claim if result is some(found) {
     every at: Int {
-      found.has(at) == may_have_shown(value, values.tidy(mask), home, at)
+      found.has(at) == may_have_shown(value, texts.tidy(mask), home, at)
     }
   }
 
-  text = values.tidy(mask)
+  text = texts.tidy(mask)
   match value.kind {
     :card => align(try number_marks(text), value.characters, 0)
     :phone => read_phone(value, text, home)
@@ -34,7 +36,7 @@ pub fn positions_surely_shown(value: Value, mask: Str, home: Home? = none) -> Li
   found = positions_shown(value, mask, home) else return []
   match value.kind {
     :card => found
-    :phone => sure_digits(value, values.tidy(mask), home, found)
+    :phone => sure_digits(value, texts.tidy(mask), home, found)
     :email => found.filter(at => value.characters[at] != "*")  // That star may have been hiding it.
   }
 }
@@ -80,7 +82,7 @@ fn number_marks(mask: Str) -> List<Mark>? {
     match c {
       '0'..='9' => marks.push("{c}")
       '•' | '*' | 'x' | 'X' => marks.push(none)
-      else => if not values.is_number_punctuation(c) { return none }
+      else => if not layouts.is_number_punctuation(c) { return none }
     }
   }
 
@@ -381,7 +383,7 @@ spec fn is_mark(c: Int) -> Bool {
 
 // Any other character might be hiding a digit, and skipping it would shift those that follow.
 spec fn stray_count(mask: [u8]) -> Int {
-  utf8_chars(mask).count(c => not is_mark(c) and not values.is_gap(c))
+  utf8_chars(mask).count(c => not is_mark(c) and not layouts.is_gap(c))
 }
 
 // There are two ways to write marks. These definitions call none of the code above.

@@ -2,6 +2,7 @@
 
 import unicode
 import ./masking { Mask }
+import ./texts
 import ./values
 
 // A text may have fewer of a value's characters in a row than this.
@@ -85,7 +86,7 @@ fn words_in(text: Str) -> List<List<Text>> {
 }
 
 fn plain_characters(text: Str) -> List<Text> {
-  values.lowercase_characters(narrowed(values.tidy(text))).map(character => plain(character))
+  texts.lowercase_characters(narrowed(texts.tidy(text))).map(character => plain(character))
 }
 
 // The positions of each run of letters and digits, skipping whatever is between them.
@@ -118,7 +119,7 @@ fn plain(character: Str) -> Text {
 
   // İ loses its dot in lower case, but not in full width. Going by the capital makes those agree.
   capital = narrowed(character).upper_ascii()
-  if capital == character { capital } else { values.lowercase(capital) }
+  if capital == character { capital } else { texts.lowercase(capital) }
 }
 
 // Replaces each full-width letter with the plain one.

@@ -3,6 +3,8 @@
 
 import unicode
 import ./dialing { Home }
+import ./layouts { Layout, are_gaps, digits_in, has_only_gaps }
+import ./texts
 
 // What a label has in place of a hidden character.
 pub const bullet = "•"
@@ -35,26 +37,6 @@ pub fn Value.end(self, part: Part) -> Size {
 
 pub fn Value.part(self, part: Part) -> [Text] { @characters[@start(part)..@end(part)] }
 
-// The punctuation before each of a value's characters, and after the last.
-pub data Layout { before: List<Text>, after: Text }
-
-pub fn Layout.fill(self, characters: [Text]) -> Text {
-  require characters.size == @before.size
-
-  claim result.bytes == interleaved(@before, characters) + @after.bytes
-
-  var text = ""
-  for at, character in characters { text.add("{@before[at]}{character}") }
-  text + @after
-}
-
-// Each character, after its punctuation.
-pub spec fn interleaved(before: [Text], characters: [Text]) -> [u8] {
-  last = characters.size - 1
-  if not (0 <= last < before.size) { return [] }
-  interleaved(before, characters[..last]) + before[last].bytes + characters[last].bytes
-}
-
 // A label always shows its layout, so that mustn't hold any of the value.
 pub spec fn is_only_punctuation(layout: Layout, value: Value) -> Bool {
   if layout.before.size != value.characters.size { return false }
@@ -62,18 +44,6 @@ pub spec fn is_only_punctuation(layout: Layout, value: Value) -> Bool {
   layout.after == "" and every at, text in layout.before {
     text == if at == value.head_size { "@" } else { "" }
   }
-}
-
-spec fn has_only_gaps(layout: Layout) -> Bool {
-  are_gaps(layout.after) and every text in layout.before { are_gaps(text) }
-}
-
-spec fn are_gaps(text: [u8]) -> Bool {
-  every c in utf8_chars(text) { is_gap(c) }
-}
-
-spec fn digits_in(text: [u8]) -> [[Int]] {
-  utf8_chars(text).filter(c => '0' <= c <= '9').map(c => [c])
 }
 
 pub data Spelling { value: Value, layout: Layout }
@@ -86,17 +56,17 @@ pub fn parse(kind: Kind, text: Str, home: Home? = none) -> Spelling? {
   }
 
   claim if kind is :card and result is some(read) {
-    read.value.characters.map(digit => utf8_chars(digit)) == digits_in(tidy(text))
+    read.value.characters.map(digit => utf8_chars(digit)) == digits_in(texts.tidy(text))
   }
 
   claim if kind is :phone and result is some(read) {
     read.value.characters.map(digit => utf8_chars(digit))
-      == digits_in(dialing.normalized(tidy(text), home))
+      == digits_in(dialing.normalized(texts.tidy(text), home))
   }
 
   claim if kind is :card and result is some(read) { read.value.head_size == 6 }
 
-  trimmed = tidy(text)
+  trimmed = texts.tidy(text)
   match kind {
     :card => parse_card(trimmed)
     :phone => parse_phone(dialing.normalized(trimmed, home))
@@ -104,26 +74,16 @@ pub fn parse(kind: Kind, text: Str, home: Home? = none) -> Spelling? {
   }
 }
 
-// Drops what pasted text often carries: spaces at its ends, and invisible characters.
-pub fn tidy(text: Str) -> Text {
-  var visible = ""
-  for c in text.chars {
-    if not unicode.is_default_ignorable(c) { visible.push_char(c) }
-  }
-
-  unicode.trim(visible)
-}
-
 const issuer_size = 6
 
 fn parse_card(text: Str) -> Spelling? {
-  (digits, layout) = try split_digits(text)
+  (digits, layout) = try layouts.split_digits(text)
   if digits.size <= issuer_size or text.contains("+") { return none }
   Spelling { value: Value { kind: :card, characters: digits, head_size: issuer_size }, layout }
 }
 
 fn parse_phone(text: Str) -> Spelling? {
-  (digits, layout) = try split_digits(text)
+  (digits, layout) = try layouts.split_digits(text)
   is_international = (try layout.before.first()).contains("+")
   if text.count("+") > (if is_international { 1 } else { 0 }) { return none }
 
@@ -135,7 +95,7 @@ fn parse_phone(text: Str) -> Spelling? {
 
   if digits.size <= head_size { return none }
   value = Value { kind: :phone, characters: digits, head_size }
-  Spelling { value, layout: layout.with_head_set_off(head_size) }
+  Spelling { value, layout: with_code_set_off(layout, head_size) }
 }
 
 // The positions at which the tail may really begin. A phone number with no plus is all tail, but
@@ -163,23 +123,23 @@ pub fn Value.tail_starts(self) -> List<Size> {
 
 // Labels are compared part by part, so a reader has to see where a country code ends. The gaps
 // inside it go, and its brackets move to its end.
-fn Layout.with_head_set_off(take self, head_size: Size) -> Layout {
-  proved require has_only_gaps(self)
+fn with_code_set_off(take layout: Layout, code_size: Size) -> Layout {
+  proved require has_only_gaps(layout)
 
-  claim has_only_gaps(result) and result.before.size == (old self).before.size
+  claim has_only_gaps(result) and result.before.size == (old layout).before.size
 
-  if head_size == 0 { return self }
+  if code_size == 0 { return layout }
 
   var moved = Brackets {}
-  for at in 1..head_size {
-    for c in @before[at].chars { moved.add(c) }
-    @before[at] = ""
+  for at in 1..code_size {
+    for c in layout.before[at].chars { moved.add(c) }
+    layout.before[at] = ""
   }
 
   // A pair that opens in the code and closes in this gap would be left empty, so it goes.
   is_open = moved.opening > 0
   var gap = ""
-  for c in @before[head_size].chars {
+  for c in layout.before[code_size].chars {
     invariant are_gaps(gap) and are_gaps(_rest)
 
     gap.push_char(c)
@@ -189,8 +149,8 @@ fn Layout.with_head_set_off(take self, head_size: Size) -> Layout {
     }
   }
 
-  @before[head_size] = moved.around(if gap.is_empty() { " " } else { gap })
-  self
+  layout.before[code_size] = moved.around(if gap.is_empty() { " " } else { gap })
+  layout
 }
 
 // The brackets of a text that have no partner in it.
@@ -223,43 +183,6 @@ pub table country_code_size(first_two_digits: Int) -> Size {
   else               => 3
 }
 
-pub fn is_number_punctuation(c: Char) -> Bool {
-  claim result == is_gap(Int(c))
-
-  c.is_space() or c is '+' | '-' | '.' | '/' | '(' | ')' | '\u{2010}'..='\u{2015}'
-}
-
-// The code points of Unicode's spaces, its dashes, and the signs that numbers are written with.
-pub spec fn is_gap(c: Int) -> Bool {
-  c is 9..=13 | 0x20 | 0x85 | 0xa0 | 0x1680 | 0x2000..=0x200a | 0x2028 | 0x2029 | 0x202f | 0x205f
-    or c is 0x3000 | 0x2010..=0x2015
-    or c is '+' | '-' | '.' | '/' | '(' | ')'
-}
-
-fn split_digits(text: Str) -> (List<Text>, Layout)? {
-  claim if result is some((digits, layout)) {
-    digits.map(digit => utf8_chars(digit)) == digits_in(text)
-      and layout.before.size == digits.size
-      and has_only_gaps(layout)
-  }
-
-  var digits = List<Text>(), before = List<Text>(), punctuation = ""
-  for c in text.chars {
-    invariant digits.map(digit => utf8_chars(digit)) + digits_in(_rest) == digits_in(text)
-
-    if c is '0'..='9' {
-      digits.push("{c}")
-      before.push(replace(edit punctuation, ""))
-    } else if is_number_punctuation(c) {
-      punctuation.push_char(c)
-    } else {
-      return none
-    }
-  }
-
-  (digits, Layout { before, after: punctuation })
-}
-
 fn parse_email(text: Str) -> Spelling? {
   // In a label, none of these would look like a character that's shown.
   if text.contains(bullet) { return none }
@@ -276,17 +199,5 @@ fn parse_email(text: Str) -> Spelling? {
 // Returns the characters on each side of the last @.
 pub fn split_address(text: Str) -> (List<Text>, List<Text>)? {
   (name, domain) = text.cut_last('@')
-  (lowercase_characters(name), lowercase_characters(try domain))
-}
-
-// A letter and its accents are one character, so that they're shown or hidden together.
-pub fn lowercase_characters(text: Str) -> List<Text> {
-  normal = lowercase(text)
-  unicode.graphemes(normal).map(grapheme => "{grapheme}")
-}
-
-// Texts that differ only in case or normal form come out equal. Folding joins the letters that
-// share a capital, such as σ and ς, but leaves a few in upper case.
-pub fn lowercase(text: Str) -> Text {
-  unicode.nfc(unicode.lower_simple(unicode.fold_simple(unicode.nfc(text))))
+  (texts.lowercase_characters(name), texts.lowercase_characters(try domain))
 }
