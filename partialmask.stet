@@ -6,10 +6,10 @@ pub module
 import ./core/captions { Caption }
 import ./core/collisions
 import ./core/details { Screened }
-import ./core/dialing
 import ./core/earlier
 import ./core/layouts { Layout }
 import ./core/masking { Mask, Subject }
+import ./core/phones
 import ./core/policies as rules { Policy }
 import ./core/search
 import ./core/secrets { Secrets }
@@ -19,7 +19,7 @@ import ./core/values { Value }
 pub type Kind = values.Kind
 pub type Span = rules.Span
 pub type Rule = rules.Rule
-pub type Home = dialing.Home
+pub type Home = phones.Home
 pub type Detail = details.Detail
 
 // In each policy, `min_hidden` counts both parts together, and `standard_details` names the details

@@ -1,7 +1,7 @@
 // Works out which of a value's positions an earlier mask showed.
 
-import ./dialing { Home }
 import ./layouts
+import ./phones { Home }
 import ./texts
 import ./values { Value, bullet }
 

@@ -2,8 +2,8 @@
 // and the punctuation around them.
 
 import unicode
-import ./dialing { Home }
-import ./layouts { Layout, are_gaps, digits_in, has_only_gaps }
+import ./layouts { Layout, digits_in, has_only_gaps }
+import ./phones { Home }
 import ./texts
 
 // What a label has in place of a hidden character.
@@ -61,7 +61,7 @@ pub fn parse(kind: Kind, text: Str, home: Home? = none) -> Spelling? {
 
   claim if kind is :phone and result is some(read) {
     read.value.characters.map(digit => utf8_chars(digit))
-      == digits_in(dialing.normalized(texts.tidy(text), home))
+      == digits_in(phones.normalized(texts.tidy(text), home))
   }
 
   claim if kind is :card and result is some(read) { read.value.head_size == 6 }
@@ -69,7 +69,7 @@ pub fn parse(kind: Kind, text: Str, home: Home? = none) -> Spelling? {
   trimmed = texts.tidy(text)
   match kind {
     :card => parse_card(trimmed)
-    :phone => parse_phone(dialing.normalized(trimmed, home))
+    :phone => parse_phone(phones.normalized(trimmed, home))
     :email => parse_email(trimmed)
   }
 }
@@ -83,19 +83,9 @@ fn parse_card(text: Str) -> Spelling? {
 }
 
 fn parse_phone(text: Str) -> Spelling? {
-  (digits, layout) = try layouts.split_digits(text)
-  is_international = (try layout.before.first()).contains("+")
-  if text.count("+") > (if is_international { 1 } else { 0 }) { return none }
-
-  head_size = if is_international {
-    country_code_size(try digits.first_items(2).join("").to_int())
-  } else {
-    0
-  }
-
-  if digits.size <= head_size { return none }
-  value = Value { kind: :phone, characters: digits, head_size }
-  Spelling { value, layout: with_code_set_off(layout, head_size) }
+  number = try phones.parse(text)
+  value = Value { kind: :phone, characters: number.digits, head_size: number.code_size }
+  Spelling { value, layout: number.layout }
 }
 
 // The positions at which the tail may really begin. A phone number with no plus is all tail, but
@@ -115,72 +105,10 @@ pub fn Value.tail_starts(self) -> List<Size> {
   exit_size = if digits.starts_with("00") { 2 } else { 0 }
   if exit_size > 0 or not digits.starts_with("0") {
     first_two = digits[exit_size..].first_bytes(2).to_int() else 0  // A number may be just 00.
-    starts.push(min(exit_size + country_code_size(first_two), @size()))
+    starts.push(min(exit_size + phones.country_code_size(first_two), @size()))
   }
 
   starts
-}
-
-// Labels are compared part by part, so a reader has to see where a country code ends. The gaps
-// inside it go, and its brackets move to its end.
-fn with_code_set_off(take layout: Layout, code_size: Size) -> Layout {
-  proved require has_only_gaps(layout)
-
-  claim has_only_gaps(result) and result.before.size == (old layout).before.size
-
-  if code_size == 0 { return layout }
-
-  var moved = Brackets {}
-  for at in 1..code_size {
-    for c in layout.before[at].chars { moved.add(c) }
-    layout.before[at] = ""
-  }
-
-  // A pair that opens in the code and closes in this gap would be left empty, so it goes.
-  is_open = moved.opening > 0
-  var gap = ""
-  for c in layout.before[code_size].chars {
-    invariant are_gaps(gap) and are_gaps(_rest)
-
-    gap.push_char(c)
-    if is_open and c == ')' {
-      for inner in gap.chars { moved.add(inner) }
-      gap.clear()
-    }
-  }
-
-  layout.before[code_size] = moved.around(if gap.is_empty() { " " } else { gap })
-  layout
-}
-
-// The brackets of a text that have no partner in it.
-data Brackets { closing: Size = 0, opening: Size = 0 }
-
-fn Brackets.add(edit self, c: Char) {
-  match c {
-    '(' => @opening += 1
-    ')' if @opening > 0 => @opening -= 1
-    ')' => @closing += 1
-    else => {}
-  }
-}
-
-fn Brackets.around(self, gap: Str) -> Text {
-  claim if are_gaps(gap) { are_gaps(result) }
-
-  var text = ""
-  for _ in 0..@closing { text.push_char(')') }
-  text.add(gap)
-  for _ in 0..@opening { text.push_char('(') }
-  text
-}
-
-// Under ITU-T E.164, a number's first two digits settle how long its country code is.
-pub table country_code_size(first_two_digits: Int) -> Size {
-  10..=19 or 70..=79 => 1
-  20 or 27 or 30..=34 or 36 or 39 or 40 or 41 or 43..=49 => 2
-  51..=58 or 60..=66 or 81 or 82 or 84 or 86 or 90..=95 or 98 => 2
-  else               => 3
 }
 
 fn parse_email(text: Str) -> Spelling? {

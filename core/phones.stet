@@ -1,8 +1,8 @@
-// Rewrites a phone number's text so that, however it was written, it has the same digits.
+// What's special about a phone number: its country code, the prefixes that it's dialed with, and
+// the home that says which of those it has.
 
 import unicode
-import ./layouts
-import ./values
+import ./layouts { Layout, are_gaps, has_only_gaps }
 
 // Where the numbers with no plus are dialed from. The trunk prefix is empty if there's none.
 pub data Home { country_code: Text, trunk_prefix: Text, exit_code: Text }
@@ -19,7 +19,24 @@ pub fn Home.may_have_zero_after_trunk(self) -> Bool {
   not "{@trunk_prefix}0".starts_with(@exit_code)
 }
 
-// Returns the text whose digits are the number's. Text that isn't a number doesn't become one.
+// Under ITU-T E.164, a number's first two digits settle how long its country code is.
+pub table country_code_size(first_two_digits: Int) -> Size {
+  10..=19 or 70..=79 => 1
+  20 or 27 or 30..=34 or 36 or 39 or 40 or 41 or 43..=49 => 2
+  51..=58 or 60..=66 or 81 or 82 or 84 or 86 or 90..=95 or 98 => 2
+  else               => 3
+}
+
+fn is_country_code(text: Str) -> Bool {
+  if not are_digits(text) or text.starts_with("0") { return false }
+
+  // What follows a code of one digit has no bearing on its length.
+  first_two = "{text}0".first_bytes(2).to_int() else panic("they're digits")
+  country_code_size(first_two) == text.size
+}
+
+// Rewrites a number's text so that, however it was written, it has the same digits. Text that isn't
+// a number doesn't become one.
 pub fn normalized(text: Str, home: Home?) -> Text {
   claim if (home is none or text.contains("+")) and not text.contains("(0)") { result == text }
 
@@ -79,14 +96,6 @@ fn without_bracketed_zero(text: Str) -> Text {
   "{before}{if has_gap { without_separators(after) } else { after }}"
 }
 
-fn is_country_code(text: Str) -> Bool {
-  if not are_digits(text) or text.starts_with("0") { return false }
-
-  // What follows a code of one digit has no bearing on its length.
-  first_two = "{text}0".first_bytes(2).to_int() else panic("they're digits")
-  values.country_code_size(first_two) == text.size
-}
-
 fn are_digits(text: Str) -> Bool { text.bytes.all(byte => byte.is_digit()) }
 
 fn digits_of(text: Str) -> Text {
@@ -99,3 +108,76 @@ fn is_separator(c: Char) -> Bool {
 
 // Drops only those at the front.
 fn without_separators(text: Str) -> Str { unicode.split_prefix_where(text, is_separator).1 }
+
+// `code_size` is 0 for a number with no plus.
+pub data Number { digits: List<Text>, code_size: Size, layout: Layout }
+
+// Reads a normalized text. Returns none unless it's a number, with a digit after any country code.
+pub fn parse(text: Str) -> Number? {
+  (digits, layout) = try layouts.split_digits(text)
+  is_international = (try layout.before.first()).contains("+")
+  if text.count("+") > (if is_international { 1 } else { 0 }) { return none }
+
+  code_size = if is_international {
+    country_code_size(try digits.first_items(2).join("").to_int())
+  } else {
+    0
+  }
+
+  if digits.size <= code_size { return none }
+  Number { digits, code_size, layout: with_code_set_off(layout, code_size) }
+}
+
+// Labels are compared part by part, so a reader has to see where a country code ends. The gaps
+// inside it go, and its brackets move to its end.
+fn with_code_set_off(take layout: Layout, code_size: Size) -> Layout {
+  proved require has_only_gaps(layout)
+
+  claim has_only_gaps(result) and result.before.size == (old layout).before.size
+
+  if code_size == 0 { return layout }
+
+  var moved = Brackets {}
+  for at in 1..code_size {
+    for c in layout.before[at].chars { moved.add(c) }
+    layout.before[at] = ""
+  }
+
+  // A pair that opens in the code and closes in this gap would be left empty, so it goes.
+  is_open = moved.opening > 0
+  var gap = ""
+  for c in layout.before[code_size].chars {
+    invariant are_gaps(gap) and are_gaps(_rest)
+
+    gap.push_char(c)
+    if is_open and c == ')' {
+      for inner in gap.chars { moved.add(inner) }
+      gap.clear()
+    }
+  }
+
+  layout.before[code_size] = moved.around(if gap.is_empty() { " " } else { gap })
+  layout
+}
+
+// The brackets of a text that have no partner in it.
+data Brackets { closing: Size = 0, opening: Size = 0 }
+
+fn Brackets.add(edit self, c: Char) {
+  match c {
+    '(' => @opening += 1
+    ')' if @opening > 0 => @opening -= 1
+    ')' => @closing += 1
+    else => {}
+  }
+}
+
+fn Brackets.around(self, gap: Str) -> Text {
+  claim if are_gaps(gap) { are_gaps(result) }
+
+  var text = ""
+  for _ in 0..@closing { text.push_char(')') }
+  text.add(gap)
+  for _ in 0..@opening { text.push_char('(') }
+  text
+}
