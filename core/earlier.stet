@@ -1,7 +1,7 @@
 // Works out which of a value's positions an earlier mask showed.
 
 import ./layouts
-import ./phones { Home }
+import ./phones { Form, Home, may_have_form }
 import ./texts
 import ./values { Value, bullet }
 
@@ -56,7 +56,7 @@ fn sure_digits(value: Value, mask: Str, home: Home?, found: [Int]) -> List<Int> 
 
   // A digit that's the number's in one form may be a prefix or a (0) in another. But a trunk prefix
   // that's the same as the code, as America's is, shows the code.
-  readings = forms(mask, home)
+  readings = phones.forms(mask, home)
     .filter(form => form.has_code or form.prefix != value.part(:head))
     .filter_map(form => Set.of(try align_in(marks, value, form)))
   found.filter(at => at >= first and readings.all(shown => shown.has(at)))
@@ -98,7 +98,7 @@ fn read_phone(value: Value, mask: Str, home: Home?) -> List<Int>? {
   }
 
   marks = try number_marks(mask)
-  if value.head_size > 0 { return align_in_each(marks, value, forms(mask, home)) }
+  if value.head_size > 0 { return align_in_each(marks, value, phones.forms(mask, home)) }
 
   // A number with no plus only might have a prefix, which is no reason to accept a mask that
   // doesn't fit it.
@@ -109,42 +109,11 @@ fn read_phone(value: Value, mask: Str, home: Home?) -> List<Int>? {
   align_from_each(marks, value.characters, value.tail_starts())
 }
 
-// How a mask begins, for a number that has a country code: with some digits that are dialed but are
-// no part of the number, then with the code or without it, and then perhaps with a (0).
-data Form { prefix: List<Text> = [], has_code: Bool, has_zero: Bool = false }
-
-fn forms(mask: Str, home: Home?) -> List<Form> {
-  claim every form: Form { result.has(form) == may_have_form(mask, home, form) }
-
-  if mask.contains("+") { return with_code([]) }
-
-  var found = with_code([]) + with_code(["0", "0"])
-  found += [without_code([]), without_code(["0"]), without_code(["8"])]
-  if home is some(local) {
-    found += with_code(characters_of(local.exit_code))
-    trunk = without_code(characters_of(local.trunk_prefix))
-    found.push(trunk)
-
-    // The home reads 8 (0)916 as +7 (0)916, so that may have a label from before there was a home.
-    if local.may_have_zero_after_trunk() { found.push(Form { ..trunk, has_zero: true }) }
-  }
-
-  found
-}
-
-fn characters_of(text: Str) -> List<Text> { text.char_list().map(c => "{c}") }
-
-fn with_code(prefix: [Text]) -> List<Form> {
-  [Form { prefix, has_code: true }, Form { prefix, has_code: true, has_zero: true }]
-}
-
-fn without_code(prefix: [Text]) -> Form { Form { prefix, has_code: false } }
-
 // Every form that fits counts.
 fn align_in_each(marks: [Mark], value: Value, choices: [Form]) -> List<Int>? {
-  claim (result is not none) == any form in choices { fits(marks, form.digits(value)) }
+  claim (result is not none) == any form in choices { fits(marks, digits_in_form(form, value)) }
   claim every at: Int {
-    is_among(at, result) == any form in choices { form.reveals(marks, value, at) }
+    is_among(at, result) == any form in choices { reveals_in_form(form, marks, value, at) }
   }
 
   var found: List<Int>? = none
@@ -153,8 +122,10 @@ fn align_in_each(marks: [Mark], value: Value, choices: [Form]) -> List<Int>? {
 }
 
 fn align_in(marks: [Mark], value: Value, form: Form) -> List<Int>? {
-  claim (result is not none) == fits(marks, form.digits(value))
-  claim every at: Int { is_among(at, result) == form.reveals(marks, value, at) }
+  claim (result is not none) == fits(marks, digits_in_form(form, value))
+  claim every at: Int {
+    is_among(at, result) == reveals_in_form(form, marks, value, at)
+  }
 
   code = value.characters[..if form.has_code { value.head_size } else { 0 }]
   zero: List<Text> = if form.has_zero { ["0"] } else { [] }
@@ -164,7 +135,7 @@ fn align_in(marks: [Mark], value: Value, form: Form) -> List<Int>? {
   var shown = List<Int>()
   for at in 0..code.size {
     invariant every position: Int {
-      shown.has(position) == (position < at and form.reveals(marks, value, position))
+      shown.has(position) == (position < at and reveals_in_form(form, marks, value, position))
     }
 
     if offsets.has(form.prefix.size + at) { shown.push(at) }
@@ -172,7 +143,7 @@ fn align_in(marks: [Mark], value: Value, form: Form) -> List<Int>? {
 
   for at in value.head_size..value.size() {
     invariant every position: Int {
-      shown.has(position) == (position < at and form.reveals(marks, value, position))
+      shown.has(position) == (position < at and reveals_in_form(form, marks, value, position))
     }
 
     if offsets.has(digits.size - value.size() + at) { shown.push(at) }
@@ -292,7 +263,7 @@ spec fn is_mask_of(value: Value, mask: Str, home: Home?) -> Bool {
   marks = number_marks(mask) else return false
   if value.kind is :card or value.head_size == 0 { return fits(marks, value.characters) }
   any form: Form {
-    may_have_form(mask, home, form) and fits(marks, form.digits(value))
+    may_have_form(mask, home, form) and fits(marks, digits_in_form(form, value))
   }
 }
 
@@ -308,7 +279,7 @@ spec fn may_have_shown(value: Value, mask: Str, home: Home?, at: Int) -> Bool {
   marks = number_marks(mask) else return false
   if value.kind is :phone and value.head_size > 0 {
     return any form: Form {
-      may_have_form(mask, home, form) and form.reveals(marks, value, at)
+      may_have_form(mask, home, form) and reveals_in_form(form, marks, value, at)
     }
   }
 
@@ -318,34 +289,19 @@ spec fn may_have_shown(value: Value, mask: Str, home: Home?, at: Int) -> Bool {
     })
 }
 
-// A mask with no plus may have an exit code in its place, or a trunk prefix in the code's.
-spec fn may_have_form(mask: Str, home: Home?, form: Form) -> Bool {
-  if mask.contains("+") { return form.has_code and form.prefix == [] }
-  if form.has_code {
-    return form.prefix == []
-      or form.prefix == ["0", "0"]
-      or (home is some(local) and form.prefix == characters_of(local.exit_code))
-  }
-
-  if home is some(local) and form.prefix == characters_of(local.trunk_prefix) {
-    return not form.has_zero or local.may_have_zero_after_trunk()
-  }
-
-  not form.has_zero and (form.prefix == [] or form.prefix == ["0"] or form.prefix == ["8"])
-}
-
-spec fn Form.digits(self, value: Value) -> [Text] {
-  @prefix
-    + (if @has_code { value.characters[..value.head_size] } else { [] })
-    + (if @has_zero { ["0"] } else { [] })
+// The digits that a mask of this form has a mark for.
+spec fn digits_in_form(form: Form, value: Value) -> [Text] {
+  form.prefix
+    + (if form.has_code { value.characters[..value.head_size] } else { [] })
+    + (if form.has_zero { ["0"] } else { [] })
     + value.characters[value.head_size..]
 }
 
 // The country code follows the prefix, and the tail ends where the mask does.
-spec fn Form.reveals(self, marks: [Mark], value: Value, at: Int) -> Bool {
-  digits = @digits(value)
+spec fn reveals_in_form(form: Form, marks: [Mark], value: Value, at: Int) -> Bool {
+  digits = digits_in_form(form, value)
   if at < value.head_size {
-    return at >= 0 and @has_code and reveals(marks, digits, @prefix.size + at)
+    return at >= 0 and form.has_code and reveals(marks, digits, form.prefix.size + at)
   }
 
   reveals(marks, digits, digits.size - value.characters.size + at)

@@ -15,12 +15,10 @@ pub fn Home.is_valid(self) -> Bool {
 }
 
 // A number can't begin with the trunk prefix and a (0) where those would dial the exit code.
-pub fn Home.may_have_zero_after_trunk(self) -> Bool {
-  not "{@trunk_prefix}0".starts_with(@exit_code)
-}
+fn Home.may_have_zero_after_trunk(self) -> Bool { not "{@trunk_prefix}0".starts_with(@exit_code) }
 
 // Under ITU-T E.164, a number's first two digits settle how long its country code is.
-pub table country_code_size(first_two_digits: Int) -> Size {
+table country_code_size(first_two_digits: Int) -> Size {
   10..=19 or 70..=79 => 1
   20 or 27 or 30..=34 or 36 or 39 or 40 or 41 or 43..=49 => 2
   51..=58 or 60..=66 or 81 or 82 or 84 or 86 or 90..=95 or 98 => 2
@@ -180,4 +178,77 @@ fn Brackets.around(self, gap: Str) -> Text {
   text.add(gap)
   for _ in 0..@opening { text.push_char('(') }
   text
+}
+
+// A number or a mask may have these prefixes whatever the home is, or if there's none.
+const usual_trunk_prefixes: List<List<Text>> = [["0"], ["8"]]
+const usual_exit_code: List<Text> = ["0", "0"]
+
+// How many of the first digits of a number with no plus may be a prefix. That may be none, a trunk
+// prefix, as in 07700 900123, or a country code, as in 919876543210 or 0091 98765 43210.
+pub fn prefix_sizes(digits: [Text]) -> List<Size> {
+  claim result.has(0) and every size in result { size <= digits.size }
+
+  var sizes: List<Size> = [0]
+  for trunk in usual_trunk_prefixes {
+    if digits.first_items(trunk.size) == trunk { sizes.push(trunk.size) }
+  }
+
+  has_exit_code = digits.first_items(usual_exit_code.size) == usual_exit_code
+  exit_size = if has_exit_code { usual_exit_code.size } else { 0 }
+  if has_exit_code or digits.first() != "0" {
+    // A number may be nothing but the exit code.
+    first_two = digits[exit_size..].first_items(2).join("").to_int() else 0
+    sizes.push(min(exit_size + country_code_size(first_two), digits.size))
+  }
+
+  sizes
+}
+
+// How a mask begins, for a number that has a country code: with some digits that are dialed but are
+// no part of the number, then with the code or without it, and then perhaps with a (0).
+pub data Form { prefix: List<Text> = [], has_code: Bool, has_zero: Bool = false }
+
+pub fn forms(mask: Str, home: Home?) -> List<Form> {
+  claim every form: Form { result.has(form) == may_have_form(mask, home, form) }
+
+  if mask.contains("+") { return with_code([]) }
+
+  var found = with_code([]) + with_code(usual_exit_code)
+  found.push(without_code([]))
+  found += usual_trunk_prefixes.map(trunk => without_code(trunk))
+  if home is some(local) {
+    found += with_code(characters_of(local.exit_code))
+    trunk = without_code(characters_of(local.trunk_prefix))
+    found.push(trunk)
+
+    // The home reads 8 (0)916 as +7 (0)916, so that may have a label from before there was a home.
+    if local.may_have_zero_after_trunk() { found.push(Form { ..trunk, has_zero: true }) }
+  }
+
+  found
+}
+
+fn with_code(prefix: [Text]) -> List<Form> {
+  [Form { prefix, has_code: true }, Form { prefix, has_code: true, has_zero: true }]
+}
+
+fn without_code(prefix: [Text]) -> Form { Form { prefix, has_code: false } }
+
+fn characters_of(text: Str) -> List<Text> { text.char_list().map(c => "{c}") }
+
+// A mask with no plus may have an exit code in its place, or a trunk prefix in the code's.
+pub spec fn may_have_form(mask: Str, home: Home?, form: Form) -> Bool {
+  if mask.contains("+") { return form.has_code and form.prefix == [] }
+  if form.has_code {
+    return form.prefix == []
+      or form.prefix == ["0", "0"]
+      or (home is some(local) and form.prefix == characters_of(local.exit_code))
+  }
+
+  if home is some(local) and form.prefix == characters_of(local.trunk_prefix) {
+    return not form.has_zero or local.may_have_zero_after_trunk()
+  }
+
+  not form.has_zero and (form.prefix == [] or form.prefix == ["0"] or form.prefix == ["8"])
 }

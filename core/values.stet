@@ -89,26 +89,13 @@ fn parse_phone(text: Str) -> Spelling? {
 }
 
 // The positions at which the tail may really begin. A phone number with no plus is all tail, but
-// it's often saved with a prefix: a trunk 0 or 8, as in 07700 900123, or its country code, as in
-// 919876543210 or 0091 98765 43210.
+// it's often saved with a prefix.
 pub fn Value.tail_starts(self) -> List<Size> {
   claim result.has(@head_size)
   claim every start in result { @head_size <= start <= @characters.size }
   claim if @kind is not :phone or @head_size > 0 { result == [@head_size] }
 
-  if @kind is not :phone or @head_size > 0 { return [@head_size] }
-
-  digits = @characters.first_items(4).join("")
-  var starts: List<Size> = [0]
-  if digits.starts_with("0") or digits.starts_with("8") { starts.push(1) }
-
-  exit_size = if digits.starts_with("00") { 2 } else { 0 }
-  if exit_size > 0 or not digits.starts_with("0") {
-    first_two = digits[exit_size..].first_bytes(2).to_int() else 0  // A number may be just 00.
-    starts.push(min(exit_size + phones.country_code_size(first_two), @size()))
-  }
-
-  starts
+  if @kind is :phone and @head_size == 0 { phones.prefix_sizes(@characters) } else { [@head_size] }
 }
 
 fn parse_email(text: Str) -> Spelling? {
