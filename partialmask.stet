@@ -402,7 +402,7 @@ fn tell_apart(
   own = List.filled_by(owners.size, at => Caption.new(owners[at], screened[at]))
   distinct = Set.of(own).keys()
   var chosen = copy distinct
-  is_optimal = search.tell_apart(edit masks, edit chosen, max_steps)
+  is_optimal = search.widen(edit masks, edit chosen, max_steps)
   (own.map(caption => chosen[distinct.find(caption) else panic("it's listed")].shown), is_optimal)
 }
 

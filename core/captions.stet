@@ -1,7 +1,8 @@
 // A caption is the details beside a mask, as the search sees them.
 
-import ./collisions { Clue }
+import ./collisions { Clue, collide }
 import ./details { Detail, Screened }
+import ./masking { Mask }
 
 // Its texts are folded, so entries that count as one have equal captions.
 pub data Caption {
@@ -29,8 +30,13 @@ pub fn Caption.show(edit self, places: [Int]) { @shown.extend(places) }
 
 pub fn Caption.hide(edit self, places: [Int]) { @shown.retain(place => not places.has(place)) }
 
+// Whether nothing that two entries show so far tells them apart.
+pub fn are_tied(a: Caption, a_mask: Mask, b: Caption, b_mask: Mask) -> Bool {
+  collide(a_mask, b_mask) and not differ(a, b)
+}
+
 // Whether what two captions of one kind show tells them apart.
-pub fn differ(a: Caption, b: Caption) -> Bool {
+fn differ(a: Caption, b: Caption) -> Bool {
   details.differ(a.standard, b.standard)
     or a.shown.any(place => b.shown.has(place) and extras_differ(a, b, place))
 }
