@@ -6,14 +6,13 @@ pub module
 import ./core/captions { Caption }
 import ./core/collisions
 import ./core/details { Screened }
-import ./core/earlier
+import ./core/histories { History }
 import ./core/layouts { Layout }
 import ./core/masking { Mask, Subject }
 import ./core/phones
 import ./core/policies as rules { Policy }
 import ./core/search
 import ./core/secrets { Secrets }
-import ./core/texts
 import ./core/values { Value }
 
 pub type Kind = values.Kind
@@ -189,7 +188,12 @@ pub fn mask(
 
   claim if succeeds {
     every at, entry in entries {
-      are_unreadable(result.labels[at].unreadable_masks, entry, chosen[at].subject.value, home)
+      histories.are_unreadable(
+        result.labels[at].unreadable_masks,
+        entry.earlier,
+        chosen[at].subject.value,
+        home,
+      )
     }
   }
 
@@ -235,12 +239,11 @@ fn ties_among(masks: [Mask], labels: [Label]) -> List<Tie> {
   ties
 }
 
-// An entry's value, and the positions that its own earlier masks may have shown, or surely did.
+// An entry's value, and what its own earlier masks showed.
 data Reading {
   value: Value,
   layout: Layout,
-  seen: List<Int>,
-  surely_seen: List<Int>,
+  history: History,
   unreadable_masks: List<Size>,
   details: List<Detail>,
 }
@@ -265,61 +268,16 @@ fn read_entry(entry: Entry, index: Size, home: Home?) -> Reading fails Problem {
 
   spelling = values.parse(entry.kind, entry.value, home) else fail :invalid_value(index)
 
-  (seen, surely_seen, unreadable_masks) = read_masks(entry, spelling.value, home)
+  var history = History {}
+  unreadable_masks = history.add_masks(entry.earlier, spelling.value, home)
   if details.first_repeat(entry.details) is some(at) { fail :repeated_detail(index, at) }
   Reading {
     value: spelling.value,
     layout: spelling.layout,
-    seen,
-    surely_seen,
+    history,
     unreadable_masks,
     details: entry.details,
   }
-}
-
-// Returns the positions that an entry's earlier masks may have shown, those that they surely did,
-// and the indexes of the masks that can't be read.
-fn read_masks(entry: Entry, value: Value, home: Home?) -> (List<Int>, List<Int>, List<Size>) {
-  claim every at: Int { result.0.has(at) == has_shown(entry, value, at, home) }
-  claim every at: Int { result.1.has(at) == has_surely_shown(entry, value, at, home) }
-  claim are_unreadable(result.2, entry, value, home)
-
-  var seen = List<Int>(), surely_seen = List<Int>(), unreadable = List<Size>()
-  for index, text in entry.earlier {
-    invariant every at: Int {
-      seen.has(at) == any before in 0..index {
-        earlier.positions_shown(value, entry.earlier[before], home) is some(own) and own.has(at)
-      }
-    }
-
-    invariant every at in 1..unreadable.size { unreadable[at - 1] < unreadable[at] }
-    invariant every at in unreadable { at < index }
-    invariant every at: Size {
-      unreadable.has(at)
-        == (at < index and earlier.positions_shown(value, entry.earlier[at], home) is none)
-    }
-
-    if earlier.positions_shown(value, text, home) is some(found) {
-      seen += found
-      surely_seen += earlier.positions_surely_shown(value, text, home)
-    } else {
-      unreadable.push(index)
-    }
-  }
-
-  // Someone saw those masks, even if we can't read them, and any guess could count too little.
-  is_in_doubt = unreadable.any(index => not texts.tidy(entry.earlier[index]).is_empty())
-  prove is_in_doubt == may_have_shown_anything(entry, value, home)
-  if is_in_doubt { seen += every_position(value) }
-  (seen, surely_seen, unreadable)
-}
-
-fn every_position(value: Value) -> List<Int> {
-  claim every at: Int { result.has(at) == (0 <= at < value.characters.size) }
-
-  var all = List<Int>()
-  for at in 0..value.size() { all.push(at) }
-  all
 }
 
 // Returns one mask for each different value, with no extra characters.
@@ -409,14 +367,12 @@ fn tell_apart(
 fn subject_of(value: Value, readings: [Reading], policies: Policies) -> Subject {
   claim result.value == value and is_faithful(result, readings, policies)
 
-  var seen = Set<Int>(), surely_seen = Set<Int>()
+  var history = History {}
   for reading in readings {
-    if reading.value != value { continue }
-    seen.extend(reading.seen)
-    surely_seen.extend(reading.surely_seen)
+    if reading.value == value { history.add_all(reading.history) }
   }
 
-  Subject { value, policy: policies.of_kind(value.kind), seen, surely_seen }
+  Subject { value, policy: policies.of_kind(value.kind), history }
 }
 
 fn label(reading: Reading, chosen: Mask, screened: Screened) -> Label {
@@ -445,13 +401,15 @@ spec fn belongs_to(
     and subject.value.kind == entry.kind
     and has_own_policy(subject, policies)
     and every at: Int {
-      subject.seen.has(at) == any other in entries {
-        has_value(other, subject.value, home) and has_shown(other, subject.value, at, home)
+      subject.history.seen.has(at) == any other in entries {
+        has_value(other, subject.value, home)
+          and histories.have_shown(other.earlier, subject.value, at, home)
       }
     }
     and every at: Int {
-      subject.surely_seen.has(at) == any other in entries {
-        has_value(other, subject.value, home) and has_surely_shown(other, subject.value, at, home)
+      subject.history.surely_seen.has(at) == any other in entries {
+        has_value(other, subject.value, home)
+          and histories.have_surely_shown(other.earlier, subject.value, at, home)
       }
     }
 }
@@ -460,35 +418,12 @@ spec fn has_value(entry: Entry, value: Value, home: Home?) -> Bool {
   values.parse(entry.kind, entry.value, home) is some(spelling) and spelling.value == value
 }
 
-spec fn has_shown(entry: Entry, value: Value, at: Int, home: Home?) -> Bool {
-  opaque
-  (any text in entry.earlier {
-    earlier.positions_shown(value, text, home) is some(found) and found.has(at)
-  }) or (may_have_shown_anything(entry, value, home) and 0 <= at < value.characters.size)
-}
-
-// The entry has an earlier mask that can't be read, and isn't blank.
-spec fn may_have_shown_anything(entry: Entry, value: Value, home: Home?) -> Bool {
-  any text in entry.earlier {
-    earlier.positions_shown(value, text, home) is none and texts.tidy(text) != ""
-  }
-}
-
-// These are the indexes of just those earlier masks that can't be read, in rising order.
-spec fn are_unreadable(indexes: [Size], entry: Entry, value: Value, home: Home?) -> Bool {
-  opaque
-  (every at in 1..indexes.size { indexes[at - 1] < indexes[at] }) and every at: Size {
-    indexes.has(at)
-      == (at < entry.earlier.size
-        and earlier.positions_shown(value, entry.earlier[at], home) is none)
-  }
-}
-
 spec fn allows_for_unreadable(chosen: Mask, entries: [Entry], home: Home?) -> Bool {
   opaque
   value = chosen.subject.value
   every entry in entries {
-    if has_value(entry, value, home) and may_have_shown_anything(entry, value, home) {
+    if has_value(entry, value, home)
+        and histories.may_have_shown_anything(entry.earlier, value, home) {
       masking.is_safe_after_anything(chosen)
     }
   }
@@ -508,10 +443,6 @@ proof fn unreadable_leaks_nothing(
   masking.seeing_all_is_the_worst(chosen)
 }
 
-spec fn has_surely_shown(entry: Entry, value: Value, at: Int, home: Home?) -> Bool {
-  any text in entry.earlier { earlier.positions_surely_shown(value, text, home).has(at) }
-}
-
 spec fn has_own_policy(subject: Subject, policies: Policies) -> Bool {
   rules_used = (subject.policy.head, subject.policy.tail, subject.policy.min_hidden)
   rules_given = match subject.value.kind {
@@ -529,7 +460,7 @@ spec fn is_label_of(label: Label, layout: Layout, chosen: Mask) -> Bool {
   characters = range_list(0, subject.value.characters.size)
     .map(at => if chosen.shown.has(at) { subject.value.characters[at] } else { "•" })
   label.text.bytes == layouts.interleaved(layout.before, characters) + layout.after.bytes
-    and label.is_overexposed == not rules.obeys(subject.policy, subject.value, subject.seen)
+    and label.is_overexposed == not rules.obeys(subject.policy, subject.value, subject.history.seen)
 }
 
 // The label shows and withholds its entry's details as its own kind's policy asks.
@@ -602,10 +533,11 @@ spec fn is_reading_of(reading: Reading, entry: Entry, home: Home?) -> Bool {
     and reading.value == spelling.value
     and reading.layout == spelling.layout
     and reading.details == entry.details
-    and are_unreadable(reading.unreadable_masks, entry, reading.value, home)
+    and histories.are_unreadable(reading.unreadable_masks, entry.earlier, reading.value, home)
     and every at: Int {
-      reading.seen.has(at) == has_shown(entry, reading.value, at, home)
-        and reading.surely_seen.has(at) == has_surely_shown(entry, reading.value, at, home)
+      reading.history.seen.has(at) == histories.have_shown(entry.earlier, reading.value, at, home)
+        and reading.history.surely_seen.has(at)
+          == histories.have_surely_shown(entry.earlier, reading.value, at, home)
     }
 }
 
@@ -613,12 +545,13 @@ spec fn is_reading_of(reading: Reading, entry: Entry, home: Home?) -> Bool {
 spec fn is_faithful(subject: Subject, readings: [Reading], policies: Policies) -> Bool {
   has_own_policy(subject, policies)
     and every at: Int {
-      subject.seen.has(at)
-        == any reading in readings { reading.value == subject.value and reading.seen.has(at) }
+      subject.history.seen.has(at) == any reading in readings {
+        reading.value == subject.value and reading.history.seen.has(at)
+      }
     }
     and every at: Int {
-      subject.surely_seen.has(at) == any reading in readings {
-        reading.value == subject.value and reading.surely_seen.has(at)
+      subject.history.surely_seen.has(at) == any reading in readings {
+        reading.value == subject.value and reading.history.surely_seen.has(at)
       }
     }
 }

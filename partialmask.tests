@@ -173,32 +173,6 @@ test "the default number of steps is enough for six cards that all collide" {
   expect mask_common(cards).is_optimal
 }
 
-test "a number's label reads back as the positions that it shows" (
-  digits: [u8; 9],
-  shown: List<u8>,
-) {
-  (kind, prefix) = each((Kind.card, ""), (Kind.phone, ""), (Kind.phone, "+"))
-  value = prefix + digits.map(digit => "{digit % 10}").join(each("", "-"))
-  expect_reads_back(kind, value, shown)
-}
-
-test "an address's label reads back as the positions that it shows" (name: Text, shown: List<u8>) {
-  odd = each("", "*", "@", "\u{301}", "🇳🇴🇸🇪", "İ", "क्षि", "한")
-  expect_reads_back(:email, "{odd}{name}{odd}@x.org", shown)
-}
-
-fn expect_reads_back(kind: Kind, text: Str, picks: [u8]) {
-  spelling = values.parse(kind, text) else return
-  value = spelling.value
-  shown = Set.of(picks.map(pick => Int(pick) % value.size()))
-  characters = List<Text>.filled_by(value.size(), at => {
-    if shown.has(at) { value.characters[at] } else { values.bullet }
-  })
-
-  expect earlier.positions_shown(value, spelling.layout.fill(characters)) is some(found)
-    and Set.of(found) == shown
-}
-
 test "an address that ends in a sigma is one value in either case" {
   masked = mask_common(entries_of(:email, ["νικος@x.gr", "ΝΙΚΟΣ@x.gr"]))
   expect texts_of(masked) == ["ν••••@x.gr", "ν••••@x.gr"]

@@ -4,7 +4,7 @@ import ./policies { Policy, Rule }
 fn masked(name: Str) -> Mask {
   spelling = values.parse(:email, "{name}@x") else panic("it's an address")
   policy = Policy { head: Rule { extra: [:all] }, tail: Rule {}, min_hidden: 0 }
-  subject = masking.Subject { value: spelling.value, policy, seen: Set(), surely_seen: Set() }
+  subject = masking.Subject { value: spelling.value, policy }
   var mask = Mask.standard(subject)
   for at, letter in name.bytes {
     if letter is 'A'..='Z' { expect mask.show([at]) }

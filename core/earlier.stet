@@ -34,6 +34,13 @@ pub fn positions_surely_shown(value: Value, mask: Str, home: Home? = none) -> Li
   }
 
   found = positions_shown(value, mask, home) else return []
+  sure_among(found, value, mask, home)
+}
+
+// The same, for a caller that has already read the mask as showing `found`.
+pub fn sure_among(found: [Int], value: Value, mask: Str, home: Home?) -> List<Int> {
+  claim every at in result { found.has(at) }
+
   match value.kind {
     :card => found
     :phone => sure_digits(value, texts.tidy(mask), home, found)

@@ -1,4 +1,6 @@
-fn shown_by(kind: values.Kind, text: Str, mask: Str) -> List<Int>? {
+import ./values { Kind }
+
+fn shown_by(kind: Kind, text: Str, mask: Str) -> List<Int>? {
   spelling = values.parse(kind, text) else panic("the test's value is valid")
   Set.of(try positions_shown(spelling.value, mask)).keys().sorted()
 }
@@ -53,7 +55,7 @@ test "a number with no plus may still begin with a country code" {
   expect shown_by(:phone, each("4", "44"), "4***") == [0]
 }
 
-fn surely_shown_by(kind: values.Kind, text: Str, mask: Str) -> List<Int> {
+fn surely_shown_by(kind: Kind, text: Str, mask: Str) -> List<Int> {
   spelling = values.parse(kind, text) else panic("the test's value is valid")
   Set.of(positions_surely_shown(spelling.value, mask)).keys().sorted()
 }
@@ -87,4 +89,30 @@ test "a 0 that may be a (0) counts, but is only sure in one of our labels" {
   expect shown_by(:phone, number, "+39 (0)***78") == [0, 1, 2, 10, 11]
   expect surely_shown_by(:phone, number, "+39 (0)***78") == [0, 1, 10, 11]
   expect surely_shown_by(:phone, number, "+39 0• •••• ••78") == [0, 1, 2, 10, 11]
+}
+
+test "a number's label reads back as the positions that it shows" (
+  digits: [u8; 9],
+  shown: List<u8>,
+) {
+  (kind, prefix) = each((Kind.card, ""), (Kind.phone, ""), (Kind.phone, "+"))
+  value = prefix + digits.map(digit => "{digit % 10}").join(each("", "-"))
+  expect_reads_back(kind, value, shown)
+}
+
+test "an address's label reads back as the positions that it shows" (name: Text, shown: List<u8>) {
+  odd = each("", "*", "@", "\u{301}", "🇳🇴🇸🇪", "İ", "क्षि", "한")
+  expect_reads_back(:email, "{odd}{name}{odd}@x.org", shown)
+}
+
+fn expect_reads_back(kind: Kind, text: Str, picks: [u8]) {
+  spelling = values.parse(kind, text) else return
+  value = spelling.value
+  shown = Set.of(picks.map(pick => Int(pick) % value.size()))
+  characters = List<Text>.filled_by(value.size(), at => {
+    if shown.has(at) { value.characters[at] } else { bullet }
+  })
+
+  expect positions_shown(value, spelling.layout.fill(characters)) is some(found)
+    and Set.of(found) == shown
 }

@@ -1,34 +1,35 @@
 // A mask is the set of a value's positions that a label shows. Only this module can make or change
 // one, so no other code can arrive at a mask that shows too much.
 
+import ./histories { History }
 import ./policies { Policy, less_obeys, obey_together, obeys }
 import ./values { Part, Value, bullet }
 
-// A value to mask. `seen` has every position that its earlier masks may have shown, and
-// `surely_seen` leaves out those that are in doubt.
-pub data Subject { value: Value, policy: Policy, seen: Set<Int>, surely_seen: Set<Int> }
+// A value to mask, with what all of its earlier masks showed.
+pub data Subject { value: Value, policy: Policy, history: History = History {} }
 
 // Whether the earlier masks break the policy by themselves.
 pub fn Subject.is_overexposed(self) -> Bool {
-  claim result == not obeys(@policy, @value, @seen)
+  claim result == not obeys(@policy, @value, @history.seen)
 
-  not @policy.allows(@value, @seen)
+  not @policy.allows(@value, @history.seen)
 }
 
 // A mask keeps the policy by itself, and together with the earlier masks unless it adds nothing.
 pub spec fn is_safe(subject: Subject, shown: Set<Int>) -> Bool {
   obeys(subject.policy, subject.value, shown)
-    and (subject.surely_seen.has_all(shown)
-      or obey_together(subject.policy, subject.value, shown, subject.seen))
+    and (subject.history.surely_seen.has_all(shown)
+      or obey_together(subject.policy, subject.value, shown, subject.history.seen))
 }
 
 fn Subject.may_show(self, shown: Set<Int>) -> Bool {
   claim result == is_safe(self, shown)
 
-  both = shown.union(@seen)
-  proof less_obeys(@policy, @value, shown, @seen, both, both)
-  proof less_obeys(@policy, @value, both, both, shown, @seen)
-  @policy.allows(@value, shown) and (@surely_seen.has_all(shown) or @policy.allows(@value, both))
+  both = shown.union(@history.seen)
+  proof less_obeys(@policy, @value, shown, @history.seen, both, both)
+  proof less_obeys(@policy, @value, both, both, shown, @history.seen)
+  @policy.allows(@value, shown)
+    and (@history.surely_seen.has_all(shown) or @policy.allows(@value, both))
 }
 
 pub type Mask { pub readonly subject: Subject, pub readonly shown: Set<Int> }
@@ -38,7 +39,7 @@ pub type Mask { pub readonly subject: Subject, pub readonly shown: Set<Int> }
 pub spec fn is_safe_after_anything(mask: Mask) -> Bool {
   opaque
   subject = mask.subject
-  subject.surely_seen.has_all(mask.shown) or every seen: Set<Int> {
+  subject.history.surely_seen.has_all(mask.shown) or every seen: Set<Int> {
     if every at in seen { 0 <= at < subject.value.characters.size } {
       obey_together(subject.policy, subject.value, mask.shown, seen)
     }
@@ -48,17 +49,17 @@ pub spec fn is_safe_after_anything(mask: Mask) -> Bool {
 pub proof fn seeing_all_is_the_worst(mask: Mask) {
   spec subject = mask.subject
 
-  claim if every at in 0..subject.value.characters.size { subject.seen.has(at) } {
+  claim if every at in 0..subject.value.characters.size { subject.history.seen.has(at) } {
     is_safe_after_anything(mask)
   }
 
   prove every seen: Set<Int> {
-    if subject.seen.has_all(seen)
-        and obey_together(subject.policy, subject.value, mask.shown, subject.seen) {
+    if subject.history.seen.has_all(seen)
+        and obey_together(subject.policy, subject.value, mask.shown, subject.history.seen) {
       obey_together(subject.policy, subject.value, mask.shown, seen)
     }
   } by {
-    less_obeys(subject.policy, subject.value, mask.shown, seen, mask.shown, subject.seen)
+    less_obeys(subject.policy, subject.value, mask.shown, seen, mask.shown, subject.history.seen)
   }
 }
 
@@ -70,7 +71,12 @@ pub spec fn Mask.is_widened_from(self, narrow: Mask) -> Bool {
 pub fn Mask.standard(take subject: Subject) -> Mask {
   claim identical(result.subject, old subject)
 
-  repeatable = if subject.is_overexposed() { subject.surely_seen } else { subject.seen }
+  repeatable = if subject.is_overexposed() {
+    subject.history.surely_seen
+  } else {
+    subject.history.seen
+  }
+
   var mask = Mask { subject, shown: Set() }
   for part in Part.all {
     wanted = policies.positions(subject.policy.rule(part).standard, subject.value, part)
@@ -104,7 +110,10 @@ fn Mask.show_while_safe(edit self, positions: [Int]) {
 // each different choice would draw new characters out of the entries that it's compared with.
 pub fn Mask.has_room_for(self, positions: [Int]) -> Bool {
   positions.is_empty()
-    or @subject.policy.allows(@subject.value, Set.of(positions).union(@shown).union(@subject.seen))
+    or @subject.policy.allows(
+      @subject.value,
+      Set.of(positions).union(@shown).union(@subject.history.seen),
+    )
 }
 
 // Shows all of the positions, or returns false and shows none of them.
@@ -126,9 +135,9 @@ pub fn Mask.hide(edit self, positions: [Int]) {
     @subject.policy,
     @subject.value,
     @shown,
-    @subject.seen,
+    @subject.history.seen,
     old @shown,
-    @subject.seen,
+    @subject.history.seen,
   )
 }
 

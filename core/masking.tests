@@ -3,12 +3,8 @@ fn standard_mask(seen: [Int]) -> Mask {
   spelling = values.parse(:phone, "0123456789") else panic("it's a number")
   rule = policies.Rule { standard: [:last(4)], extra: [:first(3)], min_hidden: 4 }
   policy = Policy { head: policies.Rule {}, tail: rule, min_hidden: 0 }
-  Mask.standard(Subject {
-    value: spelling.value,
-    policy,
-    seen: Set.of(seen),
-    surely_seen: Set.of(seen),
-  })
+  history = History { seen: Set.of(seen), surely_seen: Set.of(seen) }
+  Mask.standard(Subject { value: spelling.value, policy, history })
 }
 
 fn Mask.joined(self) -> Text { @characters().join("") }

@@ -4,7 +4,7 @@ import ./values { Kind }
 fn secrets_of(kind: Kind, text: Str, head: Rule, tail: Rule) -> Secrets {
   spelling = values.parse(kind, text) else panic("it's a value")
   policy = Policy { head, tail, min_hidden: 0 }
-  subject = masking.Subject { value: spelling.value, policy, seen: Set(), surely_seen: Set() }
+  subject = masking.Subject { value: spelling.value, policy }
   Secrets.of([Mask.standard(subject)])
 }
 

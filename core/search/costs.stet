@@ -45,7 +45,7 @@ pub fn of_clue(group: Group, tie: MaskTie, clue: Clue) -> Cost {
 pub fn of_details(places: [Int]) -> Cost { Cost { details: places.size, places: places.sum() } }
 
 fn of_positions(member: Member, positions: [Int]) -> Cost {
-  new_count = positions.count(at => not member.mask.subject.seen.has(at))
+  new_count = positions.count(at => not member.mask.subject.history.seen.has(at))
   Cost {
     newly_shown: new_count * member.caption_count,
     shown: positions.size * member.caption_count,

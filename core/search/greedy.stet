@@ -11,7 +11,8 @@ import ./groups { CaptionTie, Group }
 // first is hidden and the later one stays.
 pub fn show_what_was_seen(edit group: Group) {
   for edit member in group.members {
-    _ = member.mask.show(member.mask.subject.seen.keys())  // Only an overexposed value refuses.
+    // Only an overexposed value refuses.
+    _ = member.mask.show(member.mask.subject.history.seen.keys())
   }
 }
 
@@ -47,8 +48,8 @@ fn hide_unneeded(edit group: Group) {
 
   for index, others in told_from {
     // Positions that nobody has seen get the first chance to stay hidden.
-    in_order =
-      group.members[index].extras().sorted_by(at => group.members[index].mask.subject.seen.has(at))
+    in_order = group.members[index].extras()
+      .sorted_by(at => group.members[index].mask.subject.history.seen.has(at))
     for at in in_order {
       group.members[index].mask.hide([at])
       if others.any(other => collide(group.members[index].mask, group.members[other].mask)) {
