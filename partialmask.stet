@@ -5,7 +5,7 @@ pub module
 
 import ./core/captions { Caption }
 import ./core/collisions
-import ./core/details { Screened }
+import ./core/details { Screened, Selection }
 import ./core/histories { History }
 import ./core/layouts { Layout }
 import ./core/masking { Mask, Subject }
@@ -153,7 +153,7 @@ pub fn mask(
 ) -> Masked fails Problem {
   // Which positions each label shows, and would show with no extras. The claims below hold these to
   // the caller's own arguments.
-  spec chosen = choose_masks(read_entries(entries, home), policies, max_steps).0
+  spec chosen = choose(read_entries(entries, home), policies, max_steps).masks
   spec standard = standard_masks(read_entries(entries, home), policies)
 
   claim succeeds == (is_usable(home) and every entry in entries { is_readable(entry, home) })
@@ -209,7 +209,7 @@ pub fn mask(
 }
 
 fn label_readings(readings: [Reading], policies: Policies, max_steps: Size) -> Masked {
-  spec chosen = choose_masks(readings, policies, max_steps).0
+  spec chosen = choose(readings, policies, max_steps).masks
   spec standard = standard_masks(readings, policies)
 
   claim result.labels.size == readings.size
@@ -223,8 +223,8 @@ fn label_readings(readings: [Reading], policies: Policies, max_steps: Size) -> M
     has_right_details(result.labels[at], reading.value.kind, reading.details, policies, standard)
   }
 
-  (masks, screened, is_optimal) = choose_masks(readings, policies, max_steps)
-  labels = List.filled_by(masks.size, at => label(readings[at], masks[at], screened[at]))
+  Choices { masks, selections, is_optimal } = choose(readings, policies, max_steps)
+  labels = List.filled_by(masks.size, at => label(readings[at], masks[at], selections[at]))
   Masked { labels, ties: ties_among(masks, labels), is_optimal }
 }
 
@@ -289,25 +289,24 @@ fn standard_masks(readings: [Reading], policies: Policies) -> List<Mask> {
     .map(value => Mask.standard(subject_of(value, readings, policies)))
 }
 
-// Returns a mask and the details for each reading, and whether they're optimal. A value that's
-// listed twice has one history and gets one mask, since two masks could together show too much.
-fn choose_masks(
-  readings: [Reading],
-  policies: Policies,
-  max_steps: Size,
-) -> (List<Mask>, List<Screened>, Bool) {
+// A mask and a selection of details for each reading.
+data Choices { masks: List<Mask>, selections: List<Selection>, is_optimal: Bool }
+
+// A value that's listed twice has one history and gets one mask, since two masks could together
+// show too much.
+fn choose(readings: [Reading], policies: Policies, max_steps: Size) -> Choices {
   spec standard = standard_masks(readings, policies)
 
-  claim result.0.size == readings.size and result.1.size == readings.size
-  claim every at, chosen in result.0 {
+  claim result.masks.size == readings.size and result.selections.size == readings.size
+  claim every at, chosen in result.masks {
     chosen.subject.value == readings[at].value and is_faithful(chosen.subject, readings, policies)
   }
 
-  claim has_one_mask_per_value(result.0) and are_widened_from(result.0, standard)
+  claim has_one_mask_per_value(result.masks) and are_widened_from(result.masks, standard)
   claim every at, reading in readings {
     details.are_right(
-      result.1[at].usable,
-      result.1[at].withheld,
+      result.selections[at].shown,
+      result.selections[at].withheld,
       reading.details,
       policies.for_details(reading.value.kind),
       standard,
@@ -321,8 +320,8 @@ fn choose_masks(
 
   screened = screen_details(readings, policies, masks)
   (places, is_optimal) = tell_apart(edit masks, owners, screened, max_steps)
-  shown = List.filled_by(readings.size, at => screened[at].narrowed(places[at]))
-  (owners.map(owner => masks[owner]), shown, is_optimal)
+  selections = List.filled_by(readings.size, at => screened[at].select(places[at]))
+  Choices { masks: owners.map(owner => masks[owner]), selections, is_optimal }
 }
 
 fn screen_details(readings: [Reading], policies: Policies, standard: [Mask]) -> List<Screened> {
@@ -375,15 +374,15 @@ fn subject_of(value: Value, readings: [Reading], policies: Policies) -> Subject 
   Subject { value, policy: policies.of_kind(value.kind), history }
 }
 
-fn label(reading: Reading, chosen: Mask, screened: Screened) -> Label {
+fn label(reading: Reading, chosen: Mask, selection: Selection) -> Label {
   claim is_label_of(result, reading.layout, chosen)
   claim result.unreadable_masks == reading.unreadable_masks
 
   Label {
     text: reading.layout.fill(chosen.characters()),
     is_overexposed: chosen.subject.is_overexposed(),
-    details: screened.usable,
-    withheld: screened.withheld,
+    details: selection.shown,
+    withheld: selection.withheld,
     unreadable_masks: reading.unreadable_masks,
   }
 }

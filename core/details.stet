@@ -39,20 +39,23 @@ pub fn screen(given: [Detail], policy: Policy, hidden: Secrets) -> Screened {
   }
 }
 
-// Leaves out the extra details that don't have one of these places.
-pub fn Screened.narrowed(self, places: [Int]) -> Screened {
-  claim result.policy == @policy and result.withheld == @withheld
-  claim every detail in result.usable { @usable.has(detail) }
+// The details that a label shows, and the names of those that it withholds.
+pub data Selection { shown: List<Detail>, withheld: List<Text> }
+
+// Shows the standard details, and the extra ones that have these places.
+pub fn Screened.select(self, places: [Int]) -> Selection {
+  claim result.withheld == @withheld
+  claim every detail in result.shown { @usable.has(detail) }
   claim every detail in @usable {
-    if @policy.standard.has(detail.name) { result.usable.has(detail) }
+    if @policy.standard.has(detail.name) { result.shown.has(detail) }
   }
 
-  usable = @usable.filter(detail => {
+  shown = @usable.filter(detail => {
     place = @policy.extra_place(detail.name) else return true
     places.has(place)
   })
 
-  Screened { ..self, usable }
+  Selection { shown, withheld: @withheld }
 }
 
 // Returns the details that the policy lists and that aren't missing, tidied and in its order.
