@@ -156,9 +156,9 @@ pub fn mask(
   spec chosen = choose(read_entries(entries, home), policies, max_steps).masks
   spec standard = standard_masks(read_entries(entries, home), policies)
 
-  claim succeeds == (is_usable(home) and every entry in entries { is_readable(entry, home) })
+  claim succeeds == (is_valid_home(home) and every entry in entries { is_valid_entry(entry, home) })
   claim if fails problem {
-    if is_usable(home) { is_to_blame(problem, entries, home) } else { problem is :invalid_home }
+    if is_valid_home(home) { is_to_blame(problem, entries, home) } else { problem is :invalid_home }
   }
 
   claim if succeeds {
@@ -249,7 +249,7 @@ data Reading {
 }
 
 fn read_entries(entries: [Entry], home: Home?) -> List<Reading> fails Problem {
-  claim succeeds == every entry in entries { is_readable(entry, home) }
+  claim succeeds == every entry in entries { is_valid_entry(entry, home) }
   claim if fails problem { is_to_blame(problem, entries, home) }
   claim if succeeds {
     result.size == entries.size
@@ -262,7 +262,7 @@ fn read_entries(entries: [Entry], home: Home?) -> List<Reading> fails Problem {
 }
 
 fn read_entry(entry: Entry, index: Size, home: Home?) -> Reading fails Problem {
-  claim succeeds == is_readable(entry, home)
+  claim succeeds == is_valid_entry(entry, home)
   claim if fails problem { is_problem_with(problem, entry, index, home) }
   claim if succeeds { is_reading_of(result, entry, home) }
 
@@ -315,11 +315,11 @@ fn choose(readings: [Reading], policies: Policies, max_steps: Size) -> Choices {
 
   var masks = standard_masks(readings, policies)
   owners: List<Size> = readings.map(reading => {
-    masks.find_where(own => own.subject.value == reading.value) else panic("it's listed")
+    masks.find_where(own => own.subject.value == reading.value) else panic("each value has a mask")
   })
 
   screened = screen_details(readings, policies, masks)
-  (places, is_optimal) = tell_apart(edit masks, owners, screened, max_steps)
+  (places, is_optimal) = choose_extras(edit masks, owners, screened, max_steps)
   selections = List.filled_by(readings.size, at => screened[at].select(places[at]))
   Choices { masks: owners.map(owner => masks[owner]), selections, is_optimal }
 }
@@ -347,7 +347,7 @@ fn screen_details(readings: [Reading], policies: Policies, standard: [Mask]) -> 
 
 // Widens the masks. Returns the places of the extra details that each entry shows, and whether
 // that's all optimal. Entries with one mask and the same usable details are searched as one.
-fn tell_apart(
+fn choose_extras(
   edit masks: List<Mask>,
   owners: [Size],
   screened: [Screened],
@@ -360,7 +360,8 @@ fn tell_apart(
   distinct = Set.of(own).keys()
   var chosen = copy distinct
   is_optimal = search.widen(edit masks, edit chosen, max_steps)
-  (own.map(caption => chosen[distinct.find(caption) else panic("it's listed")].shown), is_optimal)
+  places = own.map(caption => chosen[distinct.find(caption) else panic("each is in the set")].shown)
+  (places, is_optimal)
 }
 
 fn subject_of(value: Value, readings: [Reading], policies: Policies) -> Subject {
@@ -496,7 +497,7 @@ spec fn are_widened_from(chosen: [Mask], standard: [Mask]) -> Bool {
 spec fn is_tie(masks: [Mask], labels: [Label], tie: Tie) -> Bool {
   collisions.is_tie(masks, tie)
     and tie.second < labels.size
-    and not details.tell_apart(labels[tie.first].details, labels[tie.second].details)
+    and not details.are_apart(labels[tie.first].details, labels[tie.second].details)
 }
 
 // Two different masks of one value could each be safe, and together show too much.
@@ -508,9 +509,9 @@ spec fn has_one_mask_per_value(masks: [Mask]) -> Bool {
   }
 }
 
-spec fn is_usable(home: Home?) -> Bool { home?.is_valid() else true }
+spec fn is_valid_home(home: Home?) -> Bool { home?.is_valid() else true }
 
-spec fn is_readable(entry: Entry, home: Home?) -> Bool {
+spec fn is_valid_entry(entry: Entry, home: Home?) -> Bool {
   details.has_distinct_names(entry.details)
     and values.parse(entry.kind, entry.value, home) is not none
 }

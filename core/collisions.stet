@@ -37,7 +37,7 @@ pub spec fn is_tie(masks: [Mask], pair: Pair) -> Bool {
 
 pub fn collide(a: Mask, b: Mask) -> Bool {
   claim result == not are_apart(a, b)
-  claim if look_alike(a, b) { result }
+  claim if agree_where_both_show(a, b) { result }
 
   a.subject.value.kind == b.subject.value.kind
     and not shows_difference(a, b, :head)
@@ -134,7 +134,7 @@ proof fn showing_more_keeps_ends_apart(a: Mask, wider: Mask, b: Mask, part: Part
 }
 
 // Whatever the rule for telling masks apart, it mustn't pass two that agree wherever both show.
-spec fn look_alike(a: Mask, b: Mask) -> Bool {
+spec fn agree_where_both_show(a: Mask, b: Mask) -> Bool {
   one = a.subject.value
   other = b.subject.value
   one.kind == other.kind

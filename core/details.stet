@@ -31,7 +31,7 @@ pub fn screen(given: [Detail], policy: Policy, hidden: Secrets) -> Screened {
     }
   }
 
-  offered = listed(given, policy)
+  offered = offered_among(given, policy)
   Screened {
     policy,
     usable: offered.filter(detail => not hidden.are_in(detail.text)),
@@ -59,7 +59,7 @@ pub fn Screened.select(self, places: [Int]) -> Selection {
 }
 
 // Returns the details that the policy lists and that aren't missing, tidied and in its order.
-fn listed(given: [Detail], policy: Policy) -> List<Detail> {
+fn offered_among(given: [Detail], policy: Policy) -> List<Detail> {
   claim every detail: Detail { result.has(detail) == is_offered(given, policy, detail) }
 
   names = policy.standard + policy.extra
@@ -67,7 +67,7 @@ fn listed(given: [Detail], policy: Policy) -> List<Detail> {
     .filter(detail => names.has(detail.name))
     .map(detail => Detail { name: detail.name, text: as_shown(detail.text) })
     .filter(detail => not detail.text.is_empty())
-    .sorted_by(detail => names.find(detail.name) else panic("it's listed"))
+    .sorted_by(detail => names.find(detail.name) else panic("only listed names were kept"))
 }
 
 // Tidies a detail's text, which leaves its words with one plain space between them.
@@ -136,7 +136,7 @@ pub fn differ(a: [Detail], b: [Detail]) -> Bool {
 }
 
 // The rule for telling labels apart by the details that they show.
-pub spec fn tell_apart(a: [Detail], b: [Detail]) -> Bool {
+pub spec fn are_apart(a: [Detail], b: [Detail]) -> Bool {
   any one in a {
     any other in b {
       one.name == other.name

@@ -86,7 +86,8 @@ fn words_in(text: Str) -> List<List<Text>> {
 }
 
 fn plain_characters(text: Str) -> List<Text> {
-  texts.lowercase_characters(narrowed(texts.tidy(text))).map(character => plain(character))
+  texts.lowercase_characters(without_full_width(texts.tidy(text)))
+    .map(character => plain(character))
 }
 
 // The positions of each run of letters and digits, skipping whatever is between them.
@@ -118,12 +119,12 @@ fn plain(character: Str) -> Text {
   }
 
   // İ loses its dot in lower case, but not in full width. Going by the capital makes those agree.
-  capital = narrowed(character).upper_ascii()
+  capital = without_full_width(character).upper_ascii()
   if capital == character { capital } else { texts.lowercase(capital) }
 }
 
 // Replaces each full-width letter with the plain one.
-fn narrowed(text: Str) -> Text {
+fn without_full_width(text: Str) -> Text {
   var narrow = ""
   for c in text.chars {
     is_wide = c is 'Ａ'..='Ｚ' | 'ａ'..='ｚ'
