@@ -26,18 +26,9 @@ pub fn positions_shown(value: Value, mask: Str, home: Home? = none) -> List<Int>
   }
 }
 
-// Counting too many positions only costs room. But one that's shown again because it was seen has
-// to be one that the mask showed, however it was written.
-pub fn positions_surely_shown(value: Value, mask: Str, home: Home? = none) -> List<Int> {
-  claim every at in result {
-    positions_shown(value, mask, home) is some(found) and found.has(at)
-  }
-
-  found = positions_shown(value, mask, home) else return []
-  sure_among(found, value, mask, home)
-}
-
-// The same, for a caller that has already read the mask as showing `found`.
+// Returns those of a mask's `positions_shown` that it showed however it was written. Counting too
+// many positions only costs room, but one that's shown again because it was seen has to be one of
+// these.
 pub fn sure_among(found: [Int], value: Value, mask: Str, home: Home?) -> List<Int> {
   claim every at in result { found.has(at) }
 

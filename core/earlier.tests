@@ -57,7 +57,8 @@ test "a number with no plus may still begin with a country code" {
 
 fn surely_shown_by(kind: Kind, text: Str, mask: Str) -> List<Int> {
   spelling = values.parse(kind, text) else panic("the test's value is valid")
-  Set.of(positions_surely_shown(spelling.value, mask)).keys().sorted()
+  found = positions_shown(spelling.value, mask) else panic("the test's mask can be read")
+  Set.of(sure_among(found, spelling.value, mask, none)).keys().sorted()
 }
 
 test surely_shown_by {

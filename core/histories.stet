@@ -31,6 +31,14 @@ pub fn History.add_masks(edit self, masks: [Text], value: Value, home: Home?) ->
         })
     }
 
+    invariant every at: Int {
+      @surely_seen.has(at)
+        == ((old @surely_seen).has(at) or any before in 0..index {
+          earlier.positions_shown(value, masks[before], home) is some(own)
+            and earlier.sure_among(own, value, masks[before], home).has(at)
+        })
+    }
+
     invariant every at in 1..unreadable.size { unreadable[at - 1] < unreadable[at] }
     invariant every at in unreadable { at < index }
     invariant every at: Size {
@@ -79,7 +87,11 @@ pub spec fn have_shown(masks: [Text], value: Value, at: Int, home: Home?) -> Boo
 }
 
 pub spec fn have_surely_shown(masks: [Text], value: Value, at: Int, home: Home?) -> Bool {
-  any text in masks { earlier.positions_surely_shown(value, text, home).has(at) }
+  opaque
+  any text in masks {
+    earlier.positions_shown(value, text, home) is some(found)
+      and earlier.sure_among(found, value, text, home).has(at)
+  }
 }
 
 // One of the masks can't be read, and isn't blank.

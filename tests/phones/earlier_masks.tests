@@ -82,7 +82,7 @@ test "a mask in any form is accepted, counts all that it showed, and is sure of 
   spelling = values.parse(:phone, number.write(saved), home) else panic("a drawn number is valid")
   expect earlier.positions_shown(spelling.value, mask.text, home) is some(counted)
     and Set.of(counted).has_all(mask.shown)
-  expect mask.shown.has_all(Set.of(earlier.positions_surely_shown(spelling.value, mask.text, home)))
+    and mask.shown.has_all(Set.of(earlier.sure_among(counted, spelling.value, mask.text, home)))
 }
 
 // A label used to have a mark for each digit of its entry's text, however odd that was.
