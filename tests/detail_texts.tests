@@ -4,8 +4,8 @@
 import partialmask { Detail, Entry, Masked }
 import random { Rng }
 import unicode
-import ./helpers { mask_common }
 import ./drawing { pick_many }
+import ./helpers { mask_common }
 
 fn characters_in(ranges: [(Int, Int)]) -> List<Text> {
   ranges.flat_map(((first, last)) => {

@@ -4,8 +4,8 @@
 import partialmask { Detail, Entry, Kind }
 import random { Rng }
 import unicode
-import ./helpers { mask_common }
 import ./drawing { pick, pick_many }
+import ./helpers { mask_common }
 
 // Unicode gives each script's ten digits in a row, from its zero.
 const zeros: List<Int> = (unicode.category_ranges("Nd") else panic("it's a category")).chunks(2)
@@ -17,7 +17,7 @@ fn shifted(c: Char, offset: Int) -> Char {
 }
 
 // Writes each digit in the script that has this zero, and each letter in full width.
-fn rewritten(text: Str, zero: Int) -> Text {
+fn in_script(text: Str, zero: Int) -> Text {
   var written = ""
   for c in text.chars {
     written.push_char(match c {
@@ -33,7 +33,7 @@ fn rewritten(text: Str, zero: Int) -> Text {
 // Rewrites half of the characters, each in a script of its own.
 fn draw_spelling(edit rng: Rng, text: Str) -> Text {
   text.char_list()
-    .map(c => if rng.below(2) == 0 { "{c}" } else { rewritten("{c}", pick(edit rng, zeros)) })
+    .map(c => if rng.below(2) == 0 { "{c}" } else { in_script("{c}", pick(edit rng, zeros)) })
     .join("")
 }
 
@@ -48,13 +48,13 @@ fn is_withheld(kind: Kind, value: Str, nickname: Str) -> Bool {
 test "every script's digits count as those that they stand for, and as no others" {
   zero = zeros[each(0..zeros.size)]
   for run in ["0123", "3456", "6789", "1032"] {
-    expect is_withheld(:card, "0123 4567 8900 0000", rewritten(run, zero)) == (run != "1032")
+    expect is_withheld(:card, "0123 4567 8900 0000", in_script(run, zero)) == (run != "1032")
   }
 }
 
 test "every full-width letter counts as the plain one, in either case" {
   name = "{shifted('a', each(0..26))}1"
-  nickname = rewritten(each(name, name.upper_ascii()), Int('0'))
+  nickname = in_script(each(name, name.upper_ascii()), Int('0'))
   expect is_withheld(:email, "{name}@x.org", nickname)
   expect is_withheld(:email, "a1@x.org", nickname) == (name == "a1")
 }

@@ -102,7 +102,7 @@ pub fn Group.is_tied(self, tie: MaskTie) -> Bool {
 pub fn Group.show(edit self, tie: MaskTie, clue: Clue) {
   if not (@members[tie.first].mask.show(clue.first)
       and @members[tie.second].mask.show(clue.second)) {
-    panic("both masks have room for a clue that was offered")
+    panic("only clues that fit are tried")
   }
 }
 

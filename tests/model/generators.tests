@@ -2,10 +2,10 @@
 
 import partialmask { Detail, Entry, Kind, Rule, Span }
 import random { Rng }
-import ./cases { Case }
-import ./model { Policy }
 import ../drawing { pick, pick_many }
 import ../helpers { characters_of }
+import ./cases { Case }
+import ./model { Policy }
 
 pub const case_count = 1500
 

@@ -5,7 +5,6 @@
 
 import partialmask { Detail, Entry, Rule }
 import random
-import ./model { Policy }
 import ../drawing { pick }
 import ../helpers { ties_of }
 import ./cases { Case, shown_details }
@@ -13,6 +12,7 @@ import ./generators {
   case_count, draw_bystander, draw_namesakes, each_case, each_case_or_crowd,
   each_case_with_or_without_details, each_small_case, with_details, without_repeats,
 }
+import ./model { Policy }
 
 test "each label is safe and has its standard mask and the right details, and the ties are exact" {
   case = each_case_with_or_without_details()

@@ -7,7 +7,7 @@ import /core/values
 import ../drawing { pick, pick_many }
 import ../helpers { entries_of, marks_of, mask_common, texts_of }
 import ./countries { Country }
-import ./writing { draw_mask, draw_number, each_home, mask_prefixes_at }
+import ./writing { draw_earlier_mask, draw_number, each_home, mask_prefixes_at }
 
 test "a national mask is read as showing what follows its trunk prefix" {
   (shown_before, first, second, tie_count) = each(
@@ -77,7 +77,7 @@ test "a mask in any form is accepted, counts all that it showed, and is sure of 
   // A label from before there was a home is written as its entry is.
   saved = pick(edit rng, number.prefixes_at(home))
   prefixes = mask_prefixes_at(home) + [copy saved]
-  mask = draw_mask(edit rng, number, prefixes[each(0..prefixes.size)])
+  mask = draw_earlier_mask(edit rng, number, prefixes[each(0..prefixes.size)])
 
   spelling = values.parse(:phone, number.write(saved), home) else panic("a drawn number is valid")
   expect earlier.positions_shown(spelling.value, mask.text, home) is some(counted)

@@ -5,7 +5,7 @@ import random { Rng }
 import ../drawing { pick }
 import ../helpers { entries_of, marks_of, mask_common, texts_of }
 import ./countries { Country }
-import ./writing { Number, draw_mask, draw_number, each_home, mask_prefixes_at }
+import ./writing { Number, draw_earlier_mask, draw_number, each_home, mask_prefixes_at }
 
 test "two spellings of one value tie" {
   masked = mask_common(entries_of(:phone, ["(415) 555-0134", "415.555.0134"]))
@@ -27,7 +27,7 @@ data Listing { number: Number, entry: Entry, seen: Set<Int> }
 
 fn draw_listing(edit rng: Rng, number: Number, home: Home?) -> Listing {
   masks = List.filled_by(rng.below(4) / 3, _ => {
-    draw_mask(edit rng, number, pick(edit rng, mask_prefixes_at(home)))
+    draw_earlier_mask(edit rng, number, pick(edit rng, mask_prefixes_at(home)))
   })
 
   value = number.write(pick(edit rng, number.prefixes_at(home)))

@@ -79,7 +79,7 @@ pub data EarlierMask { text: Text = "", shown: Set<Int> = Set() }
 
 // Hides each digit with a mark of its own, prefix and all, or else the middle with one run of
 // stars.
-pub fn draw_mask(edit rng: Rng, number: Number, prefix: Str) -> EarlierMask {
+pub fn draw_earlier_mask(edit rng: Rng, number: Number, prefix: Str) -> EarlierMask {
   spelled = number.spell(prefix)
   has_one_run = rng.below(2) == 0
   run_start = rng.below(spelled.size) + (prefix.find('+') else -1) + 1
