@@ -1,3 +1,4 @@
+import ./histories { History }
 import ./values { Kind }
 
 fn shown_by(kind: Kind, text: Str, mask: Str) -> List<Int>? {
@@ -57,8 +58,9 @@ test "a number with no plus may still begin with a country code" {
 
 fn surely_shown_by(kind: Kind, text: Str, mask: Str) -> List<Int> {
   spelling = values.parse(kind, text) else panic("the test's value is valid")
-  found = positions_shown(spelling.value, mask) else panic("the test's mask can be read")
-  Set.of(sure_among(found, spelling.value, mask, none)).keys().sorted()
+  var history = History {}
+  _ = history.add_masks([mask], spelling.value, none)
+  history.surely_seen.keys().sorted()
 }
 
 test surely_shown_by {

@@ -3,6 +3,7 @@
 import partialmask { Entry, Label, PhonePolicy, Policies, Rule, common_policies }
 import random
 import /core/earlier
+import /core/histories { History }
 import /core/values
 import ../drawing { pick, pick_many }
 import ../helpers { entries_of, marks_of, mask_common, texts_of }
@@ -80,9 +81,9 @@ test "a mask in any form is accepted, counts all that it showed, and is sure of 
   mask = draw_earlier_mask(edit rng, number, prefixes[each(0..prefixes.size)])
 
   spelling = values.parse(:phone, number.write(saved), home) else panic("a drawn number is valid")
-  expect earlier.positions_shown(spelling.value, mask.text, home) is some(counted)
-    and Set.of(counted).has_all(mask.shown)
-    and mask.shown.has_all(Set.of(earlier.sure_among(counted, spelling.value, mask.text, home)))
+  var history = History {}
+  expect history.add_masks([mask.text], spelling.value, home).is_empty()
+  expect history.seen.has_all(mask.shown) and mask.shown.has_all(history.surely_seen)
 }
 
 // A label used to have a mark for each digit of its entry's text, however odd that was.
