@@ -148,13 +148,14 @@ spec fn agree_where_both_show(a: Mask, b: Mask) -> Bool {
 fn shows_difference(a: Mask, b: Mask, part: Part) -> Bool {
   claim result == parts_differ(a, b, part)
 
-  size = a.subject.value.part(part).size
-  if size != b.subject.value.part(part).size {
+  one = a.subject.value.part(part)
+  other = b.subject.value.part(part)
+  if one.size != other.size {
     return differs_inward(a, b, part, :front) or differs_inward(a, b, part, :back)
   }
 
-  for offset in 0..size {
-    if a.subject.value.part(part)[offset] != b.subject.value.part(part)[offset]
+  for offset in 0..one.size {
+    if one[offset] != other[offset]
         and shows(a, part, :front, offset)
         and shows(b, part, :front, offset) {
       return true

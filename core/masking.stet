@@ -109,11 +109,11 @@ fn Mask.show_while_safe(edit self, positions: [Int]) {
 // An overexposed value has no room, even for what was seen. It can't show all of that at once, and
 // each different choice would draw new characters out of the entries that it's compared with.
 pub fn Mask.has_room_for(self, positions: [Int]) -> Bool {
-  positions.is_empty()
-    or @subject.policy.allows(
-      @subject.value,
-      Set.of(positions).union(@shown).union(@subject.history.seen),
-    )
+  if positions.is_empty() { return true }
+
+  var together = @shown.union(@subject.history.seen)
+  together.extend(positions)
+  @subject.policy.allows(@subject.value, together)
 }
 
 // Shows all of the positions, or returns false and shows none of them.
