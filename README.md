@@ -301,8 +301,8 @@ else here still holds. If nothing permitted could tell a new value from any entr
 with, as with `••@x.com`, adding it changes no other label, nor `is_optimal`, unless it causes a
 detail to be withheld.
 
-In an optimized build, five cards with the same last four take about 0.5 ms, ten take 0.2 s and a
-thousand take 0.7 s. If a policy lets a whole name show, the time can grow with the square of its
+In an optimized build, five cards with the same last four take about 0.5 ms, ten take 0.15 s and a
+thousand take 0.6 s. If a policy lets a whole name show, the time can grow with the square of its
 length, so limit that where people type it.
 
 ## What's proved
